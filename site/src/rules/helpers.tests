@@ -1,0 +1,38 @@
+// Ways to put batter in a pan without flying a thread.
+import ./geometry { Point }
+import ./pan { Batter, Pan, soft_time }
+import ./vector { Vector }
+
+pub fn at(x: Int, y: Int) -> Vector { Vector { x: F64(x), y: F64(y) } }
+
+// Lays one strand through these corners, which are in millimeters.
+pub fn pipe(edit pan: Pan, corners: [(Int, Int)], batter: Batter = Batter {}) {
+  points = corners.map(((x, y)) => Point.nearest(at(x, y)))
+  expect pan.begin_strand(points[0], points[1], batter)
+  for point in points[2..] { expect pan.extend_strand(point, batter) }
+}
+
+// With so few places to go, a scribble keeps doubling back and landing on its own corners.
+pub type Peg = Int where 0 <= it <= 4
+
+pub type Move =
+  | begin(from_x: Peg, from_y: Peg, to_x: Peg, to_y: Peg)
+  | extend(to_x: Peg, to_y: Peg)
+  | pause
+
+// Two pauses are enough for batter to set.
+pub fn scribble(moves: [Move], pause: Size = soft_time / 2) -> Pan {
+  var pan = Pan()
+  for move in moves {
+    match move {
+      :begin(from_x, from_y, x, y) =>
+        _ = pan.begin_strand(peg(from_x, from_y), peg(x, y), Batter {})
+      :extend(x, y) => _ = pan.extend_strand(peg(x, y), Batter {})
+      :pause => pan.fry(pause)
+    }
+  }
+
+  pan
+}
+
+fn peg(x: Peg, y: Peg) -> Point { Point.nearest(at(x * 20, y * 20)) }
