@@ -1,0 +1,101 @@
+// Sorts numbered things into the groups that links hold together.
+
+pub data Link { a: Int, b: Int }
+
+// Each group is named after one of its members, its leader. The search that found a group reached
+// every other member from a parent, which is one link closer to the leader.
+pub data Groups { leaders: List<Int>, parents: List<Int>, depths: List<Int> }
+
+const unreached = -1
+
+pub spec fn are_among(count: Int, links: [Link]) -> Bool {
+  every link in links { 0 <= link.a < count and 0 <= link.b < count }
+}
+
+// Whether things can be dealt into these heaps without breaking a link.
+pub spec fn breaks_no_link(heaps: [Int], links: [Link]) -> Bool {
+  are_among(heaps.size, links) and every link in links { heaps[link.a] == heaps[link.b] }
+}
+
+// Two things are connected if there's no way to put them in different heaps without breaking a
+// link.
+pub spec fn are_connected(count: Int, links: [Link], a: Int, b: Int) -> Bool {
+  0 <= a < count and 0 <= b < count and every heaps: List<Int> {
+    if heaps.size == count and breaks_no_link(heaps, links) { heaps[a] == heaps[b] }
+  }
+}
+
+pub fn Groups.new(count: Size, links: [Link]) -> Groups {
+  require links.all(link => 0 <= link.a < count and 0 <= link.b < count)
+  claim result.leaders.size == count and breaks_no_link(result.leaders, links)
+  claim every member, leader in result.leaders { are_connected(count, links, member, leader) }
+
+  neighbors = neighbors_of(count, links)
+  var leaders = List.filled(count, unreached)
+  var parents = List.filled(count, unreached), depths = List.filled(count, 0)
+  for leader in 0..count {
+    invariant is_truthful(count, links, leaders) and has_spread(links, leaders, [])
+    invariant every earlier in 0..leader { leaders[earlier] != unreached }
+
+    if leaders[leader] != unreached { continue }
+    leaders[leader] = leader
+    var waiting: List<Int> = [leader]
+    while waiting.pop() is some(member) {
+      invariant is_truthful(count, links, leaders) and has_spread(links, leaders, waiting)
+      invariant every earlier in 0..=leader { leaders[earlier] != unreached }
+      invariant every other in waiting { 0 <= other < count and leaders[other] == leader }
+
+      for at, neighbor in neighbors[member] {
+        invariant is_truthful(count, links, leaders)
+          and has_spread(links, leaders, waiting + [member])
+        invariant every earlier in 0..=leader { leaders[earlier] != unreached }
+        invariant every other in waiting + [member] {
+          0 <= other < count and leaders[other] == leader
+        }
+
+        invariant every other in neighbors[member][..at] { leaders[other] == leader }
+
+        if leaders[neighbor] != unreached { continue }
+        leaders[neighbor] = leader
+        parents[neighbor] = member
+        depths[neighbor] = depths[member] + 1
+        waiting.push(neighbor)
+      }
+    }
+  }
+
+  Groups { leaders, parents, depths }
+}
+
+// Everything that the search has reached is connected to its leader.
+spec fn is_truthful(count: Int, links: [Link], leaders: [Int]) -> Bool {
+  leaders.size == count and every member, leader in leaders {
+    leader == unreached or are_connected(count, links, member, leader)
+  }
+}
+
+// A link's ends have the same leader, unless the search is yet to go from one to the other.
+spec fn has_spread(links: [Link], leaders: [Int], waiting: [Int]) -> Bool {
+  are_among(leaders.size, links) and every link in links {
+    leaders[link.a] == leaders[link.b]
+      or (waiting.has(link.a) and leaders[link.b] == unreached)
+      or (waiting.has(link.b) and leaders[link.a] == unreached)
+  }
+}
+
+fn neighbors_of(count: Size, links: [Link]) -> List<List<Int>> {
+  proved require are_among(count, links)
+  claim result.size == count
+  claim every link in links { result[link.a].has(link.b) and result[link.b].has(link.a) }
+  claim every a, others in result {
+    every b in others { links.has(Link { a, b }) or links.has(Link { a: b, b: a }) }
+  }
+
+  var neighbors = List.filled(count, List<Int>())
+  for link in links {
+    neighbors[link.a].push(link.b)
+    neighbors[link.b].push(link.a)
+  }
+
+  neighbors
+}

@@ -1,0 +1,101 @@
+// What comes out of the oil when the tongs lift one spot.
+import ./groups { Groups, Link }
+import ./pan { Crossing, Pan, Stretch }
+import ./vector { Vector }
+
+// How far from the batter's edge the tongs can be, in millimeters, and still catch it.
+const reach = 8.0
+
+// `includes` has a flag for each stretch in the pan.
+pub data Piece { includes: List<Bool> }
+
+// The stretch that the tongs would take. Where one lies on another, that's the upper one.
+pub fn stretch_at(pan: Pan, spot: Vector) -> Int? {
+  claim if result is some(index) { 0 <= index < pan.stretches.size }
+
+  var nearest: Int? = none, least_gap = reach
+  for index, stretch in pan.stretches {
+    gap = max(stretch.segment.distance_to(spot) - stretch.batter.width / 2.0, 0.0)
+    if gap <= least_gap {
+      nearest = index
+      least_gap = gap
+    }
+  }
+
+  nearest
+}
+
+pub fn Piece.new(pan: Pan, gripped: Int) -> Piece {
+  require 0 <= gripped < pan.stretches.size
+  claim result.includes.size == pan.stretches.size
+
+  // Lifting takes exactly the batter that's connected to the spot.
+  claim every index, is_lifted in result.includes { is_lifted == is_attached(pan, index, gripped) }
+
+  // So the spot itself comes up, and no strand or joint is torn.
+  claim result.includes[gripped]
+  claim every joint in pan.joints { result.includes[joint.under] == result.includes[joint.over] }
+  claim every i in 1..pan.stretches.size {
+    if pan.stretches[i].continues { result.includes[i] == result.includes[i - 1] }
+  }
+
+  links = bonds(pan)
+  leaders = Groups(pan.stretches.size, links).leaders
+  prove tears_nothing(pan, leaders)
+  prove every plates: List<Int> {
+    if tears_nothing(pan, plates) { groups.breaks_no_link(plates, links) }
+  }
+
+  Piece { includes: leaders.map(leader => leader == leaders[gripped]) }
+}
+
+// Two stretches are attached if they can't be put on different plates without tearing something.
+spec fn is_attached(pan: Pan, a: Int, b: Int) -> Bool {
+  require 0 <= a < pan.stretches.size and 0 <= b < pan.stretches.size
+
+  every plates: List<Int> {
+    if tears_nothing(pan, plates) { plates[a] == plates[b] }
+  }
+}
+
+// Whether every strand and joint stays whole if each stretch is put on the plate with its number.
+spec fn tears_nothing(pan: Pan, plates: [Int]) -> Bool {
+  plates.size == pan.stretches.size
+    and (every joint in pan.joints { plates[joint.under] == plates[joint.over] })
+    and (every i in 1..plates.size {
+      if pan.stretches[i].continues { plates[i - 1] == plates[i] }
+    })
+}
+
+// All that holds one stretch to another.
+fn bonds(pan: Pan) -> List<Link> {
+  claim groups.are_among(pan.stretches.size, result)
+  claim every joint in pan.joints { result.has(Link { a: joint.under, b: joint.over }) }
+  claim every i in 1..pan.stretches.size {
+    if pan.stretches[i].continues { result.has(Link { a: i - 1, b: i }) }
+  }
+
+  claim every link in result {
+    pan.joints.has(Crossing { under: link.a, over: link.b })
+      or (link.a == link.b - 1 and pan.stretches[link.b].continues)
+  }
+
+  var links = pan.joints.map(joint => Link { a: joint.under, b: joint.over })
+  for i in 1..pan.stretches.size {
+    if pan.stretches[i].continues { links.push(Link { a: i - 1, b: i }) }
+  }
+
+  links
+}
+
+pub fn Piece.stretches(self, pan: Pan) -> List<Stretch> {
+  var lifted = List<Stretch>()
+  for index, stretch in pan.stretches {
+    if @includes[index] { lifted.push(stretch) }
+  }
+
+  lifted
+}
+
+// How many separate pieces the pan holds.
+pub fn count_pieces(pan: Pan) -> Int { Set.of(Groups(pan.stretches.size, bonds(pan)).leaders).size }
