@@ -99,3 +99,36 @@ fn neighbors_of(count: Size, links: [Link]) -> List<List<Int>> {
 
   neighbors
 }
+
+// Lists each group's members. Nothing is left out, and no group is listed twice.
+pub fn list_groups(count: Size, links: [Link]) -> List<List<Int>> {
+  require links.all(link => 0 <= link.a < count and 0 <= link.b < count)
+  claim every member in 0..count {
+    any group in result { group.has(member) }
+  }
+
+  claim every group in result { not group.is_empty() }
+  claim every i, group in result {
+    every j, other in result {
+      every a in group {
+        every b in other { are_connected(count, links, a, b) == (i == j) }
+      }
+    }
+  }
+
+  leaders = Groups(count, links).leaders
+  var members = Map<Int, List<Int>>()
+  for member, leader in leaders {
+    invariant every key, group in members {
+      not group.is_empty() and every other in group { 0 <= other < count and leaders[other] == key }
+    }
+
+    invariant every earlier in 0..member {
+      members.get(leaders[earlier]) is some(group) and group.has(earlier)
+    }
+
+    members.get_or_insert(leader, []).push(member)
+  }
+
+  members.values()
+}
