@@ -88,6 +88,10 @@ fn bonds(pan: Pan) -> List<Link> {
   links
 }
 
+pub fn Piece.has_both(self, crossing: Crossing) -> Bool {
+  @includes[crossing.under] and @includes[crossing.over]
+}
+
 pub fn Piece.stretches(self, pan: Pan) -> List<Stretch> {
   var lifted = List<Stretch>()
   for index, stretch in pan.stretches {
