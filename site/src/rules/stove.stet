@@ -1,0 +1,82 @@
+// A pan, a spout and the batter for one order, as time passes.
+import ./geometry { Point }
+import ./pan { Batter, Pan }
+import ./spout { Spout }
+import ./thread { Thread }
+import ./vector { Vector }
+
+// Time passes in ticks of this many milliseconds, so batter falls alike at any frame rate.
+pub const tick = 4
+const tick_seconds = F64(tick) / 1000.0
+
+// In millimeters.
+const stretch_length = 2.5
+
+// What the cook is doing with the spout.
+pub data Hand { aim: Vector = Vector {}, is_pouring: Bool = false }
+
+// `laid_to` is how much of the thread's path is in the pan so far.
+pub type Flow =
+  | stopped
+  | dropping(seconds: F64)
+  | landed(thread: Thread, laid_to: Vector, has_begun: Bool)
+
+pub data Snap { place: Vector, at: Int }
+
+// Batter is measured by how many milliseconds it pours for.
+pub data Stove {
+  pan: Pan = Pan(),
+  spout: Spout = Spout {},
+  flow: Flow = :stopped,
+  batter_left: Size,
+  snaps: List<Snap> = [],
+}
+
+// Lets one tick pass.
+pub fn Stove.advance(edit self, hand: Hand) {
+  @pan.fry(tick)
+  is_pouring = hand.is_pouring and @batter_left > 0
+
+  // A finger can come down anywhere, and shouldn't drag batter there from where it last was.
+  if is_pouring and @flow is :stopped { @spout.jump_to(hand.aim) }
+  @spout.follow(hand.aim, tick_seconds)
+  if is_pouring { @pour() } else { @cut_thread() }
+}
+
+fn Stove.pour(edit self) {
+  @batter_left -= min(tick, @batter_left)
+  @flow = match copy @flow {
+    :stopped => :dropping(0.0)
+    :dropping(seconds) => @drop(seconds + tick_seconds)
+    :landed(thread, ..) if @spout.is_too_fast() => {
+      @snaps.push(Snap { place: thread.foot, at: @pan.now })
+      :dropping(0.0)
+    }
+    :landed(thread, laid_to, has_begun) => @lay(thread, laid_to, has_begun)
+  }
+}
+
+fn Stove.drop(self, seconds: F64) -> Flow {
+  if seconds < @spout.drop_seconds() or @spout.is_too_fast() { return :dropping(seconds) }
+  thread = Thread(@spout)
+  :landed(thread, thread.foot, false)
+}
+
+fn Stove.lay(edit self, take thread: Thread, laid_to: Vector, has_begun: Bool) -> Flow {
+  thread.advance(@spout, tick_seconds)
+  if thread.foot.distance_to(laid_to) < stretch_length {
+    return :landed(thread, laid_to, has_begun)
+  }
+
+  batter = Batter { fall: @spout.fall(), width: @spout.thread_width() }
+  to = Point.nearest(thread.foot)
+  is_laid = if has_begun {
+    @pan.extend_strand(to, batter)
+  } else {
+    @pan.begin_strand(Point.nearest(laid_to), to, batter)
+  }
+
+  if is_laid { :landed(thread, thread.foot, true) } else { :landed(thread, laid_to, has_begun) }
+}
+
+pub fn Stove.cut_thread(edit self) { @flow = :stopped }
