@@ -1,0 +1,56 @@
+// What a player's hands do, for the page's tests. Places are in millimeters from the pan's middle.
+import test_tabs { BrowserTab, TestColor, css, open_tab, wait }
+import ./picture/camera
+import ./rules/vector { Vector }
+
+// Each step of a test in Chromium is slow, so the pointer moves once a frame, at a low frame rate.
+const frames_a_second = 10
+
+pub fn open_game() -> BrowserTab {
+  tab = open_tab("/")
+  tab.set_frame_rate(frames_a_second)
+  tab
+}
+
+pub fn pixel_of(tab: BrowserTab, place: (Int, Int), above: F64 = 0.0) -> Vector {
+  seen = camera.seen_at(Vector { x: F64(place.0), y: F64(place.1) }, above)
+  seen * (tab.bounding_box(css("canvas")).width / camera.width)
+}
+
+pub fn point(tab: BrowserTab, place: (Int, Int)) {
+  pixel = pixel_of(tab, place)
+  tab.point_at(css("canvas"), pixel.x, pixel.y)
+}
+
+// Moves the pointer in a straight line, at this many millimeters a second.
+pub fn glide(tab: BrowserTab, from: (Int, Int), to: (Int, Int), speed: Int) {
+  (start, end) = (pixel_of(tab, from), pixel_of(tab, to))
+  length = F64(to.0 - from.0).hypot(F64(to.1 - from.1))
+  frames = (length / F64(speed) * F64(frames_a_second)).round().to_int_clamped()
+  for i in 1..=frames {
+    pixel = start.toward(end, F64(i) / F64(frames))
+    tab.point_at(css("canvas"), pixel.x, pixel.y)
+    wait(1s / frames_a_second)
+  }
+}
+
+pub fn pour(tab: BrowserTab, corners: [(Int, Int)], speed: Int) {
+  point(tab, corners[0])
+  tab.pointer_down()
+  for i in 1..corners.size { glide(tab, corners[i - 1], corners[i], speed) }
+  tab.pointer_up()
+}
+
+pub fn color_at(tab: BrowserTab, place: (Int, Int), above: F64 = 0.0) -> TestColor {
+  pixel = pixel_of(tab, place, above)
+  tab.color_at(css("canvas"), pixel.x, pixel.y)
+}
+
+pub type Look = oil | soft_batter | set_batter
+
+pub fn look_at(tab: BrowserTab, place: (Int, Int), above: F64 = 0.0) -> Look {
+  color = color_at(tab, place, above)
+  if color.r < 200 { :oil } else if color.g > 215 { :soft_batter } else { :set_batter }
+}
+
+pub fn text_of(tab: BrowserTab, selector: Str) -> Text { tab.texts(css(selector)).join(" | ") }

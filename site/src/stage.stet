@@ -1,0 +1,57 @@
+// The canvas, which runs the game a frame at a time and takes the pointer.
+import browser
+import ./game
+import ./keys
+import ./picture/camera
+import ./picture/scene
+import ./rules/vector { Vector }
+
+// The pointer that's pressed on the pan. Any other is ignored until it lets go.
+var pressed: Int? = none
+
+pub view Stage() {
+  <canvas
+    role="img"
+    aria-label="A pan of hot oil"
+    on.mount={await run(element)}
+    on.pointerdown={press(event)}
+    on.pointermove={if @pressed is none or @pressed == event.id { game.point_at(place_of(event)) }}
+    on.pointerup={if @pressed == event.id { let_go() }}
+    on.pointercancel={if @pressed == event.id { let_go() }}
+  ></canvas>
+}
+
+fn run(canvas: HTMLCanvasElement) {
+  pen = canvas.get_context("2d") else return
+  var last_frame = await Window.next_frame()
+  loop {
+    scene.prepare(canvas, pen)
+    scene.draw_frying(pen, game.stove)
+    now = await Window.next_frame()
+    game.advance(now - last_frame, keys.climb)
+    last_frame = now
+  }
+}
+
+fn place_of(event: PointerEvent) -> Vector {
+  camera.place_under(Vector { x: event.x, y: event.y }, event.width)
+}
+
+fn press(event: PointerEvent) {
+  if event.button != 0 or (@pressed is some(id) and id != event.id) { return }
+  @pressed = event.id
+  game.press(place_of(event))
+}
+
+fn let_go() {
+  @pressed = none
+  game.let_go()
+}
+
+task let_go_when_left {
+  loop {
+    await Window.wait_for(["blur"])
+    let_go()
+    keys.release_all()
+  }
+}
