@@ -11,15 +11,26 @@ body { background: radial-gradient(ellipse at 45% 55%, #3a1a1c, var(--night) 70%
 
 main {
   display: grid;
-  grid-template: "title stage side" 100dvh / 13.5rem minmax(0, 1fr) 20rem;
-  gap: 0 1rem;
-  max-width: 110rem;
+  grid-template:
+    "header header" auto
+    "stage  ticket" 1fr
+    "stage  panel" 1fr
+    "advice panel" 2.75rem
+    / minmax(0, 1fr) 21rem;
+  gap: 0 1.5rem;
+  max-width: 90rem;
+  min-height: 100dvh;
   margin-inline: auto;
   padding-inline: 1.25rem;
   background: none;
 }
 
+header {
+  grid-area: header;
+}
+
 .stage {
+  grid-area: stage;
   display: grid;
   place-content: center;
   container-type: size;
@@ -34,8 +45,37 @@ canvas {
   user-select: none;
 }
 
-aside {
+.advice {
+  grid-area: advice;
+  margin: 0;
+  color: #f6dfc0;
+  font-size: 1.05rem;
+  text-align: center;
+  text-wrap: balance;
+}
+
+.panel {
+  grid-area: panel;
   display: grid;
   gap: 1.1rem;
-  align-content: center;
+  align-content: start;
+  padding-block: 1.1rem;
+}
+
+.buttons {
+  display: flex;
+  flex-wrap: wrap;
+  gap: 0.5rem;
+}
+
+.buttons button {
+  flex: 1 1 40%;
+  min-height: 2.6rem;
+}
+
+.buttons kbd kbd {
+  border: none;
+  background: rgb(128 128 128 / 0.22);
+  box-shadow: none;
+  color: inherit;
 }

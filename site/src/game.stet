@@ -1,5 +1,8 @@
 // The state of play, and all that the player can do to it.
+import ./rules/pan { Stretch }
+import ./rules/piece { Piece, stretch_at }
 import ./rules/stove { Hand, Stove, tick }
+import ./rules/sweet { Sweet, lift }
 import ./rules/vector { Vector }
 
 pub const full_cone = 20_000
@@ -10,9 +13,19 @@ const climb_speed = 70.0
 // A hidden tab gets no frames, so a longer gap than this, in milliseconds, counts as this long.
 const longest_frame = 100.0
 
-pub var stove = Stove { batter_left: full_cone }
+// While choosing, `chosen` is the batter that the tongs would lift from where they are.
+pub type Phase = piping | choosing(chosen: List<Stretch>) | lifted(sweet: Sweet)
 
-var hand = Hand {}
+pub var phase = Phase.piping
+pub var stove = Stove { batter_left: full_cone }
+pub var hand = Hand {}
+pub var seconds_lifted = 0.0
+
+// Whether the tongs will close when the pointer is released. A press that began as a pour can't
+// lift anything, even if the batter runs out before it ends.
+var is_gripping = false
+
+pub live can_lift = not @stove.pan.stretches.is_empty()
 
 // Where the hand was at the last frame.
 var last_aim = Vector {}
@@ -33,24 +46,65 @@ pub fn advance(milliseconds: F64, climb: F64) {
   }
 
   if ticks > 0 { @last_aim = @hand.aim }
+  if @stove.batter_left == 0 { take_tongs() }
+  if @phase is :lifted(_) {
+    @seconds_lifted += elapsed / 1000.0
+
+    // Whatever is still pale finishes frying on its way up.
+    if @seconds_lifted < 1.0 { @stove.pan.fry(10 * ticks * tick) }
+  }
 }
 
 pub fn set_height(height: F64) { @stove.spout.set_height(height) }
 
-pub fn point_at(place: Vector) { @hand.aim = place }
-
-pub fn press(place: Vector) {
-  @hand = Hand { aim: place, is_pouring: true }
-  @last_aim = place
+pub fn point_at(place: Vector) {
+  @hand.aim = place
+  if @phase is :choosing(_) { @phase = :choosing(batter_at(place)) }
 }
 
+fn batter_at(place: Vector) -> List<Stretch> {
+  gripped = stretch_at(@stove.pan, place) else return []
+  Piece(@stove.pan, gripped).stretches(@stove.pan)
+}
+
+pub fn press(place: Vector) {
+  point_at(place)
+  @last_aim = place
+  @hand.is_pouring = @phase is :piping
+  @is_gripping = @phase is :choosing(_)
+}
+
+pub fn release(place: Vector) {
+  if @is_gripping and lift(@stove.pan, place) is some(sweet) {
+    @phase = :lifted(sweet)
+    @seconds_lifted = 0.0
+  }
+
+  let_go()
+}
+
+// Ends a press without lifting anything.
 pub fn let_go() {
   @hand.is_pouring = false
+  @is_gripping = false
   @stove.cut_thread()
+}
+
+pub fn take_tongs() {
+  if @phase is not :piping or not @can_lift { return }
+  let_go()
+  @phase = :choosing(batter_at(@hand.aim))
+}
+
+pub fn keep_piping() {
+  if @phase is not :choosing(_) or @stove.batter_left == 0 { return }
+  let_go()
+  @phase = :piping
 }
 
 // The spout stays where it is, and as high.
 pub fn start_over() {
-  @stove = Stove { spout: @stove.spout, batter_left: full_cone }
   let_go()
+  @stove = Stove { spout: @stove.spout, batter_left: full_cone }
+  @phase = :piping
 }

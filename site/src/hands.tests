@@ -41,6 +41,19 @@ pub fn pour(tab: BrowserTab, corners: [(Int, Int)], speed: Int) {
   tab.pointer_up()
 }
 
+pub fn tap_oil(tab: BrowserTab, place: (Int, Int)) {
+  point(tab, place)
+  tab.pointer_down()
+  tab.pointer_up()
+}
+
+// Takes the tongs, lifts from a spot, and waits for the syrup to settle.
+pub fn lift_from(tab: BrowserTab, place: (Int, Int)) {
+  tab.press("l")
+  tap_oil(tab, place)
+  wait(3s)
+}
+
 pub fn color_at(tab: BrowserTab, place: (Int, Int), above: F64 = 0.0) -> TestColor {
   pixel = pixel_of(tab, place, above)
   tab.color_at(css("canvas"), pixel.x, pixel.y)
@@ -54,3 +67,5 @@ pub fn look_at(tab: BrowserTab, place: (Int, Int), above: F64 = 0.0) -> Look {
 }
 
 pub fn text_of(tab: BrowserTab, selector: Str) -> Text { tab.texts(css(selector)).join(" | ") }
+
+pub fn advice(tab: BrowserTab) -> Text { text_of(tab, ".advice") }

@@ -16,8 +16,8 @@ pub view Stage() {
     on.mount={await run(element)}
     on.pointerdown={press(event)}
     on.pointermove={if @pressed is none or @pressed == event.id { game.point_at(place_of(event)) }}
-    on.pointerup={if @pressed == event.id { let_go() }}
-    on.pointercancel={if @pressed == event.id { let_go() }}
+    on.pointerup={release(event)}
+    on.pointercancel={if @pressed == event.id { interrupt() }}
   ></canvas>
 }
 
@@ -26,7 +26,7 @@ fn run(canvas: HTMLCanvasElement) {
   var last_frame = await Window.next_frame()
   loop {
     scene.prepare(canvas, pen)
-    scene.draw_frying(pen, game.stove)
+    scene.draw(pen)
     now = await Window.next_frame()
     game.advance(now - last_frame, keys.climb)
     last_frame = now
@@ -43,7 +43,13 @@ fn press(event: PointerEvent) {
   game.press(place_of(event))
 }
 
-fn let_go() {
+fn release(event: PointerEvent) {
+  if @pressed != event.id { return }
+  @pressed = none
+  game.release(place_of(event))
+}
+
+fn interrupt() {
   @pressed = none
   game.let_go()
 }
@@ -51,7 +57,7 @@ fn let_go() {
 task let_go_when_left {
   loop {
     await Window.wait_for(["blur"])
-    let_go()
+    interrupt()
     keys.release_all()
   }
 }

@@ -76,10 +76,11 @@ pub fn draw_silhouette(pen: Pen, stretches: [Stretch], offset: Vector, shade: St
   stroke(pen, shade, thickness)
 }
 
-// Each joint has a bead, and a new one sends out a ring.
+// Each joint has a bead, and a new one sends out a ring. A heap can have thousands, and then only
+// the latest are drawn.
 pub fn draw_joints(pen: Pen, pan: Pan, joints: [Crossing]) {
   pen.begin_path()
-  for joint in joints { add_circle(pen, pan.place_of(joint), 1.0) }
+  for joint in joints[max(joints.size - 600, 0)..] { add_circle(pen, pan.place_of(joint), 1.0) }
   pen.fill_style = "rgb(176 62 0 / 0.7)"
   pen.fill()
   for joint in joints[max(joints.size - 12, 0)..] {

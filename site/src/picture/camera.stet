@@ -15,13 +15,17 @@ const rise = 0.6
 
 // The place on the oil that's under a pixel of a canvas that's this many pixels wide.
 pub fn place_under(pixel: Vector, canvas_width: F64) -> Vector {
-  seen = pixel * (width / canvas_width) - middle
-  Vector { x: seen.x, y: seen.y / tilt }
+  place_seen_at(pixel * (width / canvas_width), 0.0)
 }
 
 // Where something that's this far above a place on the oil is in the picture.
 pub fn seen_at(place: Vector, above: F64 = 0.0) -> Vector {
   middle + Vector { x: place.x, y: place.y * tilt - above * rise }
+}
+
+// This undoes `seen_at`.
+pub fn place_seen_at(seen: Vector, above: F64) -> Vector {
+  Vector { x: seen.x - middle.x, y: (seen.y - middle.y + above * rise) / tilt }
 }
 
 // Runs `draw` with a pen that takes places on the oil, or on a level that's `above` it.
@@ -69,6 +73,16 @@ pub fn stroke(pen: Pen, color: Str, thickness: F64) {
   pen.stroke_style = color
   pen.line_width = thickness
   pen.stroke()
+}
+
+pub fn draw_label(pen: Pen, text: Str, center: Vector, color: Str) {
+  pen.font = "700 9px system-ui, sans-serif"
+  pen.text_align = :center
+  pen.stroke_style = "rgb(25 12 4 / 0.8)"
+  pen.line_width = 2.4
+  pen.stroke_text(text, center.x, center.y)
+  pen.fill_style = color
+  pen.fill_text(text, center.x, center.y)
 }
 
 // A number from 0 to 1 that looks random, and is the same in every frame.

@@ -5,7 +5,9 @@ import ../pace { Pace, dial_share }
 import ../rules/spout { Spout }
 import ../rules/stove { Stove }
 import ../rules/vector { Vector }
-import ./camera { Pen, fill_circle, on_oil, seen_at, stroke, stroke_circle, stroke_line }
+import ./camera {
+  Pen, draw_label, fill_circle, on_oil, seen_at, stroke, stroke_circle, stroke_line,
+}
 
 const raw_batter = "#f9f0d2"
 
@@ -104,14 +106,4 @@ pub fn draw_snaps(pen: Pen, stove: Stove) {
     draw_label(pen, "Snap!", center - Vector { y: 20.0 + 8.0 * age }, Pace.too_fast.color)
     pen.global_alpha = 1.0
   }
-}
-
-fn draw_label(pen: Pen, text: Str, center: Vector, color: Str) {
-  pen.font = "700 9px system-ui, sans-serif"
-  pen.text_align = :center
-  pen.stroke_style = "rgb(25 12 4 / 0.8)"
-  pen.line_width = 2.4
-  pen.stroke_text(text, center.x, center.y)
-  pen.fill_style = color
-  pen.fill_text(text, center.x, center.y)
 }

@@ -1,11 +1,13 @@
 // Puts the whole picture together.
 import browser
-import ../rules/stove { Stove }
+import ../game
+import ../rules/pan { Pan, Stretch }
 import ../rules/vector { Vector }
 import ./batter { draw_fizz, draw_joints, draw_silhouette, draw_strands }
-import ./camera { Pen, on_oil }
+import ./camera { Pen, on_oil, seen_at }
 import ./cone { draw_cone, draw_snaps }
 import ./kadai { draw_kadai, draw_simmer }
+import ./lifting { draw_lift, draw_measure, draw_tongs }
 
 // Wipes the canvas, gives it a pixel for each of the screen's, and sets its pen to millimeters.
 pub fn prepare(canvas: HTMLCanvasElement, pen: Pen) {
@@ -22,17 +24,33 @@ pub fn prepare(canvas: HTMLCanvasElement, pen: Pen) {
   pen.line_join = :round
 }
 
-pub fn draw_frying(pen: Pen, stove: Stove) {
-  pan = stove.pan
+pub fn draw(pen: Pen) {
+  stove = game.stove
+  aim = game.hand.aim
   draw_kadai(pen)
-  on_oil(pen, () => {
-    draw_simmer(pen, F64(pan.now) / 1000.0)
-    draw_silhouette(pen, pan.stretches, Vector { x: 1.0, y: 2.5 }, "rgb(20 8 0 / 0.4)", 6.0)
-    draw_fizz(pen, pan)
-    draw_strands(pen, pan.stretches, pan.now)
-    draw_joints(pen, pan, pan.joints)
-  })
+  on_oil(pen, () => draw_simmer(pen, F64(stove.pan.now) / 1000.0))
+  match game.phase {
+    :piping => {
+      on_oil(pen, () => draw_frying(pen, stove.pan, []))
+      draw_cone(pen, stove)
+      draw_snaps(pen, stove)
+    }
+    :choosing(chosen) => {
+      on_oil(pen, () => draw_frying(pen, stove.pan, chosen))
+      draw_tongs(pen, seen_at(aim), if chosen.is_empty() { 7.0 } else { 4.0 })
+    }
+    :lifted(sweet) => {
+      draw_lift(pen, stove.pan, sweet, game.seconds_lifted)
+      if game.seconds_lifted > 1.0 { draw_measure(pen, sweet, aim) }
+    }
+  }
+}
 
-  draw_cone(pen, stove)
-  draw_snaps(pen, stove)
+// The stretches that are `chosen` glow.
+fn draw_frying(pen: Pen, pan: Pan, chosen: [Stretch]) {
+  draw_silhouette(pen, pan.stretches, Vector { x: 1.0, y: 2.5 }, "rgb(20 8 0 / 0.4)", 6.0)
+  draw_silhouette(pen, chosen, Vector {}, "rgb(255 255 255 / 0.45)", 11.0)
+  draw_fizz(pen, pan)
+  draw_strands(pen, pan.stretches, pan.now)
+  draw_joints(pen, pan, pan.joints)
 }

@@ -29,6 +29,22 @@ pub fn Opening.kind(self) -> Kind {
   }
 }
 
+// A ray from inside the opening leaves it one more time than it enters.
+pub fn Opening.contains(self, place: Vector) -> Bool {
+  var is_inside = false
+  for outline in @outlines {
+    for i, a in outline {
+      b = outline[(i + 1) % outline.size]
+      (low, high) = if a.y < b.y { (a, b) } else { (b, a) }
+      if low.y <= place.y < high.y and (high - low).cross(place - low) > 0.0 {
+        is_inside = not is_inside
+      }
+    }
+  }
+
+  is_inside
+}
+
 // An opening is a gap that's walled in by joined rings of the piece's batter.
 pub fn openings_in(pan: Pan, piece: Piece) -> List<Opening> {
   web = Web(pan, piece)

@@ -62,6 +62,15 @@ test "a loop inside another is taken out of its area" {
   expect areas(pan) == [100, 500]
 }
 
+test "each place is in the opening that surrounds it, and no other" {
+  var pan = one_loop()
+  pipe(edit pan, [(-5, 5), (20, 5), (20, 15), (10, 15), (10, 2)])
+  openings = openings_in(pan, Piece(pan, 0))
+  for (x, y, expected) in [(15, 10, 100), (5, 10, 500), (25, 15, 500), (-2, 2, 0), (35, 10, 0)] {
+    expect openings.filter(it => it.contains(helpers.at(x, y))).sum(it => it.area) == expected
+  }
+}
+
 test "size alone decides what holds syrup" {
   kinds = [0, 49, 50, 600, 601].map(area => Opening { area, outlines: [] }.kind())
   expect kinds == [:pinhole, :pinhole, :pocket, :pocket, :window]

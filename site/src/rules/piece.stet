@@ -92,13 +92,17 @@ pub fn Piece.has_both(self, crossing: Crossing) -> Bool {
   @includes[crossing.under] and @includes[crossing.over]
 }
 
-pub fn Piece.stretches(self, pan: Pan) -> List<Stretch> {
-  var lifted = List<Stretch>()
+pub fn Piece.stretches(self, pan: Pan) -> List<Stretch> { @select(pan, true) }
+
+pub fn Piece.left_behind(self, pan: Pan) -> List<Stretch> { @select(pan, false) }
+
+fn Piece.select(self, pan: Pan, is_included: Bool) -> List<Stretch> {
+  var selected = List<Stretch>()
   for index, stretch in pan.stretches {
-    if @includes[index] { lifted.push(stretch) }
+    if @includes[index] == is_included { selected.push(stretch) }
   }
 
-  lifted
+  selected
 }
 
 // How many separate pieces the pan holds.

@@ -78,6 +78,13 @@ test "holding still piles up coils, and every one lands" {
   expect count_pieces(stove.pan) == 1 and pockets(stove) == 1
 }
 
+test "the tightest heap of a whole cone has few enough crossings to lift" {
+  var stove = Stove { spout: Spout { height: 10.0 }, batter_left: 20_000 }
+  for _ in 0..5000 { stove.advance(Hand { is_pouring: true }) }
+  expect stove.pan.joints.size + stove.pan.loose_crossings.size < 15_000
+  expect openings(stove).size > 1000
+}
+
 data Gesture { x: i8, y: i8, height: u8, ticks: u8, is_pouring: Bool }
 
 test "batter stays in the oil, however the spout is thrown about" (gestures: [Gesture; 6]) {

@@ -8,8 +8,8 @@ import ./vector { Vector }
 // How far the foot can be from under the spout, in coil radii, before it's dragged along.
 const tether = 1.7
 
-// `sway` is the phase of its waves.
-pub data Thread { foot: Vector, heading: F64, sway: F64 = 0.0 }
+// `sway` is the phase of its waves, and `age` is how many seconds ago it landed.
+pub data Thread { foot: Vector, heading: F64, sway: F64 = 0.0, age: F64 = 0.0 }
 
 pub fn Thread.new(spout: Spout) -> Thread {
   heading = spout.velocity.angle()
@@ -22,6 +22,7 @@ pub fn Thread.advance(edit self, spout: Spout, seconds: F64) {
   length = max(spout.fall_speed(), spout.speed()) * seconds
   bend = if spout.fall() == :loops { @coiling_bend(spout) } else { @trailing_bend(spout) }
   @heading += bend * length / radius
+  @age += seconds
   @sway += 0.9 * length / radius
   offset = @foot + Vector.polar(length, @heading) - spout.place
   @foot = in_the_oil(spout.place + offset.no_longer_than(tether * radius))
@@ -32,11 +33,17 @@ pub fn Thread.advance(edit self, spout: Spout, seconds: F64) {
 // in "Liquid ropes: a geometrical model for thin viscous jet instabilities" (2015).
 fn Thread.coiling_bend(self, spout: Spout) -> F64 {
   fit = 0.715
-  offset = @foot - spout.place
+  offset = @foot - spout.place - @wander()
   distance = offset.length() / spout.coil_radius()
   angle = @heading - offset.angle()
   lean = fit * fit * angle.cos() / (1.0 - fit * angle.cos())
   distance.sqrt() * (1.0 + lean * distance) * angle.sin()
+}
+
+// Coils slide off one another, so their center drifts a little. Without this, a still spout would
+// lay the same circle over and over, and cross it a hundred thousand times.
+fn Thread.wander(self) -> Vector {
+  Vector { x: (1.3 * @age).sin(), y: (0.83 * @age).sin() } * 2.5
 }
 
 // That law makes waves too, but they can take half a pan to appear. So a thread with little slack

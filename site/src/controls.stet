@@ -1,0 +1,73 @@
+// The buttons and shortcuts for what the player can do now, and a line that says what that is.
+import widgets/shortcuts
+import ./game
+import ./rules/sweet { Sweet }
+
+table Command | label: Str    | keys: shortcuts.Keys {
+  take_tongs  | "Lift it out" | "l"
+  keep_piping | "Keep piping" | "escape"
+  start_over  | "Fresh pan"   | "r"
+}
+
+live offered: List<Command> = match game.phase {
+  :piping => [:take_tongs, :start_over]
+  :choosing(_) => [:keep_piping, :start_over]
+  :lifted(_) => [:start_over]
+}
+
+var listener = shortcuts.Listener()
+
+fn is_possible(command: Command) -> Bool {
+  match command {
+    :take_tongs => game.can_lift
+    :keep_piping => game.stove.batter_left > 0
+    else => true
+  }
+}
+
+fn run(command: Command) {
+  match command {
+    :take_tongs => game.take_tongs()
+    :keep_piping => game.keep_piping()
+    :start_over => game.start_over()
+  }
+}
+
+pub fn press_key(event: KeyEvent) {
+  commands = @offered.map(id => shortcuts.Command { id, label: id.label, keys: id.keys })
+  if @listener.press(event, commands) is some(command) { run(command) }
+}
+
+pub view Buttons() {
+  <div class="buttons">
+    for i, command in @offered key i {
+      <button
+        class.primary={i == 0 and command != :keep_piping}
+        aria-label={command.label}
+        disabled={not is_possible(command)}
+        on.click={run(command)}
+      >
+        {command.label}
+        <shortcuts.KeyCaps keys={command.keys}/>
+      </button>
+    }
+  </div>
+}
+
+live advice: Text = match game.phase {
+  :piping if game.stove.batter_left == 0 => "The batter has run out. Take a fresh pan."
+  :piping if game.can_lift => "Pale batter joins whatever crosses it. Orange batter has set."
+  :piping => "Press and hold over the oil to pour."
+  :choosing(_) => "Choose a spot for the tongs. Only what's joined to it will come out."
+  :lifted(sweet) => how_it_held(sweet)
+}
+
+fn how_it_held(sweet: Sweet) -> Text {
+  if sweet.pieces_left == 0 { return "It all came out in one piece." }
+  left = sweet.pieces_left.with_noun("loose piece", "loose pieces")
+  "{sweet.percent_lifted()}% of the batter came out, and {left} stayed in the oil."
+}
+
+pub view Advice() {
+  <p class="advice" role="status">{@advice}</p>
+}

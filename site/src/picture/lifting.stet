@@ -1,0 +1,127 @@
+// The tongs, and a sweet as it rises from the oil and takes its syrup.
+import browser
+import ../rules/openings { Opening }
+import ../rules/pan { Pan }
+import ../rules/sweet { Sweet }
+import ../rules/vector { Vector }
+import ./batter { draw_joints, draw_silhouette, draw_strands }
+import ./camera { Pen, add_line, draw_label, fill_circle, on_oil, scatter, seen_at, stroke_line }
+
+// How high the sweet is held, in millimeters.
+pub const held_at = 42.0
+
+// An opening of fewer square millimeters than this is hidden by the batter round it.
+const smallest_seen = 10
+
+// When each part of the lift begins, in seconds.
+const rise_ends = 0.8
+pub const syrup_arrives = 0.7
+const draining_begins = 1.5
+
+// Goes smoothly from 0 to 1 over `length` seconds.
+fn ease(seconds: F64, length: F64) -> F64 {
+  share = (seconds / length).clamp(0.0, 1.0)
+  share * share * (3.0 - 2.0 * share)
+}
+
+pub fn draw_lift(pen: Pen, pan: Pan, sweet: Sweet, seconds: F64) {
+  risen = ease(seconds, rise_ends)
+  on_oil(pen, () => {
+    draw_silhouette(
+      pen,
+      sweet.stretches,
+      Vector { x: 6.0 * risen, y: 2.5 },
+      "rgb(15 6 0 / 0.4)",
+      6.0,
+    )
+    draw_strands(pen, sweet.left_behind, pan.now)
+  })
+
+  // The pan dims, so that what's left in it stands apart from what came out.
+  pen.global_composite_operation = :source_atop
+  pen.fill_style = "rgb(20 8 10 / {0.55 * risen})"
+  pen.fill_rect(0, 0, camera.width, camera.height)
+  pen.global_composite_operation = :source_over
+  on_oil(pen, () => draw_sweet(pen, pan, sweet, seconds), above: held_at * risen)
+  draw_tongs(pen, seen_at(sweet.grip, held_at * risen), 2.6)
+}
+
+fn draw_sweet(pen: Pen, pan: Pan, sweet: Sweet, seconds: F64) {
+  for i, opening in sweet.openings {
+    if opening.area < smallest_seen { continue }
+    corner = opening.outlines[0][0]
+
+    // The syrup sweeps across from the left.
+    draw_filling(pen, opening, seconds - (corner.x + 150.0) / 600.0, scatter(i))
+  }
+
+  draw_strands(pen, sweet.stretches, pan.now)
+  draw_joints(pen, pan, sweet.joints)
+}
+
+fn draw_filling(pen: Pen, opening: Opening, seconds: F64, chance: F64) {
+  filled = ease(seconds - syrup_arrives, 0.3)
+  drained = if opening.kind() == :window { ease(seconds - draining_begins, 0.8) } else { 0.0 }
+  if filled == 0.0 or drained == 1.0 { return }
+  pen.save()
+  pen.global_alpha = filled
+  pen.begin_path()
+  for outline in opening.outlines { add_line(pen, outline) }
+  if opening.kind() == :pinhole {
+    pen.fill_style = "#b84a00"
+    pen.fill()
+  } else {
+    pen.clip()
+    draw_syrup(pen, opening.outlines.flat_map(outline => outline), drained, chance)
+  }
+
+  pen.restore()
+}
+
+// The pen is clipped to the opening that has these corners.
+fn draw_syrup(pen: Pen, corners: [Vector], drained: F64, chance: F64) {
+  var low = corners[0], high = corners[0]
+  for corner in corners {
+    low = Vector { x: min(low.x, corner.x), y: min(low.y, corner.y) }
+    high = Vector { x: max(high.x, corner.x), y: max(high.y, corner.y) }
+  }
+
+  size = high - low
+  syrup = pen.create_linear_gradient(low.x, low.y, low.x + 0.4 * size.x, high.y)
+  syrup.add_color_stop(0, "#c8141e")
+  syrup.add_color_stop(0.55, "#ee4a1c")
+  syrup.add_color_stop(1, "#ffb02e")
+  pen.fill_style = syrup
+  pen.fill_rect(low.x, low.y + drained * size.y, size.x, size.y)
+  if drained > 0.0 { return }
+  pen.fill_style = "rgb(255 255 255 / 0.8)"
+  fill_circle(pen, low.toward(high, 0.36), 0.8 + 0.5 * chance)
+}
+
+// `tip` is a place in the picture, and `gap` is how far each jaw is from it.
+pub fn draw_tongs(pen: Pen, tip: Vector, gap: F64) {
+  hinge = tip + Vector { x: 34.0, y: -66.0 }
+  for side in [-1.0, 1.0] {
+    jaw = tip + Vector { x: side * gap }
+    arm = [jaw, jaw.toward(hinge, 0.3) + Vector { x: side * 3.5 }, hinge]
+    stroke_line(pen, arm, "#22252b", 3.6)
+    stroke_line(pen, arm, if side < 0.0 { "#dfe4ea" } else { "#9aa3ae" }, 2.2)
+  }
+
+  camera.stroke_circle(pen, hinge + Vector { x: 2.0, y: -4.0 }, 4.2, "#dca63c", 1.8)
+}
+
+// Names the opening that the pointer is over, which it sees as `aim` on the oil below.
+pub fn draw_measure(pen: Pen, sweet: Sweet, aim: Vector) {
+  pointer = seen_at(aim)
+  place = camera.place_seen_at(pointer, held_at)
+  opening = sweet.openings.first_where(opening => opening.contains(place)) else return
+  size = (F64(opening.area) / 100.0).to_fixed(2)
+  verdict = match opening.kind() {
+    :pinhole => "too small"
+    :pocket => "holds syrup"
+    :window => "too wide"
+  }
+
+  draw_label(pen, "{size} cm², {verdict}", pointer + Vector { y: 22.0 }, "white")
+}

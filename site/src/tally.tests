@@ -1,0 +1,71 @@
+import test_tabs { BrowserTab, css, wait }
+import ./hands { advice, color_at, lift_from, look_at, open_game, point, pour, tap_oil, text_of }
+import ./picture/lifting { held_at }
+
+with test_tabs
+
+// Two rails 20 mm apart, with rungs that leave one opening of 4 cm² and one of 10 cm².
+fn pipe_ladder(tab: BrowserTab) {
+  tab.type("Height", "10")
+  for y in [-10, 10] { pour(tab, [(-100, y), (80, y)], 360) }
+  for x in [-20, 0, 50] { pour(tab, [(x, -90), (x, 60)], 375) }
+}
+
+test "a lifted ladder holds syrup in its small opening, and a late strand stays behind" {
+  set_time_limit(2m)
+  tab = open_game()
+  pipe_ladder(tab)
+  wait(5s)
+  pour(tab, [(25, -90), (25, 120)], 350)
+  lift_from(tab, (-40, 10))
+  expect text_of(tab, ".tally h2") == "2 closed openings"
+  expect text_of(tab, ".tally b") == "0 | 1 | 1"
+  expect text_of(tab, ".tally small") == "under 0.5 cm² | 1.6 ml in all | over 6.0 cm²"
+
+  // Each stroke loses about 47 mm before its thread lands, which leaves 575 mm lifted and 163 not.
+  expect advice(tab) == "78% of the batter came out, and 1 loose piece stayed in the oil."
+  expect color_at(tab, (-10, 0), above: held_at).r > 200
+    and color_at(tab, (12, 0), above: held_at).r < 80
+  expect look_at(tab, (-50, -10), above: held_at) == :set_batter and look_at(tab, (-50, 10)) == :oil
+  expect 100 < color_at(tab, (25, 80)).r < 160
+}
+
+test "a strand that crosses in time comes out with the rest" {
+  set_time_limit(2m)
+  tab = open_game()
+  pour(tab, [(-120, 0), (120, 0)], 400)
+  wait(3s)
+  pour(tab, [(30, -120), (30, 120)], 400)
+  lift_from(tab, (80, 0))
+  expect advice(tab) == "It all came out in one piece."
+  expect text_of(tab, ".tally h2") == "0 closed openings"
+}
+
+test "the tongs lift nothing from open oil, and can be put down again" {
+  set_time_limit(2m)
+  tab = open_game()
+  tab.press("l")
+  expect tab.is_disabled("Lift it out") and advice(tab) == "Press and hold over the oil to pour."
+  pour(tab, [(-120, 0), (120, 0)], 400)
+  tab.click("Lift it out")
+  pour(tab, [(0, 60), (60, 60)], 200)
+  expect advice(tab).starts_with("Choose a spot") and text_of(tab, "#batter-figure") == "19.4 s"
+  tab.click("Keep piping")
+  pour(tab, [(0, 60), (60, 60)], 200)
+  expect text_of(tab, "#batter-figure") == "19.1 s"
+}
+
+test "running out of batter brings the tongs, but that same press doesn't lift" {
+  set_time_limit(2m)
+  tab = open_game()
+  tab.type("Height", "10")
+  point(tab, (0, 0))
+  tab.pointer_down()
+  wait(21s)
+  tab.pointer_up()
+  expect advice(tab).starts_with("Choose a spot") and tab.is_disabled("Keep piping")
+  tap_oil(tab, (0, 0))
+  expect advice(tab) == "It all came out in one piece."
+  tab.press("r")
+  expect tab.count(css(".tally")) == 0 and text_of(tab, "#batter-figure") == "20.0 s"
+}
