@@ -37,6 +37,9 @@ pub proof fn each_opening_is_tallied_once(sweet: Sweet) {
   claim sweet.count(:pinhole) + sweet.count(:pocket) + sweet.count(:window) == sweet.openings.size
 }
 
+// In square millimeters.
+pub fn Sweet.widest_opening(self) -> Int { @openings.map(opening => opening.area).max() else 0 }
+
 // In cubic millimeters, of which a thousand make a milliliter.
 pub fn Sweet.syrup(self) -> Int {
   @openings.filter(opening => opening.kind() == :pocket).sum(opening => opening.area) * syrup_depth

@@ -1,13 +1,4 @@
-import ./helpers { at, pipe }
-
-// A ladder of 500 mm with openings of 40, 200, 400 and 800 square millimeters, and a stray 125 mm.
-fn ladder_and_stray() -> Pan {
-  var pan = Pan()
-  for y in [0, 20] { pipe(edit pan, [(-10, y), (90, y)]) }
-  for x in [0, 2, 12, 32, 72] { pipe(edit pan, [(x, -20), (x, 40)]) }
-  pipe(edit pan, [(-10, 80), (115, 80)])
-  pan
-}
+import ./helpers { at, ladder_and_stray }
 
 test "a sweet's figures are those of the piece that was lifted" {
   sweet = lift(ladder_and_stray(), at(50, 3)) else panic("the ladder is there")

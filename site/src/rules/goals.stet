@@ -1,0 +1,47 @@
+// What a customer asks of a sweet, and the stars that it earns.
+import ./pattern { Pattern, Stroke }
+import ./sweet { Sweet }
+
+// How much of its pattern a sweet has to cover, in percent.
+pub const passing_cover = 70
+
+pub type Stars = Int where 0 <= it <= 3
+
+// `syrup` is in milliliters, and `window` in square centimeters.
+pub type Goal =
+  | one_piece
+  | no_openings
+  | no_windows
+  | openings(Int)
+  | pockets(Int)
+  | syrup(Int)
+  | window(Int)
+
+pub fn Goal.is_met_by(self, sweet: Sweet) -> Bool {
+  match self {
+    :one_piece => sweet.left_behind.is_empty()
+    :no_openings => sweet.openings.is_empty()
+    :no_windows => sweet.count(:window) == 0
+    :openings(least) => sweet.openings.size >= least
+    :pockets(least) => sweet.count(:pocket) >= least
+    :syrup(least) => sweet.syrup() >= least * 1000
+    :window(least) => sweet.widest_opening() >= least * 100
+  }
+}
+
+// Only what was lifted counts.
+pub fn percent_followed(strokes: [Stroke], sweet: Sweet) -> Int {
+  var pattern = Pattern(strokes)
+  pattern.cover(sweet.stretches)
+  pattern.percent_covered()
+}
+
+// The pattern earns the first star, and then each goal earns another. Without that first star, a
+// single drip would do well as one piece with no openings.
+pub fn stars_for(followed: Int, goals: [Goal; 2], sweet: Sweet) -> Stars {
+  claim (result == 0) == (followed < 70)
+  claim (result == 3)
+    == (followed >= 70 and goals[0].is_met_by(sweet) and goals[1].is_met_by(sweet))
+
+  if followed < passing_cover { 0 } else { 1 + goals.count(goal => goal.is_met_by(sweet)) }
+}
