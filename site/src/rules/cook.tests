@@ -1,0 +1,33 @@
+import ./goals { percent_followed, stars_for }
+import ./orders { Order, goals_of }
+import ./sweet { Sweet, lift }
+
+fn cooked(strokes: [Stroke], seconds: Size) -> Sweet {
+  var stove = Stove { batter_left: seconds * 1000 }, cook = Cook(strokes, Spout {})
+  while not cook.is_finished() { cook.work(edit stove) }
+  expect stove.snaps.is_empty()
+  spot = spot_to_lift(stove) else panic("the cook piped nothing")
+  lift(stove.pan, spot) else panic("the cook missed")
+}
+
+fn stars(order: Order, strokes: [Stroke]) -> Int {
+  sweet = cooked(strokes, order.batter)
+  goals = goals_of(order) else panic("that order has no goals")
+  stars_for(percent_followed(order.strokes(), sweet), goals, sweet)
+}
+
+test "every order can be made for three stars with its own batter" {
+  order = Order.all[each(0..9)]
+  expect stars(order, order.strokes()) == 3
+}
+
+test "an order that's piped at the wrong speed earns nothing" {
+  order = each(Order.first_coils, Order.sugar_stick)
+  expect stars(order, order.strokes().map(stroke => Stroke { ..stroke, fall: :waves })) == 0
+}
+
+test "the extra syrup needs the spout raised, but not all the way" {
+  height = each(40.0, 100.0)
+  order = Order.syrup_lover
+  expect stars(order, order.strokes().map(stroke => Stroke { ..stroke, height })) < 3
+}
