@@ -27,6 +27,50 @@ main {
 
 header {
   grid-area: header;
+  display: flex;
+  gap: 0.25rem 1.5rem;
+  align-items: center;
+  justify-content: space-between;
+  padding-top: 0.6rem;
+}
+
+h1 {
+  margin: 0;
+  color: #ffb347;
+  font-size: 1.9rem;
+  font-style: italic;
+  white-space: nowrap;
+}
+
+[role="tablist"] {
+  gap: 0.3rem;
+  min-width: 0;
+  margin: 0;
+  padding: 0.2rem;
+  border: none;
+  box-shadow: none;
+}
+
+[role="tab"] {
+  height: auto;
+  padding: 0.2rem 0.35rem;
+  border: 1px solid transparent;
+  border-radius: 0.6rem;
+  background: rgb(255 255 255 / 0.05);
+  box-shadow: none;
+}
+
+[role="tab"]:hover { background: rgb(255 255 255 / 0.11); }
+
+[role="tab"][aria-selected="true"] {
+  border-color: #ffb347;
+  background: #4b2707;
+}
+
+.ticket {
+  grid-area: ticket;
+  align-self: end;
+  padding: 0.75rem 0 0;
 }
 
 .stage {

@@ -1,10 +1,14 @@
 // Coils of Jalebi, a game of piping batter into hot oil.
+import widgets/tabs
+import widgets/tooltips
 import ./controls { Advice, Buttons }
 import ./game
 import ./gauges { Gauges }
 import ./keys
+import ./menu { Menu }
 import ./stage { Stage }
 import ./tally { Tally }
+import ./ticket { Ticket }
 
 view Page() {
   <main
@@ -15,12 +19,17 @@ view Page() {
     }
     on.keyup={keys.release(event)}
   >
-    <header><h1>"Coils of Jalebi"</h1></header>
+    <header>
+      <h1>"Coils of Jalebi"</h1>
+      <Menu/>
+    </header>
+    <tabs.Panel id="orders" class="ticket"><Ticket/></tabs.Panel>
     <div class="stage"><Stage/></div>
     <Advice/>
     <div class="panel">
       if game.phase is :lifted(sweet) { <Tally sweet={sweet}/> } else { <Gauges/> }
       <Buttons/>
     </div>
+    <tooltips.Tooltips/>
   </main>
 }

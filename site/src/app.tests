@@ -1,11 +1,11 @@
 import test_tabs { css, wait }
-import ./hands { glide, look_at, open_game, point, pour, text_of }
+import ./hands { glide, look_at, open_free_pan, point, pour, text_of }
 
 with test_tabs
 
 test "batter lands under the pointer, and changes color when it sets" {
   set_time_limit(2m)
-  tab = open_game()
+  tab = open_free_pan()
   pour(tab, [(-120, 40), (120, 40)], 300)
   point(tab, (0, -100))
   wait(4s)
@@ -19,7 +19,7 @@ test "batter lands under the pointer, and changes color when it sets" {
 
 test "batter is only used while the pointer is pressed" {
   set_time_limit(2m)
-  tab = open_game()
+  tab = open_free_pan()
   glide(tab, (-50, 0), (50, 0), 100)
   expect text_of(tab, "#batter-figure") == "20.0 s"
   pour(tab, [(-50, 0), (50, 0)], 50)
@@ -29,7 +29,7 @@ test "batter is only used while the pointer is pressed" {
 
 test "the gauge names what the speed will do" {
   set_time_limit(2m)
-  tab = open_game()
+  tab = open_free_pan()
   for (speed, label) in [(50, "Loops"), (120, "Waves"), (280, "Line"), (700, "Snaps")] {
     point(tab, (-140, 0))
     wait(1s)
@@ -40,7 +40,7 @@ test "the gauge names what the speed will do" {
 
 test "keys and the slider set the height, within its limits" {
   set_time_limit(2m)
-  tab = open_game()
+  tab = open_free_pan()
   tab.press("w")
   expect text_of(tab, "#height-figure") == "4.2 cm"
   tab.key_down("up")

@@ -7,11 +7,13 @@ table Command | label: Str    | keys: shortcuts.Keys {
   take_tongs  | "Lift it out" | "l"
   keep_piping | "Keep piping" | "escape"
   start_over  | "Fresh pan"   | "r"
+  next_order  | "Next order"  | "n"
 }
 
 live offered: List<Command> = match game.phase {
   :piping => [:take_tongs, :start_over]
   :choosing(_) => [:keep_piping, :start_over]
+  :lifted(_) if game.stars > 0 => [:next_order, :start_over]
   :lifted(_) => [:start_over]
 }
 
@@ -30,6 +32,7 @@ fn run(command: Command) {
     :take_tongs => game.take_tongs()
     :keep_piping => game.keep_piping()
     :start_over => game.start_over()
+    :next_order => if game.order.next() is some(next) { game.take_order(next) }
   }
 }
 

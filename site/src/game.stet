@@ -1,11 +1,12 @@
 // The state of play, and all that the player can do to it.
+import ./rules/goals { stars_for }
+import ./rules/orders { Order, goals_of }
 import ./rules/pan { Stretch }
+import ./rules/pattern { Pattern }
 import ./rules/piece { Piece, stretch_at }
 import ./rules/stove { Hand, Stove, tick }
 import ./rules/sweet { Sweet, lift }
 import ./rules/vector { Vector }
-
-pub const full_cone = 20_000
 
 // How fast a held key moves the spout up or down, in millimeters a second.
 const climb_speed = 70.0
@@ -16,8 +17,13 @@ const longest_frame = 100.0
 // While choosing, `chosen` is the batter that the tongs would lift from where they are.
 pub type Phase = piping | choosing(chosen: List<Stretch>) | lifted(sweet: Sweet)
 
+pub var order = Order.first_coils
 pub var phase = Phase.piping
-pub var stove = Stove { batter_left: full_cone }
+pub var stove = Stove { batter_left: @order.batter * 1000 }
+
+// What all of the batter in the pan covers, whether or not it would come out together.
+pub var pattern = Pattern(@order.strokes())
+
 pub var hand = Hand {}
 pub var seconds_lifted = 0.0
 
@@ -26,6 +32,17 @@ pub var seconds_lifted = 0.0
 var is_gripping = false
 
 pub live can_lift = not @stove.pan.stretches.is_empty()
+
+pub live percent_followed = match @phase {
+  :lifted(sweet) => goals.percent_followed(@order.strokes(), sweet)
+  else => @pattern.percent_covered()
+}
+
+pub live stars = if @phase is :lifted(sweet) and goals_of(@order) is some(asked) {
+  stars_for(@percent_followed, asked, sweet)
+} else {
+  0
+}
 
 // Where the hand was at the last frame.
 var last_aim = Vector {}
@@ -40,11 +57,14 @@ pub fn advance(milliseconds: F64, climb: F64) {
   ticks = ((@spare_time + elapsed) / F64(tick)).floor().to_int_clamped()
   @spare_time += elapsed - F64(ticks * tick)
 
+  laid = @stove.pan.stretches.size
+
   // The hand is taken to have moved steadily since the last frame.
   for i in 1..=ticks {
     @stove.advance(Hand { ..@hand, aim: @last_aim.toward(@hand.aim, F64(i) / F64(ticks)) })
   }
 
+  if @stove.pan.stretches.size > laid { @pattern.cover(@stove.pan.stretches[laid..]) }
   if ticks > 0 { @last_aim = @hand.aim }
   if @stove.batter_left == 0 { take_tongs() }
   if @phase is :lifted(_) {
@@ -105,6 +125,13 @@ pub fn keep_piping() {
 // The spout stays where it is, and as high.
 pub fn start_over() {
   let_go()
-  @stove = Stove { spout: @stove.spout, batter_left: full_cone }
+  @stove = Stove { spout: @stove.spout, batter_left: @order.batter * 1000 }
+  @pattern = Pattern(@order.strokes())
   @phase = :piping
+}
+
+pub fn take_order(next: Order) {
+  if next == @order { return }
+  @order = next
+  start_over()
 }

@@ -32,7 +32,11 @@ pub view Gauges() {
     </div>
     <div class="gauge">
       <label for="batter">"Batter"</label>
-      <progress id="batter" max={game.full_cone} value={game.stove.batter_left}></progress>
+      <progress
+        id="batter"
+        max={game.order.batter * 1000}
+        value={game.stove.batter_left}
+      ></progress>
       <span id="batter-figure">"{@seconds_left.to_fixed(1)} s"</span>
     </div>
   </section>

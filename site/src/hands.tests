@@ -1,5 +1,5 @@
 // What a player's hands do, for the page's tests. Places are in millimeters from the pan's middle.
-import test_tabs { BrowserTab, TestColor, css, open_tab, wait }
+import test_tabs { BrowserTab, TestColor, css, open_tab, role, wait }
 import ./picture/camera
 import ./rules/vector { Vector }
 
@@ -11,6 +11,14 @@ pub fn open_game() -> BrowserTab {
   tab.set_frame_rate(frames_a_second)
   tab
 }
+
+pub fn open_order(title: Str) -> BrowserTab {
+  tab = open_game()
+  tab.click(role(:tab, title))
+  tab
+}
+
+pub fn open_free_pan() -> BrowserTab { open_order("Your own pan") }
 
 pub fn pixel_of(tab: BrowserTab, place: (Int, Int), above: F64 = 0.0) -> Vector {
   seen = camera.seen_at(Vector { x: F64(place.0), y: F64(place.1) }, above)

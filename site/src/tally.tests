@@ -1,5 +1,7 @@
 import test_tabs { BrowserTab, css, wait }
-import ./hands { advice, color_at, lift_from, look_at, open_game, point, pour, tap_oil, text_of }
+import ./hands {
+  advice, color_at, lift_from, look_at, open_free_pan, point, pour, tap_oil, text_of,
+}
 import ./picture/lifting { held_at }
 
 with test_tabs
@@ -13,7 +15,7 @@ fn pipe_ladder(tab: BrowserTab) {
 
 test "a lifted ladder holds syrup in its small opening, and a late strand stays behind" {
   set_time_limit(2m)
-  tab = open_game()
+  tab = open_free_pan()
   pipe_ladder(tab)
   wait(5s)
   pour(tab, [(25, -90), (25, 120)], 350)
@@ -32,7 +34,7 @@ test "a lifted ladder holds syrup in its small opening, and a late strand stays 
 
 test "a strand that crosses in time comes out with the rest" {
   set_time_limit(2m)
-  tab = open_game()
+  tab = open_free_pan()
   pour(tab, [(-120, 0), (120, 0)], 400)
   wait(3s)
   pour(tab, [(30, -120), (30, 120)], 400)
@@ -43,7 +45,7 @@ test "a strand that crosses in time comes out with the rest" {
 
 test "the tongs lift nothing from open oil, and can be put down again" {
   set_time_limit(2m)
-  tab = open_game()
+  tab = open_free_pan()
   tab.press("l")
   expect tab.is_disabled("Lift it out") and advice(tab) == "Press and hold over the oil to pour."
   pour(tab, [(-120, 0), (120, 0)], 400)
@@ -57,7 +59,7 @@ test "the tongs lift nothing from open oil, and can be put down again" {
 
 test "running out of batter brings the tongs, but that same press doesn't lift" {
   set_time_limit(2m)
-  tab = open_game()
+  tab = open_free_pan()
   tab.type("Height", "10")
   point(tab, (0, 0))
   tab.pointer_down()

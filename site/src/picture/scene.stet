@@ -6,6 +6,7 @@ import ../rules/vector { Vector }
 import ./batter { draw_fizz, draw_joints, draw_silhouette, draw_strands }
 import ./camera { Pen, on_oil, seen_at }
 import ./cone { draw_cone, draw_snaps }
+import ./guide { draw_captions, draw_guide }
 import ./kadai { draw_kadai, draw_simmer }
 import ./lifting { draw_lift, draw_measure, draw_tongs }
 
@@ -31,7 +32,10 @@ pub fn draw(pen: Pen) {
   on_oil(pen, () => draw_simmer(pen, F64(stove.pan.now) / 1000.0))
   match game.phase {
     :piping => {
+      strokes = game.order.strokes()
+      draw_guide(pen, strokes, game.pattern)
       on_oil(pen, () => draw_frying(pen, stove.pan, []))
+      if stove.flow is :stopped { draw_captions(pen, strokes) }
       draw_cone(pen, stove)
       draw_snaps(pen, stove)
     }

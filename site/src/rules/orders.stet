@@ -39,13 +39,20 @@ pub fn Order.strokes(self) -> List<Stroke> {
     :syrup_lover => [loops(spiral(85.0, 85.0, -0.02, 0.52).reversed(), 60.0)]
     :classic => [line(spiral(12.0, 88.0, 0.0, 2.6)), line(through([(-120, -28), (105, 24)]))]
     :jaali => [line(through(switchback)), line(through(switchback.map(((x, y)) => (y, x))))]
-    :kite => [line(through(kite_frame)), waves(through(kite_tail), 20.0), loops(through(kite_curls), 30.0)]
+    :kite => [
+      line(through(kite_frame)),
+      waves(through(kite_tail), 20.0),
+      loops(through(kite_curls), 30.0),
+    ]
     :imarti => [line(crossed_ring(66.0)), loops(spiral(76.0, 76.0, -0.22, 0.76), 50.0)]
     :free_pan => []
   }
 }
 
-const river_bed: List<(Int, Int)> = [(-125, 30), (-70, -20), (-20, -25), (25, 20), (70, 25), (125, -25)]
+const river_bed: List<(Int, Int)> = [
+  (-125, 30), (-70, -20), (-20, -25), (25, 20), (70, 25), (125, -25),
+]
+
 const switchback: List<(Int, Int)> = [(-85, -21), (55, -21), (55, 0), (-55, 0), (-55, 21), (75, 21)]
 const kite_frame: List<(Int, Int)> = [(-40, 12), (80, -8), (90, -98), (0, -88), (-18, 35)]
 const kite_tail: List<(Int, Int)> = [(40, -48), (-20, 12), (-55, 75)]

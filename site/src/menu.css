@@ -1,0 +1,19 @@
+.order {
+  display: grid;
+  justify-items: center;
+  color: #ffc766;
+}
+
+.order > :global(svg) {
+  width: 2.6rem;
+  height: 2.4rem;
+}
+
+.order > :global(svg:not(:has(polyline))) { padding: 0.45rem; }
+
+polyline {
+  fill: none;
+  stroke-width: 10;
+  stroke-linecap: round;
+  stroke-linejoin: round;
+}

@@ -1,0 +1,56 @@
+// The row of orders, each with a sketch of its pattern.
+import icons { Icon }
+import math { pi }
+import widgets/tabs
+import ./game
+import ./pace { pace_for }
+import ./rules/orders { Order }
+import ./rules/pattern { Stroke }
+import ./rules/vector { Vector }
+
+pub view Menu() {
+  <tabs.Tabs
+    id="orders"
+    aria-label="Orders"
+    items={Order.all}
+    selected={game.order}
+    on.select={game.take_order(value)}
+  >
+    view label(order) { <Card order={order}/> }
+  </tabs.Tabs>
+}
+
+view Card(order: Order) {
+  <span class="order" data-tip={order.title}>
+    <span class="sr-only">{order.title}</span>
+    if order == :free_pan {
+      <Icon name={icons.sparkles}/>
+    } else {
+      <svg viewBox="-135 -125 270 250" aria-hidden="true">
+        for i, stroke in order.strokes() key i {
+          <polyline points={sketch(stroke)} stroke={pace_for(stroke.fall).color}/>
+        }
+      </svg>
+    }
+  </span>
+}
+
+// Loops and waves are drawn larger than life, so that they show in a small picture.
+fn sketch(stroke: Stroke) -> Text {
+  places = stroke.places(3.0)
+  var points = List<Text>()
+  for i in 1..places.size {
+    heading = (places[i] - places[i - 1]).angle()
+    phase = 0.4 * F64(i)
+    swing = match stroke.fall {
+      :loops => Vector.polar(22.0, heading + phase)
+      :waves => Vector.polar(15.0 * phase.sin(), heading + pi / 2.0)
+      :line => Vector {}
+    }
+
+    point = places[i] + swing
+    points.push("{point.x.round()},{point.y.round()}")
+  }
+
+  points.join(" ")
+}

@@ -1,0 +1,88 @@
+// The slip of paper with the order on it, and how the sweet has measured up.
+import icons { Icon }
+import ./game
+import ./rules/goals { Goal, passing_cover }
+import ./rules/orders { goals_of, request }
+import ./rules/sweet { Sweet }
+import ./tally { milliliters }
+
+pub view Ticket() {
+  <article>
+    <small>
+      if game.order == :free_pan { "No order" } else { "Order {Int(game.order) + 1}" }
+    </small>
+    <h2>{game.order.title}</h2>
+    <p>{request(game.order)}</p>
+    if goals_of(game.order) is some(goals) { <Goals goals={goals}/> }
+  </article>
+}
+
+view Goals(goals: [Goal]) {
+  live is_followed = game.percent_followed >= passing_cover
+
+  <ul>
+    <Row
+      wording="Follow {passing_cover}% of the pattern"
+      figure="{game.percent_followed}%"
+      is_earned={@is_followed}
+    />
+    for i, goal in goals key i {
+      if game.phase is :lifted(sweet) {
+        <Row
+          wording={wording(goal)}
+          figure={figure(goal, sweet)}
+          is_earned={@is_followed and goal.is_met_by(sweet)}
+        />
+      } else {
+        <Row wording={wording(goal)} figure="" is_earned={false}/>
+      }
+    }
+  </ul>
+  if game.phase is :lifted(_) { <p class="verdict" role="status">{verdict(game.stars)}</p> }
+}
+
+view Row(wording: Str, figure: Str, is_earned: Bool) {
+  live has_star = is_earned and game.phase is :lifted(_)
+
+  <li class.earned={@has_star}>
+    <span
+      class="star"
+      role="img"
+      aria-label={if @has_star { "Star earned" } else { "No star yet" }}
+    >
+      <Icon name={icons.star}/>
+    </span>
+    <span>{wording}</span>
+    <b>{figure}</b>
+  </li>
+}
+
+fn wording(goal: Goal) -> Text {
+  match goal {
+    :one_piece => "Leave nothing in the oil"
+    :no_openings => "Make no closed openings"
+    :no_windows => "Make no opening too wide"
+    :openings(least) => "Close {least} openings"
+    :pockets(least) => "Fill {least} openings with syrup"
+    :syrup(least) => "Hold {least} ml of syrup"
+    :window(least) => "Close an opening of {least} cm²"
+  }
+}
+
+fn figure(goal: Goal, sweet: Sweet) -> Text {
+  match goal {
+    :one_piece => "{sweet.pieces_left} left"
+    :no_openings | :openings(_) => "{sweet.openings.size}"
+    :no_windows => "{sweet.count(:window)}"
+    :pockets(_) => "{sweet.count(:pocket)}"
+    :syrup(_) => milliliters(sweet.syrup())
+    :window(_) => "{sweet.widest_opening() / 100} cm²"
+  }
+}
+
+table verdict(stars: Int) -> Str {
+  3    => "Wah! Just what I wanted."
+  2    => "Very nearly perfect."
+  1    => "That's the shape, at least."
+  else => "No stars until it follows the pattern. Cover the dots, at the speed that their color shows."
+}

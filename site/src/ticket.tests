@@ -1,0 +1,53 @@
+import test_tabs { css, role, wait }
+import ./hands { color_at, lift_from, open_order, pour, text_of }
+
+with test_tabs
+
+test "a good stick earns three stars, and leads to the next order" {
+  set_time_limit(2m)
+  tab = open_order("Sugar stick")
+  expect text_of(tab, "article h2") == "Sugar stick" and text_of(tab, "#batter-figure") == "4.0 s"
+  pour(tab, [(-150, 75), (130, -65)], 300)
+  expect text_of(tab, "article b") == "100% |  | " and tab.count(css(".earned")) == 0
+  lift_from(tab, (0, 0))
+  expect text_of(tab, "article b") == "100% | 0 | 0 left" and tab.count(css(".earned")) == 3
+  expect text_of(tab, ".verdict") == "Wah! Just what I wanted."
+  tab.click("Next order")
+  expect text_of(tab, "article h2") == "River ribbon" and text_of(tab, "article b") == "0% |  | "
+}
+
+test "a stray piece costs a star, and lifting the stray earns none" {
+  set_time_limit(2m)
+  tab = open_order("Sugar stick")
+  for (spot, figures, stars) in [
+    ((0, 0), "100% | 0 | 1 left", 2), ((20, 90), "0% | 0 | 1 left", 0),
+  ] {
+    pour(tab, [(-150, 75), (130, -65)], 400)
+    pour(tab, [(-80, 90), (80, 90)], 400)
+    lift_from(tab, spot)
+    expect text_of(tab, "article b") == figures and tab.count(css(".earned")) == stars
+    expect tab.is_visible("Next order") == (stars > 0)
+    tab.click("Fresh pan")
+  }
+}
+
+test "a row that's piped too fast to coil doesn't follow the pattern" {
+  set_time_limit(2m)
+  tab = open_order("First coils")
+  pour(tab, [(-130, 0), (130, 0)], 300)
+  expect text_of(tab, "article b") == "0% |  | "
+}
+
+test "choosing the same order keeps the pan, and another order clears it" {
+  set_time_limit(2m)
+  tab = open_order("Bangle")
+  pour(tab, [(-60, 0), (60, 0)], 400)
+  tab.click(role(:tab, "Bangle"))
+  expect text_of(tab, "#batter-figure") == "6.7 s"
+  tab.click(role(:tab, "First coils"))
+  wait(200ms)
+  expect text_of(tab, "#batter-figure") == "12.0 s" and tab.is_disabled("Lift it out")
+
+  // The pattern's pink dots are 10 mm apart along the middle.
+  expect color_at(tab, (-50, 0)).b > 150 and color_at(tab, (-45, 0)).b < 80
+}
