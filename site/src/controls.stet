@@ -8,13 +8,18 @@ table Command | label: Str    | keys: shortcuts.Keys {
   keep_piping | "Keep piping" | "escape"
   start_over  | "Fresh pan"   | "r"
   next_order  | "Next order"  | "n"
+  watch_cook  | "Show me"     | "m"
+  take_over   | "My turn"     | "r"
 }
 
 live offered: List<Command> = match game.phase {
-  :piping => [:take_tongs, :start_over]
+  _ if game.is_watching => [:take_over]
+  :piping if game.order == :free_pan => [:take_tongs, :start_over]
+  :piping => [:take_tongs, :start_over, :watch_cook]
   :choosing(_) => [:keep_piping, :start_over]
   :lifted(_) if game.stars > 0 => [:next_order, :start_over]
-  :lifted(_) => [:start_over]
+  :lifted(_) if game.order == :free_pan => [:start_over]
+  :lifted(_) => [:start_over, :watch_cook]
 }
 
 var listener = shortcuts.Listener()
@@ -31,7 +36,8 @@ fn run(command: Command) {
   match command {
     :take_tongs => game.take_tongs()
     :keep_piping => game.keep_piping()
-    :start_over => game.start_over()
+    :start_over | :take_over => game.start_over()
+    :watch_cook => game.watch_cook()
     :next_order => if game.order.next() is some(next) { game.take_order(next) }
   }
 }
@@ -58,6 +64,10 @@ pub view Buttons() {
 }
 
 live advice: Text = match game.phase {
+  :lifted(_) if game.is_watching =>
+    "That's how it's done. Press and hold over the oil to make your own."
+  _ if game.is_watching =>
+    "The halwai is showing you how. Press and hold over the oil to take over."
   :piping if game.stove.batter_left == 0 => "The batter has run out. Take a fresh pan."
   :piping if game.can_lift => "Pale batter joins whatever crosses it. Orange batter has set."
   :piping => "Press and hold over the oil to pour."

@@ -1,4 +1,5 @@
 // The state of play, and all that the player can do to it.
+import ./rules/cook { Cook, spot_to_lift }
 import ./rules/goals { stars_for }
 import ./rules/orders { Order, goals_of }
 import ./rules/pan { Stretch }
@@ -26,6 +27,11 @@ pub var pattern = Pattern(@order.strokes())
 
 pub var hand = Hand {}
 pub var seconds_lifted = 0.0
+
+// The page opens with the cook making the first order.
+var cook: Cook? = Cook(@order.strokes(), @stove.spout)
+
+pub live is_watching = @cook is not none
 
 // Whether the tongs will close when the pointer is released. A press that began as a pour can't
 // lift anything, even if the batter runs out before it ends.
@@ -56,23 +62,39 @@ pub fn advance(milliseconds: F64, climb: F64) {
   set_height(@stove.spout.height + climb * climb_speed * elapsed / 1000.0)
   ticks = ((@spare_time + elapsed) / F64(tick)).floor().to_int_clamped()
   @spare_time += elapsed - F64(ticks * tick)
-
   laid = @stove.pan.stretches.size
-
-  // The hand is taken to have moved steadily since the last frame.
-  for i in 1..=ticks {
-    @stove.advance(Hand { ..@hand, aim: @last_aim.toward(@hand.aim, F64(i) / F64(ticks)) })
-  }
-
+  if @is_watching { let_cook_work(ticks) } else { follow_hand(ticks) }
   if @stove.pan.stretches.size > laid { @pattern.cover(@stove.pan.stretches[laid..]) }
-  if ticks > 0 { @last_aim = @hand.aim }
-  if @stove.batter_left == 0 { take_tongs() }
   if @phase is :lifted(_) {
     @seconds_lifted += elapsed / 1000.0
 
     // Whatever is still pale finishes frying on its way up.
     if @seconds_lifted < 1.0 { @stove.pan.fry(10 * ticks * tick) }
   }
+}
+
+// The hand is taken to have moved steadily since the last frame.
+fn follow_hand(ticks: Int) {
+  for i in 1..=ticks {
+    @stove.advance(Hand { ..@hand, aim: @last_aim.toward(@hand.aim, F64(i) / F64(ticks)) })
+  }
+
+  if ticks > 0 { @last_aim = @hand.aim }
+  if @stove.batter_left == 0 { take_tongs() }
+}
+
+fn let_cook_work(ticks: Int) {
+  edit halwai = @cook else return
+  for _ in 0..ticks { halwai.work(edit @stove) }
+  if halwai.is_finished() and @phase is :piping and spot_to_lift(@stove) is some(spot) {
+    lift_at(spot)
+  }
+}
+
+fn lift_at(spot: Vector) {
+  sweet = lift(@stove.pan, spot) else return
+  @phase = :lifted(sweet)
+  @seconds_lifted = 0.0
 }
 
 pub fn set_height(height: F64) { @stove.spout.set_height(height) }
@@ -88,6 +110,7 @@ fn batter_at(place: Vector) -> List<Stretch> {
 }
 
 pub fn press(place: Vector) {
+  if @is_watching { start_over() }
   point_at(place)
   @last_aim = place
   @hand.is_pouring = @phase is :piping
@@ -95,11 +118,7 @@ pub fn press(place: Vector) {
 }
 
 pub fn release(place: Vector) {
-  if @is_gripping and lift(@stove.pan, place) is some(sweet) {
-    @phase = :lifted(sweet)
-    @seconds_lifted = 0.0
-  }
-
+  if @is_gripping { lift_at(place) }
   let_go()
 }
 
@@ -128,6 +147,12 @@ pub fn start_over() {
   @stove = Stove { spout: @stove.spout, batter_left: @order.batter * 1000 }
   @pattern = Pattern(@order.strokes())
   @phase = :piping
+  @cook = none
+}
+
+pub fn watch_cook() {
+  start_over()
+  @cook = Cook(@order.strokes(), @stove.spout)
 }
 
 pub fn take_order(next: Order) {

@@ -38,7 +38,9 @@ view Goals(goals: [Goal]) {
       }
     }
   </ul>
-  if game.phase is :lifted(_) { <p class="verdict" role="status">{verdict(game.stars)}</p> }
+  if game.phase is :lifted(_) and not game.is_watching {
+    <p class="verdict" role="status">{verdict(game.stars)}</p>
+  }
 }
 
 view Row(wording: Str, figure: Str, is_earned: Bool) {

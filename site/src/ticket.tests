@@ -34,6 +34,7 @@ test "a stray piece costs a star, and lifting the stray earns none" {
 test "a row that's piped too fast to coil doesn't follow the pattern" {
   set_time_limit(2m)
   tab = open_order("First coils")
+  tab.click("My turn")
   pour(tab, [(-130, 0), (130, 0)], 300)
   expect text_of(tab, "article b") == "0% |  | "
 }

@@ -76,7 +76,7 @@ pub fn stroke(pen: Pen, color: Str, thickness: F64) {
 }
 
 pub fn draw_label(pen: Pen, text: Str, center: Vector, color: Str) {
-  pen.font = "700 9px system-ui, sans-serif"
+  pen.font = "700 8px system-ui, sans-serif"
   pen.text_align = :center
   pen.stroke_style = "rgb(25 12 4 / 0.8)"
   pen.line_width = 2.4

@@ -6,8 +6,9 @@ import ./spout { Spout }
 import ./stove { Hand, Stove, tick }
 import ./vector { Vector }
 
-// How long he takes to reach the start of a stroke, in ticks.
+// How long he takes to reach the start of a stroke, and rests at the end, in ticks.
 const reaching_time = 80
+const resting_time = 200
 
 // How fast he moves for each fall, as a share of the speed that the thread falls at.
 table pace_for(fall: Fall) -> F64 {
@@ -27,6 +28,8 @@ pub fn Cook.new(strokes: [Stroke], spout: Spout) -> Cook {
     poses.extend(reach_for(stroke, poses[poses.size - 1]) + follow(stroke))
   }
 
+  last = poses[poses.size - 1]
+  poses.grow_by(resting_time, Pose { ..last, hand: Hand { aim: last.hand.aim } })
   Cook { poses }
 }
 

@@ -1,0 +1,36 @@
+import test_tabs { css, wait }
+import ./hands { advice, open_game, open_order, pour, text_of }
+
+with test_tabs
+
+test "the page opens with the cook at work, and a press takes over with a fresh pan" {
+  set_time_limit(2m)
+  tab = open_game()
+  wait(3s)
+  expect advice(tab).starts_with("The halwai is showing you")
+    and text_of(tab, "#batter-figure") != "12.0 s"
+  pour(tab, [(-60, 80), (60, 80)], 240)
+  expect text_of(tab, "#batter-figure") == "11.5 s" and text_of(tab, "article b") == "0% |  | "
+  wait(9s)
+  expect advice(tab).starts_with("Pale batter joins")
+}
+
+test "the cook shows an order through to its lift" {
+  set_time_limit(2m)
+  tab = open_order("Jaali screen")
+  tab.click("Show me")
+  wait(7s)
+  expect advice(tab).starts_with("That's how it's done") and tab.count(css(".earned")) == 3
+  expect text_of(tab, ".tally b") == "0 | 4 | 4" and not tab.is_visible("Next order")
+  tab.click("My turn")
+  expect advice(tab) == "Press and hold over the oil to pour." and tab.count(css(".earned")) == 0
+}
+
+test "a key does nothing while its button isn't offered" {
+  set_time_limit(2m)
+  tab = open_game()
+  wait(2s)
+  tab.press("l")
+  tab.press("n")
+  expect advice(tab).starts_with("The halwai") and text_of(tab, "article h2") == "First coils"
+}
