@@ -1,6 +1,6 @@
 // The state of play, and all that the player can do to it.
 import ./rules/cook { Cook, spot_to_lift }
-import ./rules/goals { stars_for }
+import ./rules/goals { Stars, stars_for }
 import ./rules/orders { Order, goals_of }
 import ./rules/pan { Stretch }
 import ./rules/pattern { Pattern }
@@ -8,6 +8,7 @@ import ./rules/piece { Piece, stretch_at }
 import ./rules/stove { Hand, Stove, tick }
 import ./rules/sweet { Sweet, lift }
 import ./rules/vector { Vector }
+import ./saved
 
 // How fast a held key moves the spout up or down, in millimeters a second.
 const climb_speed = 70.0
@@ -18,7 +19,7 @@ const longest_frame = 100.0
 // While choosing, `chosen` is the batter that the tongs would lift from where they are.
 pub type Phase = piping | choosing(chosen: List<Stretch>) | lifted(sweet: Sweet)
 
-pub var order = Order.first_coils
+pub var order: Order = saved.best.next_order()
 pub var phase = Phase.piping
 pub var stove = Stove { batter_left: @order.batter * 1000 }
 
@@ -28,8 +29,8 @@ pub var pattern = Pattern(@order.strokes())
 pub var hand = Hand {}
 pub var seconds_lifted = 0.0
 
-// The page opens with the cook making the first order.
-var cook: Cook? = Cook(@order.strokes(), @stove.spout)
+// For a new player, the page opens with the cook making the first order.
+var cook: Cook? = if saved.best.total() == 0 { Cook(@order.strokes(), @stove.spout) } else { none }
 
 pub live is_watching = @cook is not none
 
@@ -44,7 +45,7 @@ pub live percent_followed = match @phase {
   else => @pattern.percent_covered()
 }
 
-pub live stars = if @phase is :lifted(sweet) and goals_of(@order) is some(asked) {
+pub live stars: Stars = if @phase is :lifted(sweet) and goals_of(@order) is some(asked) {
   stars_for(@percent_followed, asked, sweet)
 } else {
   0
@@ -95,6 +96,7 @@ fn lift_at(spot: Vector) {
   sweet = lift(@stove.pan, spot) else return
   @phase = :lifted(sweet)
   @seconds_lifted = 0.0
+  if not @is_watching { saved.record(@order, @stars, sweet.syrup()) }
 }
 
 pub fn set_height(height: F64) { @stove.spout.set_height(height) }

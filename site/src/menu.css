@@ -17,3 +17,11 @@ polyline {
   stroke-linecap: round;
   stroke-linejoin: round;
 }
+
+.stars {
+  color: rgb(255 255 255 / 0.28);
+  font-size: 0.7rem;
+  line-height: 1.1;
+}
+
+.stars b { color: #ffb347; }

@@ -7,6 +7,7 @@ import ./pace { pace_for }
 import ./rules/orders { Order }
 import ./rules/pattern { Stroke }
 import ./rules/vector { Vector }
+import ./saved
 
 pub view Menu() {
   <tabs.Tabs
@@ -21,16 +22,24 @@ pub view Menu() {
 }
 
 view Card(order: Order) {
+  live earned = saved.best.stars_for(order)
+
   <span class="order" data-tip={order.title}>
-    <span class="sr-only">{order.title}</span>
+    <span class="sr-only">
+      {order.title} if @earned > 0 { ", {@earned.with_noun("star", "stars")}" }
+    </span>
     if order == :free_pan {
       <Icon name={icons.sparkles}/>
+      <span class="stars" aria-hidden="true">"free"</span>
     } else {
       <svg viewBox="-135 -125 270 250" aria-hidden="true">
         for i, stroke in order.strokes() key i {
           <polyline points={sketch(stroke)} stroke={pace_for(stroke.fall).color}/>
         }
       </svg>
+      <span class="stars" aria-hidden="true">
+        <b>{"★".repeat(@earned)}</b>{"★".repeat(3 - @earned)}
+      </span>
     }
   </span>
 }

@@ -2,8 +2,9 @@
 import icons { Icon }
 import ./game
 import ./rules/goals { Goal, passing_cover }
-import ./rules/orders { goals_of, request }
+import ./rules/orders { Order, goals_of, request }
 import ./rules/sweet { Sweet }
+import ./saved
 import ./tally { milliliters }
 
 pub view Ticket() {
@@ -13,7 +14,22 @@ pub view Ticket() {
     </small>
     <h2>{game.order.title}</h2>
     <p>{request(game.order)}</p>
-    if goals_of(game.order) is some(goals) { <Goals goals={goals}/> }
+    if goals_of(game.order) is some(goals) {
+      <Goals goals={goals}/>
+    } else {
+      <ul>
+        <li>
+          <Icon name={icons.star}/>
+          "Stars from the orders"
+          <b>"{saved.best.total()} of {3 * (Order.all.size - 1)}"</b>
+        </li>
+        <li>
+          <Icon name={icons.droplet}/>
+          "Most syrup in one sweet"
+          <b>{milliliters(saved.best.most_syrup)}</b>
+        </li>
+      </ul>
+    }
   </article>
 }
 
