@@ -28,14 +28,15 @@ main {
 header {
   grid-area: header;
   display: flex;
-  gap: 0.25rem 1.5rem;
+  gap: 0.25rem 0.75rem;
   align-items: center;
-  justify-content: space-between;
   padding-top: 0.6rem;
 }
 
+h2 { font-family: var(--font-heading); }
+
 h1 {
-  margin: 0;
+  margin: 0 auto 0 0;
   color: #ffb347;
   font-size: 1.9rem;
   font-style: italic;
@@ -66,6 +67,8 @@ h1 {
   border-color: #ffb347;
   background: #4b2707;
 }
+
+.tools { display: flex; }
 
 .ticket {
   grid-area: ticket;
@@ -122,4 +125,50 @@ canvas {
   background: rgb(128 128 128 / 0.22);
   box-shadow: none;
   color: inherit;
+}
+
+@media (hover: none) and (pointer: coarse) {
+  .buttons kbd { display: none; }
+}
+
+/* On a phone, or in a tall window, everything is in one column. */
+@media (max-width: 40rem), (max-aspect-ratio: 9 / 10) {
+  main {
+    grid-template: "header" "ticket" "stage" "advice" "panel" 1fr / minmax(0, 1fr);
+    max-width: 44rem;
+    padding-inline: 0.75rem;
+  }
+
+  header { flex-wrap: wrap; }
+
+  h1 { font-size: 1.5rem; }
+
+  [role="tablist"] {
+    order: 1;
+    width: 100%;
+  }
+
+  .ticket { padding-top: 0.3rem; }
+
+  .stage {
+    aspect-ratio: 8 / 7;
+    margin-inline: -0.75rem;
+  }
+
+  .advice {
+    min-height: 2.6em;
+    font-size: 0.9rem;
+    line-height: 1.3;
+  }
+
+  .panel { padding-top: 0.3rem; }
+}
+
+/* On a phone that's held sideways, the pan stays in view while the rest scrolls. */
+@media (max-height: 34rem) and (min-width: 40.01rem) {
+  .stage {
+    position: sticky;
+    top: 0;
+    height: calc(100dvh - 1rem);
+  }
 }

@@ -4,6 +4,7 @@ import widgets/tooltips
 import ./controls { Advice, Buttons }
 import ./game
 import ./gauges { Gauges }
+import ./help { Help }
 import ./keys
 import ./menu { Menu }
 import ./stage { Stage }
@@ -22,6 +23,7 @@ view Page() {
     <header>
       <h1>"Coils of Jalebi"</h1>
       <Menu/>
+      <div class="tools"><Help/></div>
     </header>
     <tabs.Panel id="orders" class="ticket"><Ticket/></tabs.Panel>
     <div class="stage"><Stage/></div>

@@ -51,3 +51,13 @@ input, progress {
   box-shadow: 0 0 0 2px var(--night);
   translate: -50%;
 }
+
+.keys {
+  margin: -0.35rem 0 0 3.9rem;
+  color: var(--muted-foreground);
+  font-size: 0.8rem;
+}
+
+@media (hover: none) and (pointer: coarse) {
+  .keys { display: none; }
+}

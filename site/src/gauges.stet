@@ -30,6 +30,7 @@ pub view Gauges() {
       />
       <span id="height-figure">"{(F64(@height) / 10.0).to_fixed(1)} cm"</span>
     </div>
+    <p class="keys">"Hold " <kbd>"W"</kbd> " to raise the spout, " <kbd>"S"</kbd> " to lower it"</p>
     <div class="gauge">
       <label for="batter">"Batter"</label>
       <progress

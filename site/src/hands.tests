@@ -62,6 +62,11 @@ pub fn lift_from(tab: BrowserTab, place: (Int, Int)) {
   wait(3s)
 }
 
+pub fn touch(tab: BrowserTab, place: (Int, Int), finger: Int = 1) {
+  pixel = pixel_of(tab, place)
+  tab.finger_down(css("canvas"), pixel.x, pixel.y, finger: finger)
+}
+
 pub fn color_at(tab: BrowserTab, place: (Int, Int), above: F64 = 0.0) -> TestColor {
   pixel = pixel_of(tab, place, above)
   tab.color_at(css("canvas"), pixel.x, pixel.y)

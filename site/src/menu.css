@@ -1,4 +1,5 @@
 .order {
+  position: relative;
   display: grid;
   justify-items: center;
   color: #ffc766;

@@ -32,16 +32,20 @@ view Card(order: Order) {
       <Icon name={icons.sparkles}/>
       <span class="stars" aria-hidden="true">"free"</span>
     } else {
-      <svg viewBox="-135 -125 270 250" aria-hidden="true">
-        for i, stroke in order.strokes() key i {
-          <polyline points={sketch(stroke)} stroke={pace_for(stroke.fall).color}/>
-        }
-      </svg>
+      <Sketch strokes={order.strokes()} box="-135 -125 270 250"/>
       <span class="stars" aria-hidden="true">
         <b>{"★".repeat(@earned)}</b>{"★".repeat(3 - @earned)}
       </span>
     }
   </span>
+}
+
+pub view Sketch(strokes: [Stroke], box: Literal) {
+  <svg viewBox={box} aria-hidden="true">
+    for i, stroke in strokes key i {
+      <polyline points={sketch(stroke)} stroke={pace_for(stroke.fall).color}/>
+    }
+  </svg>
 }
 
 // Loops and waves are drawn larger than life, so that they show in a small picture.

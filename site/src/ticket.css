@@ -71,3 +71,22 @@ li {
   from { scale: 0; }
   60% { scale: 1.5; }
 }
+
+@media (max-width: 40rem), (max-aspect-ratio: 9 / 10) {
+  article { padding: 0.6rem 0.9rem 1rem; }
+
+  small { float: right; }
+
+  h2 {
+    margin: 0 0 0.1rem;
+    font-size: 1.2rem;
+  }
+
+  p { font-size: 0.95rem; }
+
+  ul {
+    gap: 0.1rem;
+    margin-top: 0.4rem;
+    padding-top: 0.4rem;
+  }
+}

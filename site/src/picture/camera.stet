@@ -76,13 +76,17 @@ pub fn stroke(pen: Pen, color: Str, thickness: F64) {
 }
 
 pub fn draw_label(pen: Pen, text: Str, center: Vector, color: Str) {
-  pen.font = "700 8px system-ui, sans-serif"
+  // However small the canvas is, its words are at least 11 pixels high.
+  size = max(7.5, 11.0 * width / F64(max(pen.canvas.client_width, 1)))
+  pen.font = "700 {size}px system-ui, sans-serif"
   pen.text_align = :center
   pen.stroke_style = "rgb(25 12 4 / 0.8)"
-  pen.line_width = 2.4
-  pen.stroke_text(text, center.x, center.y)
+  pen.line_width = 0.3 * size
+  margin = pen.measure_text(text).width / 2.0 + 2.0
+  x = min(max(center.x, margin), width - margin)
+  pen.stroke_text(text, x, center.y)
   pen.fill_style = color
-  pen.fill_text(text, center.x, center.y)
+  pen.fill_text(text, x, center.y)
 }
 
 // A number from 0 to 1 that looks random, and is the same in every frame.

@@ -1,0 +1,75 @@
+// How to play.
+import icons { Icon }
+import widgets/dialog
+import ./menu { Sketch }
+import ./rules/openings { largest_pocket, smallest_pocket }
+import ./rules/pan { Fall, soft_time }
+import ./rules/pattern { Stroke, through }
+import ./tally { area }
+
+pub view Help() {
+  var is_open = false
+
+  <button
+    class="ghost icon"
+    aria-label="How to play"
+    data-tip="How to play"
+    on.click={@is_open = true}
+  >
+    <Icon name={icons.circle_question_mark}/>
+  </button>
+  if @is_open {
+    <dialog.Dialog aria-label="How to make jalebi" on.close={@is_open = false}>
+      <Instructions/>
+      <footer><button class="primary" on.click={@is_open = false}>"To the pan"</button></footer>
+    </dialog.Dialog>
+  }
+}
+
+view Instructions() {
+  <h2>"How to make jalebi"</h2>
+  <p>
+    "Press and hold over the oil to pour. Your speed decides how the thread falls, and if you go too fast, it snaps."
+  </p>
+  <div class="falls">
+    for fall in Fall.all {
+      <figure>
+        <Sketch
+          strokes={[Stroke { path: through([(-110, 0), (110, 0)]), fall, height: 0.0 }]}
+          box="-135 -35 270 70"
+        />
+        <figcaption>{caption(fall)}</figcaption>
+      </figure>
+    }
+  </div>
+  <dl>
+    <dt>"Height"</dt>
+    <dd>
+      "Hold "
+      <kbd>"W"</kbd>
+      " or "
+      <kbd>"↑"</kbd>
+      " to raise the spout, and "
+      <kbd>"S"</kbd>
+      " or "
+      <kbd>"↓"</kbd>
+      " to lower it. A higher thread makes wider loops and waves, and snaps sooner."
+    </dd>
+    <dt>"Joining"</dt>
+    <dd>
+      "Batter is pale and soft for {soft_time / 1000} seconds. Strands join only where they cross while both are soft."
+    </dd>
+    <dt>"Lifting"</dt>
+    <dd>"The tongs take what's joined to the spot that you choose. The rest stays in the oil."</dd>
+    <dt>"Syrup"</dt>
+    <dd>
+      "Joined batter closes openings, and those from {area(smallest_pocket)} to {area(largest_pocket)} hold syrup. Point at one after the lift to see its size."
+    </dd>
+  </dl>
+}
+
+table caption(fall: Fall) -> Str {
+  :loops => "Slow: loops"
+  :waves => "Faster: waves"
+  :line  => "Fastest: a line"
+}

@@ -1,0 +1,14 @@
+import test_tabs { css, role }
+import ./hands { open_free_pan, text_of }
+
+with test_tabs
+
+test "the instructions give the rules' own figures, and close again" {
+  tab = open_free_pan()
+  tab.click("How to play")
+  expect tab.has_text(role(:dialog), "soft for 5 seconds")
+  expect tab.has_text(role(:dialog), "from 0.5 cm² to 6.0 cm² hold syrup")
+  tab.press("w")
+  tab.click("To the pan")
+  expect tab.count(role(:dialog)) == 0 and text_of(tab, "#height-figure") == "4.0 cm"
+}
