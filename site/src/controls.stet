@@ -76,9 +76,15 @@ live advice: Text = match game.phase {
 }
 
 fn how_it_held(sweet: Sweet) -> Text {
-  if sweet.pieces_left == 0 { return "It all came out in one piece." }
   left = sweet.pieces_left.with_noun("loose piece", "loose pieces")
-  "{sweet.percent_lifted()}% of the batter came out, and {left} stayed in the oil."
+  held = if sweet.pieces_left == 0 {
+    "It all came out in one piece."
+  } else {
+    "{sweet.percent_lifted()}% of the batter came out, and {left} stayed in the oil."
+  }
+
+  late = sweet.late_crossings.with_noun("crossing", "crossings")
+  if sweet.late_crossings == 0 { held } else { "{held} {late} came too late to join." }
 }
 
 pub view Advice() {

@@ -29,6 +29,9 @@ pub var pattern = Pattern(@order.strokes())
 pub var hand = Hand {}
 pub var seconds_lifted = 0.0
 
+// Whether the pointer has moved over the sweet since it was lifted, and is still there.
+pub var is_inspecting = false
+
 // For a new player, the page opens with the cook making the first order.
 var cook: Cook? = if saved.best.total() == 0 { Cook(@order.strokes(), @stove.spout) } else { none }
 
@@ -96,6 +99,7 @@ fn lift_at(spot: Vector) {
   sweet = lift(@stove.pan, spot) else return
   @phase = :lifted(sweet)
   @seconds_lifted = 0.0
+  @is_inspecting = false
   if not @is_watching { saved.record(@order, @stars, sweet.syrup()) }
 }
 
@@ -103,8 +107,11 @@ pub fn set_height(height: F64) { @stove.spout.set_height(height) }
 
 pub fn point_at(place: Vector) {
   @hand.aim = place
+  @is_inspecting = true
   if @phase is :choosing(_) { @phase = :choosing(batter_at(place)) }
 }
+
+pub fn look_away() { @is_inspecting = false }
 
 fn batter_at(place: Vector) -> List<Stretch> {
   gripped = stretch_at(@stove.pan, place) else return []

@@ -17,6 +17,7 @@ pub view Stage() {
     on.pointerdown={press(event)}
     on.pointermove={if @pressed is none or @pressed == event.id { game.point_at(place_of(event)) }}
     on.pointerup={release(event)}
+    on.pointerleave={if not event.touch { game.look_away() }}
     on.pointercancel={if @pressed == event.id { interrupt() }}
   ></canvas>
 }

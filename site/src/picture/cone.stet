@@ -2,6 +2,7 @@
 import browser
 import math { pi, tau }
 import ../pace { Pace, dial_share }
+import ../rules/pan { Pan }
 import ../rules/spout { Spout }
 import ../rules/stove { Stove }
 import ../rules/vector { Vector }
@@ -11,8 +12,8 @@ import ./camera {
 
 const raw_batter = "#f9f0d2"
 
-// How long a snap is shown for, in milliseconds.
-const snap_time = 800.0
+// How long a snap or a late crossing is shown for, in milliseconds.
+const notice_time = 800.0
 
 pub fn draw_cone(pen: Pen, stove: Stove) {
   spout = stove.spout
@@ -87,9 +88,18 @@ fn draw_cloth(pen: Pen) {
   pen.fill(Path2D("M-1.6 0.5 L-4 -8 H4 L1.6 0.5 Z"))
 }
 
+// Says so when the thread has just landed on batter that's too set to join.
+pub fn draw_late_crossing(pen: Pen, pan: Pan) {
+  crossing = pan.loose_crossings.last() else return
+  if F64(pan.age_of(pan.stretches[crossing.over])) >= notice_time { return }
+  center = seen_at(pan.place_of(crossing))
+  stroke_circle(pen, center, 5.0, "white", 0.8)
+  draw_label(pen, "Too late to join", center + Vector { y: 16.0 }, "white")
+}
+
 pub fn draw_snaps(pen: Pen, stove: Stove) {
   for snap in stove.snaps {
-    age = F64(stove.pan.now - snap.at) / snap_time
+    age = F64(stove.pan.now - snap.at) / notice_time
     if age >= 1.0 { continue }
     center = seen_at(snap.place)
     pen.global_alpha = 1.0 - age * age

@@ -55,6 +55,7 @@ fn draw_sweet(pen: Pen, pan: Pan, sweet: Sweet, seconds: F64) {
     draw_filling(pen, opening, seconds - (corner.x + 150.0) / 600.0, scatter(i))
   }
 
+  draw_drips(pen, sweet, seconds)
   draw_strands(pen, sweet.stretches, pan.now)
   draw_joints(pen, pan, sweet.joints)
 }
@@ -88,14 +89,25 @@ fn draw_syrup(pen: Pen, corners: [Vector], drained: F64, chance: F64) {
 
   size = high - low
   syrup = pen.create_linear_gradient(low.x, low.y, low.x + 0.4 * size.x, high.y)
-  syrup.add_color_stop(0, "#c8141e")
-  syrup.add_color_stop(0.55, "#ee4a1c")
-  syrup.add_color_stop(1, "#ffb02e")
+  syrup.add_color_stop(0, "#8e0a1c")
+  syrup.add_color_stop(0.55, "#d2201e")
+  syrup.add_color_stop(1, "#ff7a28")
   pen.fill_style = syrup
   pen.fill_rect(low.x, low.y + drained * size.y, size.x, size.y)
   if drained > 0.0 { return }
   pen.fill_style = "rgb(255 255 255 / 0.8)"
   fill_circle(pen, low.toward(high, 0.36), 0.8 + 0.5 * chance)
+}
+
+// What the sweet can't hold drips from it for a few seconds.
+fn draw_drips(pen: Pen, sweet: Sweet, seconds: F64) {
+  for i in 0..min(24, sweet.stretches.size / 6) {
+    fallen = (seconds - syrup_arrives - 0.4 - 2.2 * scatter(i)) / 0.45
+    if not 0.0 < fallen < 1.0 { continue }
+    source = sweet.stretches[i * 7919 % sweet.stretches.size].segment.to.place()
+    drop = source + Vector { y: 3.0 + 26.0 * fallen * fallen }
+    stroke_line(pen, [drop - Vector { y: 3.0 * fallen }, drop], "#f0481e", 2.0)
+  }
 }
 
 // `tip` is a place in the picture, and `gap` is how far each jaw is from it.

@@ -5,7 +5,7 @@ import ../rules/pan { Pan, Stretch }
 import ../rules/vector { Vector }
 import ./batter { draw_fizz, draw_joints, draw_silhouette, draw_strands }
 import ./camera { Pen, on_oil, seen_at }
-import ./cone { draw_cone, draw_snaps }
+import ./cone { draw_cone, draw_late_crossing, draw_snaps }
 import ./guide { draw_captions, draw_guide }
 import ./kadai { draw_kadai, draw_simmer }
 import ./lifting { draw_lift, draw_measure, draw_tongs }
@@ -38,6 +38,7 @@ pub fn draw(pen: Pen) {
       if stove.flow is :stopped { draw_captions(pen, strokes) }
       draw_cone(pen, stove)
       draw_snaps(pen, stove)
+      draw_late_crossing(pen, stove.pan)
     }
     :choosing(chosen) => {
       on_oil(pen, () => draw_frying(pen, stove.pan, chosen))
@@ -45,7 +46,7 @@ pub fn draw(pen: Pen) {
     }
     :lifted(sweet) => {
       draw_lift(pen, stove.pan, sweet, game.seconds_lifted)
-      if game.seconds_lifted > 1.0 { draw_measure(pen, sweet, aim) }
+      if game.seconds_lifted > 1.0 and game.is_inspecting { draw_measure(pen, sweet, aim) }
     }
   }
 }

@@ -7,7 +7,7 @@ import ./vector { Vector }
 // Syrup fills a pocket this many millimeters deep.
 const syrup_depth = 4
 
-// `grip` is where the tongs hold it.
+// `grip` is where the tongs hold it. `late_crossings` counts those of its own that didn't join.
 pub data Sweet {
   grip: Vector,
   stretches: List<Stretch>,
@@ -15,6 +15,7 @@ pub data Sweet {
   openings: List<Opening>,
   left_behind: List<Stretch>,
   pieces_left: Int,
+  late_crossings: Int,
 }
 
 // Returns none if there's no batter at the spot.
@@ -28,6 +29,9 @@ pub fn lift(pan: Pan, spot: Vector) -> Sweet? {
     openings: openings_in(pan, piece),
     left_behind: piece.left_behind(pan),
     pieces_left: count_pieces(pan) - 1,
+    late_crossings: pan.loose_crossings.count(
+      late => piece.includes[late.under] or piece.includes[late.over]
+    ),
   }
 }
 
