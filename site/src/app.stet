@@ -7,6 +7,7 @@ import ./gauges { Gauges }
 import ./help { Help }
 import ./keys
 import ./menu { Menu }
+import ./sound { SoundButton }
 import ./stage { Stage }
 import ./tally { Tally }
 import ./ticket { Ticket }
@@ -19,11 +20,13 @@ view Page() {
       controls.press_key(event)
     }
     on.keyup={keys.release(event)}
+    on.pointerdown={if not event.touch { sound.wake() }}
+    on.pointerup={sound.wake()}
   >
     <header>
       <h1>"Coils of Jalebi"</h1>
       <Menu/>
-      <div class="tools"><Help/></div>
+      <div class="tools"><SoundButton/><Help/></div>
     </header>
     <tabs.Panel id="orders" class="ticket"><Ticket/></tabs.Panel>
     <div class="stage"><Stage/></div>
