@@ -1,15 +1,17 @@
 // The buttons and shortcuts for what the player can do now, and a line that says what that is.
 import widgets/shortcuts
 import ./game
+import ./photo
 import ./rules/sweet { Sweet }
 
-table Command | label: Str    | keys: shortcuts.Keys {
-  take_tongs  | "Lift it out" | "l"
-  keep_piping | "Keep piping" | "escape"
-  start_over  | "Fresh pan"   | "r"
-  next_order  | "Next order"  | "n"
-  watch_cook  | "Show me"     | "m"
-  take_over   | "My turn"     | "r"
+table Command  | label: Str       | keys: shortcuts.Keys {
+  take_tongs   | "Lift it out"    | "l"
+  keep_piping  | "Keep piping"    | "escape"
+  start_over   | "Fresh pan"      | "r"
+  next_order   | "Next order"     | "n"
+  watch_cook   | "Show me"        | "m"
+  save_picture | "Save a picture" | "p"
+  take_over    | "My turn"        | "r"
 }
 
 live offered: List<Command> = match game.phase {
@@ -17,9 +19,9 @@ live offered: List<Command> = match game.phase {
   :piping if game.order == :free_pan => [:take_tongs, :start_over]
   :piping => [:take_tongs, :start_over, :watch_cook]
   :choosing(_) => [:keep_piping, :start_over]
-  :lifted(_) if game.stars > 0 => [:next_order, :start_over]
-  :lifted(_) if game.order == :free_pan => [:start_over]
-  :lifted(_) => [:start_over, :watch_cook]
+  :lifted(_) if game.stars > 0 => [:next_order, :start_over, :save_picture]
+  :lifted(_) if game.order == :free_pan => [:start_over, :save_picture]
+  :lifted(_) => [:start_over, :watch_cook, :save_picture]
 }
 
 var listener = shortcuts.Listener()
@@ -37,6 +39,7 @@ fn run(command: Command) {
     :take_tongs => game.take_tongs()
     :keep_piping => game.keep_piping()
     :start_over | :take_over => game.start_over()
+    :save_picture => photo.save_picture("jalebi")
     :watch_cook => game.watch_cook()
     :next_order => if game.order.next() is some(next) { game.take_order(next) }
   }
