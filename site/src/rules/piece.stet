@@ -4,7 +4,7 @@ import ./pan { Crossing, Pan, Stretch }
 import ./vector { Vector }
 
 // How far from the batter's edge the tongs can be, in millimeters, and still catch it.
-const reach = 8.0
+const reach = 14.0
 
 // `includes` has a flag for each stretch in the pan.
 pub data Piece { includes: List<Bool> }

@@ -26,8 +26,8 @@ test "the tongs take the nearest batter, or the upper of two strands" {
 }
 
 test "the tongs catch nothing in open oil" {
-  expect stretch_at(two_bars_and_a_post(), at(30, -10)) == 1
-  expect stretch_at(two_bars_and_a_post(), at(30, -11)) is none
+  expect stretch_at(two_bars_and_a_post(), at(30, -16)) == 1
+  expect stretch_at(two_bars_and_a_post(), at(30, -17)) is none
   expect stretch_at(Pan(), at(0, 0)) is none and count_pieces(Pan()) == 0
 }
 
