@@ -13,13 +13,12 @@ main {
   display: grid;
   grid-template:
     "header header" auto
-    "stage  ticket" 1fr
-    "stage  panel" 1fr
-    "advice panel" 2.75rem
+    "stage  counter" minmax(0, 1fr)
+    "advice counter" 3.25rem
     / minmax(0, 1fr) 21rem;
   gap: 0 1.5rem;
   max-width: 90rem;
-  min-height: 100dvh;
+  height: 100dvh;
   margin-inline: auto;
   padding-inline: 1.25rem;
   background: none;
@@ -70,10 +69,17 @@ h1 {
 
 .tools { display: flex; }
 
+/* This scrolls by itself, so that a longer ticket never moves the pan. */
+.counter {
+  grid-area: counter;
+  margin-inline: -0.4rem;
+  padding: max(0px, 50dvh - 21rem) 0.4rem 0;
+  overflow-y: auto;
+}
+
 .ticket {
   grid-area: ticket;
-  align-self: end;
-  padding: 0.75rem 0 0;
+  padding: 0.6rem 0 0;
 }
 
 .stage {
@@ -104,9 +110,9 @@ canvas {
 .panel {
   grid-area: panel;
   display: grid;
-  gap: 1.1rem;
+  gap: 0.9rem;
   align-content: start;
-  padding-block: 1.1rem;
+  padding-block: 0.9rem 0.5rem;
 }
 
 .buttons {
@@ -136,10 +142,13 @@ canvas {
   main {
     grid-template: "header" "ticket" "stage" "advice" "panel" 1fr / minmax(0, 1fr);
     max-width: 44rem;
+    height: auto;
     padding-inline: 0.75rem;
   }
 
   header { flex-wrap: wrap; }
+
+  .counter { display: contents; }
 
   h1 { font-size: 1.5rem; }
 
@@ -164,11 +173,20 @@ canvas {
   .panel { padding-top: 0.3rem; }
 }
 
-/* On a phone that's held sideways, the pan stays in view while the rest scrolls. */
-@media (max-height: 34rem) and (min-width: 40.01rem) {
-  .stage {
-    position: sticky;
-    top: 0;
-    height: calc(100dvh - 1rem);
+/* On a phone that's held sideways, the pan has the whole height. */
+@media (max-height: 30rem) and (min-aspect-ratio: 9 / 10) and (min-width: 40.01rem) {
+  main {
+    grid-template:
+      "stage  header" auto
+      "stage  counter" minmax(0, 1fr)
+      "advice counter" 2.25rem
+      / minmax(0, 1fr) 20rem;
+  }
+
+  h1 { display: none; }
+
+  .advice {
+    font-size: 0.8rem;
+    line-height: 1.2;
   }
 }

@@ -28,12 +28,14 @@ view Page() {
       <Menu/>
       <div class="tools"><SoundButton/><Help/></div>
     </header>
-    <tabs.Panel id="orders" class="ticket"><Ticket/></tabs.Panel>
     <div class="stage"><Stage/></div>
     <Advice/>
-    <div class="panel">
-      if game.phase is :lifted(sweet) { <Tally sweet={sweet}/> } else { <Gauges/> }
-      <Buttons/>
+    <div class="counter">
+      <tabs.Panel id="orders" class="ticket"><Ticket/></tabs.Panel>
+      <div class="panel">
+        if game.phase is :lifted(sweet) { <Tally sweet={sweet}/> } else { <Gauges/> }
+        <Buttons/>
+      </div>
     </div>
     <tooltips.Tooltips/>
   </main>

@@ -1,5 +1,5 @@
 import test_tabs { css, wait }
-import ./hands { glide, look_at, open_free_pan, point, pour, text_of }
+import ./hands { advice, glide, lift_from, look_at, open_free_pan, point, pour, text_of }
 
 with test_tabs
 
@@ -30,7 +30,7 @@ test "batter is only used while the pointer is pressed" {
 test "the gauge names what the speed will do" {
   set_time_limit(2m)
   tab = open_free_pan()
-  for (speed, label) in [(50, "Loops"), (120, "Waves"), (280, "Line"), (700, "Snaps")] {
+  for (speed, label) in [(50, "Loops"), (120, "Waves"), (280, "Line"), (700, "Too fast")] {
     point(tab, (-140, 0))
     wait(1s)
     glide(tab, (-140, 0), (if speed < 200 { -40 } else { 140 }, 0), speed)
@@ -53,4 +53,35 @@ test "keys and the slider set the height, within its limits" {
   tab.key_down("s")
   wait(1s)
   expect text_of(tab, "#height-figure") == "1.0 cm"
+}
+
+test "a jerk snaps the thread, and the two ends come out apart" {
+  set_time_limit(2m)
+  tab = open_free_pan()
+  point(tab, (-130, 0))
+  tab.pointer_down()
+  glide(tab, (-130, 0), (-70, 0), 200)
+  glide(tab, (-70, 0), (60, 0), 1300)
+  glide(tab, (60, 0), (120, 0), 100)
+  tab.pointer_up()
+  lift_from(tab, (-90, 0))
+  expect advice(tab).contains("1 loose piece stayed in the oil")
+}
+
+test "leaving the window lets go of the spout and the keys" {
+  set_time_limit(2m)
+  tab = open_free_pan()
+  point(tab, (0, 0))
+  tab.pointer_down()
+  tab.key_down("w")
+  wait(200ms)
+  tab.hide()
+  tab.show()
+  wait(2s)
+  expect text_of(tab, "#batter-figure") == "19.8 s" and text_of(tab, "#height-figure") == "5.6 cm"
+}
+
+test "clicking about at random breaks nothing" {
+  set_time_limit(3m)
+  open_free_pan().run_random_steps(40)
 }

@@ -45,6 +45,11 @@ fn run(command: Command) {
   }
 }
 
+// A button's place is taken by another as soon as it's pressed, so a double click counts once.
+fn click(command: Command, event: PointerEvent) {
+  if event.click_count < 2 { run(command) }
+}
+
 pub fn press_key(event: KeyEvent) {
   commands = @offered.map(id => shortcuts.Command { id, label: id.label, keys: id.keys })
   if @listener.press(event, commands) is some(command) { run(command) }
@@ -57,7 +62,7 @@ pub view Buttons() {
         class.primary={i == 0 and command != :keep_piping}
         aria-label={command.label}
         disabled={not is_possible(command)}
-        on.click={run(command)}
+        on.click={click(command, event)}
       >
         {command.label}
         <shortcuts.KeyCaps keys={command.keys}/>

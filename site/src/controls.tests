@@ -21,9 +21,22 @@ test "the cook shows an order through to its lift" {
   tab.click("Show me")
   wait(7s)
   expect advice(tab).starts_with("That's how it's done") and tab.count(css(".earned")) == 3
-  expect text_of(tab, ".tally b") == "0 | 4 | 4" and not tab.is_visible("Next order")
+
+  // Two strands with nine joints close eight openings.
+  expect text_of(tab, ".tally h2") == "8 closed openings" and not tab.is_visible("Next order")
   tab.click("My turn")
   expect advice(tab) == "Press and hold over the oil to pour." and tab.count(css(".earned")) == 0
+}
+
+test "leaving the window doesn't break the cook's thread" {
+  set_time_limit(2m)
+  tab = open_order("Sugar stick")
+  tab.click("Show me")
+  wait(1s)
+  tab.hide()
+  tab.show()
+  wait(2s)
+  expect tab.count(css(".earned")) == 3
 }
 
 test "a key does nothing while its button isn't offered" {
@@ -33,4 +46,12 @@ test "a key does nothing while its button isn't offered" {
   tab.press("l")
   tab.press("n")
   expect advice(tab).starts_with("The halwai") and text_of(tab, "article h2") == "First coils"
+}
+
+test "a double click takes the tongs, and doesn't put them down again" {
+  set_time_limit(2m)
+  tab = open_order("Bangle")
+  pour(tab, [(-120, 0), (120, 0)], 400)
+  tab.double_click("Lift it out")
+  expect advice(tab).starts_with("Choose a spot")
 }

@@ -25,6 +25,7 @@ pub var stove = Stove { batter_left: @order.batter * 1000 }
 
 // What all of the batter in the pan covers, whether or not it would come out together.
 pub var pattern = Pattern(@order.strokes())
+var stretches_seen = 0
 
 pub var hand = Hand {}
 pub var seconds_lifted = 0.0
@@ -66,15 +67,20 @@ pub fn advance(milliseconds: F64, climb: F64) {
   set_height(@stove.spout.height + climb * climb_speed * elapsed / 1000.0)
   ticks = ((@spare_time + elapsed) / F64(tick)).floor().to_int_clamped()
   @spare_time += elapsed - F64(ticks * tick)
-  laid = @stove.pan.stretches.size
   if @is_watching { let_cook_work(ticks) } else { follow_hand(ticks) }
-  if @stove.pan.stretches.size > laid { @pattern.cover(@stove.pan.stretches[laid..]) }
+  cover_pattern()
   if @phase is :lifted(_) {
     @seconds_lifted += elapsed / 1000.0
 
     // Whatever is still pale finishes frying on its way up.
     if @seconds_lifted < 1.0 { @stove.pan.fry(10 * ticks * tick) }
   }
+}
+
+fn cover_pattern() {
+  if @stretches_seen == @stove.pan.stretches.size { return }
+  @pattern.cover(@stove.pan.stretches[@stretches_seen..])
+  @stretches_seen = @stove.pan.stretches.size
 }
 
 // The hand is taken to have moved steadily since the last frame.
@@ -133,9 +139,10 @@ pub fn release(place: Vector) {
 
 // Ends a press without lifting anything.
 pub fn let_go() {
+  if @hand.is_pouring { @stove.cut_thread() }
   @hand.is_pouring = false
   @is_gripping = false
-  @stove.cut_thread()
+  cover_pattern()
 }
 
 pub fn take_tongs() {
@@ -155,6 +162,7 @@ pub fn start_over() {
   let_go()
   @stove = Stove { spout: @stove.spout, batter_left: @order.batter * 1000 }
   @pattern = Pattern(@order.strokes())
+  @stretches_seen = 0
   @phase = :piping
   @cook = none
 }

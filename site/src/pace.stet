@@ -7,7 +7,7 @@ pub table Pace | label: Str | color: Literal {
   loops        | "Loops"    | "#ff9ec4"
   waves        | "Waves"    | "#6fdce8"
   line         | "Line"     | "#b9e678"
-  too_fast     | "Snaps"    | "#ff7a66"
+  too_fast     | "Too fast" | "#ff7a66"
 }
 
 pub table pace_for(fall: Fall) -> Pace {

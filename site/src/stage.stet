@@ -18,6 +18,7 @@ pub view Stage() {
     on.pointermove={if @pressed is none or @pressed == event.id { game.point_at(place_of(event)) }}
     on.pointerup={release(event)}
     on.pointerleave={if not event.touch { game.look_away() }}
+    on.contextmenu={if @pressed is not none { event.prevent_default() }}
     on.pointercancel={if @pressed == event.id { interrupt() }}
   ></canvas>
 }

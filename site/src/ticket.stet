@@ -102,5 +102,5 @@ table verdict(stars: Int) -> Str {
   3    => "Wah! Just what I wanted."
   2    => "Very nearly perfect."
   1    => "That's the shape, at least."
-  else => "No stars until it follows the pattern. Cover the dots, at the speed that their color shows."
+  else => "That's not my shape! Cover the dots, at the speed that their color shows."
 }

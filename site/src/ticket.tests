@@ -52,3 +52,14 @@ test "choosing the same order keeps the pan, and another order clears it" {
   // The pattern's pink dots are 10 mm apart along the middle.
   expect color_at(tab, (-50, 0)).b > 150 and color_at(tab, (-45, 0)).b < 80
 }
+
+test "judging a sweet doesn't move the pan, even in a short window" {
+  set_time_limit(2m)
+  tab = open_order("Bangle")
+  tab.resize(1366, 600)
+  before = tab.bounding_box(css("canvas"))
+  pour(tab, [(-120, 0), (120, 0)], 400)
+  lift_from(tab, (20, 0))
+  expect text_of(tab, ".verdict").starts_with("That's not my shape!")
+  expect tab.bounding_box(css("canvas")) == before
+}

@@ -68,7 +68,7 @@ fn Stove.lay(edit self, take thread: Thread, laid_to: Vector, has_begun: Bool) -
     return :landed(thread, laid_to, has_begun)
   }
 
-  batter = Batter { fall: @spout.fall(), width: @spout.thread_width() }
+  batter = @batter()
   to = Point.nearest(thread.foot)
   is_laid = if has_begun {
     @pan.extend_strand(to, batter)
@@ -79,4 +79,13 @@ fn Stove.lay(edit self, take thread: Thread, laid_to: Vector, has_begun: Bool) -
   if is_laid { :landed(thread, thread.foot, true) } else { :landed(thread, laid_to, has_begun) }
 }
 
-pub fn Stove.cut_thread(edit self) { @flow = :stopped }
+// A thread that was trailing behind the spout falls where it hung, so a stroke doesn't end short.
+pub fn Stove.cut_thread(edit self) {
+  if @flow is :landed(_, _, true) and @spout.fall() != :loops {
+    _ = @pan.extend_strand(Point.nearest(@spout.place), @batter())
+  }
+
+  @flow = :stopped
+}
+
+fn Stove.batter(self) -> Batter { Batter { fall: @spout.fall(), width: @spout.thread_width() } }

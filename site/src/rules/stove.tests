@@ -58,6 +58,12 @@ test "a speed that a low thread can take snaps a high one" {
   expect stove.snaps.size == 1 and count_pieces(stove.pan) == 2
 }
 
+test "a line ends under the spout" {
+  var stove = pass(80.0, 300.0)
+  stove.cut_thread()
+  expect stove.pan.stretches.last()?.segment.to == Point.nearest(stove.spout.place)
+}
+
 test "height sets the size of the loops" {
   low = openings(pass(10.0, 40.0))
   expect low.size >= 10 and low.all(opening => opening.kind() == :pinhole)

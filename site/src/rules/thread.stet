@@ -6,7 +6,7 @@ import ./spout { Spout }
 import ./vector { Vector }
 
 // How far the foot can be from under the spout, in coil radii, before it's dragged along.
-const tether = 1.7
+const tether = 2.3
 
 // `sway` is the phase of its waves, and `age` is how many seconds ago it landed.
 pub data Thread { foot: Vector, heading: F64, sway: F64 = 0.0, age: F64 = 0.0 }
