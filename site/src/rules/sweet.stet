@@ -46,6 +46,9 @@ pub fn Sweet.widest_opening(self) -> Int { @openings.map(opening => opening.area
 
 // In cubic millimeters, of which a thousand make a milliliter.
 pub fn Sweet.syrup(self) -> Int {
+  // Only a pocket holds any, and each holds some.
+  claim 200 * @count(:pocket) <= result <= 2400 * @count(:pocket)
+
   @openings.filter(opening => opening.kind() == :pocket).sum(opening => opening.area) * syrup_depth
 }
 
