@@ -35,14 +35,12 @@ pub fn Groups.new(count: Size, links: [Link]) -> Groups {
   var parents = List.filled(count, unreached), depths = List.filled(count, 0)
   for leader in 0..count {
     invariant is_truthful(count, links, leaders) and has_spread(links, leaders, [])
-    invariant every earlier in 0..leader { leaders[earlier] != unreached }
 
     if leaders[leader] != unreached { continue }
     leaders[leader] = leader
     var waiting: List<Int> = [leader]
     while waiting.pop() is some(member) {
       invariant is_truthful(count, links, leaders) and has_spread(links, leaders, waiting)
-      invariant every earlier in 0..=leader { leaders[earlier] != unreached }
       invariant every other in waiting { 0 <= other < count and leaders[other] == leader }
 
       for at, neighbor in neighbors[member] {

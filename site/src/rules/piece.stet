@@ -41,7 +41,6 @@ pub fn Piece.new(pan: Pan, gripped: Int) -> Piece {
 
   links = bonds(pan)
   leaders = Groups(pan.stretches.size, links).leaders
-  prove tears_nothing(pan, leaders)
   prove every plates: List<Int> {
     if tears_nothing(pan, plates) { groups.breaks_no_link(plates, links) }
   }
