@@ -6,27 +6,28 @@ import ./picture/lifting { held_at }
 
 with test_tabs
 
-// Two rails 20 mm apart, with rungs that leave one opening of 4 cm² and one of 10 cm².
+// Two rails 20 mm apart, with rungs that leave openings of 3, 4 and 10 cm².
 fn pipe_ladder(tab: BrowserTab) {
   tab.type("Height", "10")
   for y in [-10, 10] { pour(tab, [(-100, y), (80, y)], 360) }
-  for x in [-20, 0, 50] { pour(tab, [(x, -90), (x, 60)], 375) }
+  for x in [-35, -20, 0, 50] { pour(tab, [(x, -90), (x, 60)], 375) }
 }
 
-test "a lifted ladder holds syrup in its small opening, and a late strand stays behind" {
+test "a lifted ladder holds syrup in its small openings, and a late strand stays behind" {
   set_time_limit(2m)
   tab = open_free_pan()
   pipe_ladder(tab)
   wait(5s)
   pour(tab, [(25, -90), (25, 120)], 350)
-  lift_from(tab, (-40, 10))
-  expect text_of(tab, ".tally h2") == "2 closed openings"
-  expect text_of(tab, ".tally b") == "0 | 1 | 1"
-  expect text_of(tab, ".tally small") == "under 0.5 cm² | 1.6 ml in all | over 6.0 cm²"
+  lift_from(tab, (-45, 10))
+  expect text_of(tab, ".tally h2") == "3 closed openings"
+  expect text_of(tab, ".tally b") == "0 | 2 | 1"
+  expect text_of(tab, ".tally small") == "under 0.5 cm² | 2.8 ml in all | over 6.0 cm²"
 
-  // Each stroke loses about 47 mm before its thread lands, which leaves 575 mm lifted and 163 not.
+  // Each stroke loses about 40 mm to the spout's lag and the thread's drop, which leaves 720 mm
+  // lifted and 170 not.
   expect advice(tab)
-    == "78% of the batter came out, and 1 loose piece stayed in the oil. 2 crossings came too late to join."
+    == "81% of the batter came out, and 1 loose piece stayed in the oil. 2 crossings came too late to join."
   expect color_at(tab, (-10, 0), above: held_at).r > 170
     and color_at(tab, (12, 0), above: held_at).r < 80
   expect look_at(tab, (-50, -10), above: held_at) == :set_batter and look_at(tab, (-50, 10)) == :oil

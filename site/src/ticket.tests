@@ -1,7 +1,16 @@
 import test_tabs { css, role, wait }
 import ./hands { color_at, lift_from, open_order, pour, text_of }
+import ./rules/helpers { ladder }
 
 with test_tabs
+
+test "each goal is shown with the figure that it's judged by" {
+  goals: List<Goal> = [
+    :one_piece, :no_openings, :no_windows, :openings(9), :pockets(9), :syrup(9), :window(9),
+  ]
+  expect goals.map(goal => figure(goal, ladder()))
+    == ["1 left", "4", "1", "4", "2", "2.4 ml", "8 cm²"]
+}
 
 test "a good stick earns three stars, and leads to the next order" {
   set_time_limit(2m)

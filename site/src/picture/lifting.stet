@@ -123,17 +123,21 @@ pub fn draw_tongs(pen: Pen, tip: Vector, gap: F64) {
   camera.stroke_circle(pen, hinge + Vector { x: 2.0, y: -4.0 }, 4.2, "#dca63c", 1.8)
 }
 
-// Names the opening that the pointer is over, which it sees as `aim` on the oil below.
 pub fn draw_measure(pen: Pen, sweet: Sweet, aim: Vector) {
-  pointer = seen_at(aim)
-  place = camera.place_seen_at(pointer, held_at)
-  opening = sweet.openings.first_where(opening => opening.contains(place)) else return
-  size = (F64(opening.area) / 100.0).to_fixed(2)
+  if measure(sweet, aim) is some(text) {
+    draw_label(pen, text, seen_at(aim) + Vector { y: 22.0 }, "white")
+  }
+}
+
+// Describes the opening that the pointer is over. `aim` is the place on the oil that's behind it.
+fn measure(sweet: Sweet, aim: Vector) -> Text? {
+  place = camera.place_seen_at(seen_at(aim), held_at)
+  opening = try sweet.openings.first_where(opening => opening.contains(place))
   verdict = match opening.kind() {
     :pinhole => "too small"
     :pocket => "holds syrup"
     :window => "too wide"
   }
 
-  draw_label(pen, "{size} cm², {verdict}", pointer + Vector { y: 22.0 }, "white")
+  "{(F64(opening.area) / 100.0).to_fixed(2)} cm², {verdict}"
 }

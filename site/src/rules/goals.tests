@@ -1,10 +1,5 @@
-import ./helpers { at, ladder_and_stray }
+import ./helpers { ladder }
 import ./pattern { through }
-import ./sweet { lift }
-
-fn ladder() -> Sweet {
-  lift(ladder_and_stray(), at(50, 0)) else panic("the ladder is there")
-}
 
 test "each goal is met up to its limit, and no further" {
   met: List<Goal> = [:openings(4), :pockets(2), :syrup(2), :window(8)]

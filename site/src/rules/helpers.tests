@@ -1,6 +1,7 @@
 // Ways to put batter in a pan without flying a thread.
 import ./geometry { Point }
 import ./pan { Batter, Pan, soft_time }
+import ./sweet { Sweet, lift }
 import ./vector { Vector }
 
 pub fn at(x: Int, y: Int) -> Vector { Vector { x: F64(x), y: F64(y) } }
@@ -44,4 +45,8 @@ pub fn ladder_and_stray() -> Pan {
   for x in [0, 2, 12, 32, 72] { pipe(edit pan, [(x, -20), (x, 40)]) }
   pipe(edit pan, [(-10, 80), (115, 80)])
   pan
+}
+
+pub fn ladder() -> Sweet {
+  lift(ladder_and_stray(), at(50, 0)) else panic("the ladder is there")
 }
