@@ -7,6 +7,8 @@
   --font-heading: "Iowan Old Style", "Palatino Linotype", Palatino, Georgia, serif;
 }
 
+html { background: var(--night); }
+
 body { background: radial-gradient(ellipse at 45% 55%, #3a1a1c, var(--night) 70%) fixed; }
 
 main {

@@ -74,8 +74,7 @@ pub view Buttons() {
 live advice: Text = match game.phase {
   :lifted(_) if game.is_watching =>
     "That's how it's done. Press and hold over the oil to make your own."
-  _ if game.is_watching =>
-    "The halwai is showing you how. Press and hold over the oil to take over."
+  _ if game.is_watching => "The cook is showing you how. Press and hold over the oil to take over."
   :piping if game.stove.batter_left == 0 => "The batter has run out. Take a fresh pan."
   :piping if game.can_lift => "Pale batter joins whatever crosses it. Orange batter has set."
   :piping => "Press and hold over the oil to pour."

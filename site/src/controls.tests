@@ -7,7 +7,7 @@ test "the page opens with the cook at work, and a press takes over with a fresh 
   set_time_limit(2m)
   tab = open_game()
   wait(3s)
-  expect advice(tab).starts_with("The halwai is showing you")
+  expect advice(tab).starts_with("The cook is showing you")
     and text_of(tab, "#batter-figure") != "12.0 s"
   pour(tab, [(-60, 80), (60, 80)], 240)
   expect text_of(tab, "#batter-figure") == "11.5 s" and text_of(tab, "article b") == "0% |  | "
@@ -45,7 +45,7 @@ test "a key does nothing while its button isn't offered" {
   wait(2s)
   tab.press("l")
   tab.press("n")
-  expect advice(tab).starts_with("The halwai") and text_of(tab, "article h2") == "First coils"
+  expect advice(tab).starts_with("The cook") and text_of(tab, "article h2") == "First coils"
 }
 
 test "a double click takes the tongs, and doesn't put them down again" {

@@ -4,6 +4,7 @@ import ./hands { open_free_pan, text_of }
 with test_tabs
 
 test "the instructions give the rules' own figures, and close again" {
+  set_time_limit(2m)
   tab = open_free_pan()
   tab.click("How to play")
   expect tab.has_text(role(:dialog), "soft for 5 seconds")

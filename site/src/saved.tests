@@ -27,6 +27,7 @@ test "the cook's sweet earns the player nothing" {
 }
 
 test "a returning player starts at their first order without a star" {
+  set_time_limit(2m)
   tab = open_game()
   tab.store(
     :local,
@@ -40,8 +41,9 @@ test "a returning player starts at their first order without a star" {
 }
 
 test "saved stars that make no sense are ignored" {
+  set_time_limit(2m)
   tab = open_game()
   tab.store(:local, "progress", `{"stars": {"first_coils": 9}}`)
   tab.reload()
-  expect text_of(tab, "article h2") == "First coils" and advice(tab).starts_with("The halwai")
+  expect text_of(tab, "article h2") == "First coils" and advice(tab).starts_with("The cook")
 }

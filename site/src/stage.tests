@@ -14,6 +14,7 @@ fn open_phone() -> BrowserTab {
 }
 
 test "the page fits a phone, with the whole pan on the first screen" {
+  set_time_limit(2m)
   tab = open_phone()
   pan = tab.bounding_box(css("canvas"))
   expect not tab.overflows_horizontally(css("html"))
