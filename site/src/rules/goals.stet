@@ -1,5 +1,5 @@
 // What a customer asks of a sweet, and the stars that it earns.
-import ./pattern { Pattern, Stroke }
+import ./pattern { Pattern, Stroke, is_covered_by }
 import ./sweet { Sweet }
 
 // How much of its pattern a sweet has to cover, in percent.
@@ -18,6 +18,17 @@ pub type Goal =
   | window(Int)
 
 pub fn Goal.is_met_by(self, sweet: Sweet) -> Bool {
+  // Each goal means what its ticket says, in terms of the batter and the openings' areas.
+  claim result == match self {
+    :one_piece => sweet.left_behind.size == 0
+    :no_openings => sweet.openings.size == 0
+    :no_windows => every opening in sweet.openings { opening.area <= 600 }
+    :openings(least) => sweet.openings.size >= least
+    :pockets(least) => sweet.openings.count(opening => 50 <= opening.area <= 600) >= least
+    :syrup(least) => sweet.syrup() >= 1000 * least
+    :window(least) => sweet.widest_opening() >= 100 * least
+  }
+
   match self {
     :one_piece => sweet.left_behind.is_empty()
     :no_openings => sweet.openings.is_empty()
@@ -31,6 +42,10 @@ pub fn Goal.is_met_by(self, sweet: Sweet) -> Bool {
 
 // Only what was lifted counts.
 pub fn percent_followed(strokes: [Stroke], sweet: Sweet) -> Int {
+  spec marks = Pattern(strokes).marks
+  claim result
+    == 100 * marks.count(mark => is_covered_by(mark, sweet.stretches)) / max(marks.size, 1)
+
   var pattern = Pattern(strokes)
   pattern.cover(sweet.stretches)
   pattern.percent_covered()
@@ -39,9 +54,12 @@ pub fn percent_followed(strokes: [Stroke], sweet: Sweet) -> Int {
 // The pattern earns the first star, and then each goal earns another. Without that first star, a
 // single drip would do well as one piece with no openings.
 pub fn stars_for(followed: Int, goals: [Goal; 2], sweet: Sweet) -> Stars {
+  spec first = goals[0].is_met_by(sweet)
+  spec second = goals[1].is_met_by(sweet)
   claim (result == 0) == (followed < 70)
-  claim (result == 3)
-    == (followed >= 70 and goals[0].is_met_by(sweet) and goals[1].is_met_by(sweet))
+  claim (result == 1) == (followed >= 70 and not first and not second)
+  claim (result == 2) == (followed >= 70 and first != second)
+  claim (result == 3) == (followed >= 70 and first and second)
 
   if followed < passing_cover { 0 } else { 1 + goals.count(goal => goal.is_met_by(sweet)) }
 }

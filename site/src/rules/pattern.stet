@@ -58,6 +58,14 @@ pub fn Pattern.new(strokes: [Stroke]) -> Pattern {
 
 // Only batter that fell in the right way covers a mark.
 pub fn Pattern.cover(edit self, stretches: [Stretch]) {
+  claim @marks.size == old @marks.size
+  claim every i, mark in old @marks {
+    identical(@marks[i], Mark {
+      ..mark,
+      is_covered: mark.is_covered or is_covered_by(mark, stretches),
+    })
+  }
+
   for edit mark in @marks {
     mark.is_covered = mark.is_covered or stretches.any(stretch => {
       stretch.batter.fall == mark.fall
@@ -66,6 +74,21 @@ pub fn Pattern.cover(edit self, stretches: [Stretch]) {
   }
 }
 
+pub spec fn is_covered_by(mark: Mark, stretches: [Stretch]) -> Bool {
+  any stretch in stretches {
+    stretch.batter.fall == mark.fall
+      and stretch.segment.distance_to(mark.place) <= leeway(mark.fall)
+  }
+}
+
+// This rounds down, so that 69.9% doesn't pass for 70.
 pub fn Pattern.percent_covered(self) -> Int {
+  spec covered = @marks.count(mark => mark.is_covered)
+  claim if @marks.is_empty() {
+    result == 0
+  } else {
+    result * @marks.size <= 100 * covered < (result + 1) * @marks.size
+  }
+
   if @marks.is_empty() { 0 } else { 100 * @marks.count(mark => mark.is_covered) / @marks.size }
 }

@@ -11,6 +11,11 @@ pub fn Progress.stars_for(self, order: Order) -> Stars { @stars.get(order.name) 
 
 pub fn Progress.record(edit self, order: Order, stars: Stars, syrup: Int) {
   claim @stars_for(order) == max(stars, old @stars_for(order))
+  claim every other: Order {
+    other == order or @stars_for(other) == (old self).stars_for(other)
+  }
+
+  claim @most_syrup == max(syrup, old @most_syrup)
 
   // A poor sweet never costs the player anything that they'd earned.
   claim every other: Order { @stars_for(other) >= (old self).stars_for(other) }
@@ -24,6 +29,11 @@ pub fn Progress.total(self) -> Int { Order.all.sum(order => @stars_for(order)) }
 
 // The first order that has no star yet. The free pan never has one.
 pub fn Progress.next_order(self) -> Order {
+  claim result == :free_pan or @stars_for(result) == 0
+  claim every earlier: Order {
+    if Int(earlier) < Int(result) { @stars_for(earlier) > 0 }
+  }
+
   Order.all.first_where(order => @stars_for(order) == 0) else :free_pan
 }
 

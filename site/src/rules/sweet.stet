@@ -42,10 +42,18 @@ pub proof fn each_opening_is_tallied_once(sweet: Sweet) {
 }
 
 // In square millimeters.
-pub fn Sweet.widest_opening(self) -> Int { @openings.map(opening => opening.area).max() else 0 }
+pub fn Sweet.widest_opening(self) -> Int {
+  claim every opening in @openings { opening.area <= result }
+  claim if @openings.is_empty() { result == 0 } else { @openings.any(it => it.area == result) }
+
+  @openings.map(opening => opening.area).max() else 0
+}
 
 // In cubic millimeters, of which a thousand make a milliliter.
 pub fn Sweet.syrup(self) -> Int {
+  claim result
+    == @openings.sum(opening => if 50 <= opening.area <= 600 { 4 * opening.area } else { 0 })
+
   // Only a pocket holds any, and each holds some.
   claim 200 * @count(:pocket) <= result <= 2400 * @count(:pocket)
 
