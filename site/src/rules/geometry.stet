@@ -9,8 +9,10 @@ pub type Coordinate = Int where -grid_edge <= it <= grid_edge
 pub data Point { x: Coordinate, y: Coordinate }
 pub data Segment { from: Point, to: Point }
 
-// How far along a segment something is.
+// How far along a segment something is. The grid's size limits the whole, so that two fractions can
+// be compared without overflow.
 pub data Fraction { part: Int, whole: Int }
+  where 0 <= part <= whole and 0 < whole <= 16 * grid_edge * grid_edge
 
 pub fn Point.nearest(place: Vector) -> Point {
   Point { x: nearest_step(place.x), y: nearest_step(place.y) }
@@ -58,15 +60,63 @@ spec fn lines_meet_inside_both(a: Segment, b: Segment) -> Bool {
 
 // Whether the point is on the segment, which includes its ends.
 pub fn Segment.touches(self, point: Point) -> Bool {
+  claim result == lies_on(self, point)
+
+  proof opposite_ways(@from.x - point.x, @from.y - point.y, @to.x - point.x, @to.y - point.y)
   min(@from.x, @to.x) <= point.x <= max(@from.x, @to.x)
     and min(@from.y, @to.y) <= point.y <= max(@from.y, @to.y)
     and @side_of(point) == 0
 }
 
+// The textbook definition. The point is on the line, and sees the ends in opposite directions.
+spec fn lies_on(segment: Segment, point: Point) -> Bool {
+  (back_x, back_y) = (segment.from.x - point.x, segment.from.y - point.y)
+  (ahead_x, ahead_y) = (segment.to.x - point.x, segment.to.y - point.y)
+  back_x * ahead_y == back_y * ahead_x and back_x * ahead_x + back_y * ahead_y <= 0
+}
+
+// Parallel vectors that point opposite ways do so along each axis.
+proof fn opposite_ways(a_x: Int, a_y: Int, b_x: Int, b_y: Int) {
+  claim if a_x * b_y == a_y * b_x and a_x * b_x + a_y * b_y <= 0 {
+    a_x * b_x <= 0 and a_y * b_y <= 0
+  }
+
+  prove if a_x * b_y == a_y * b_x { (a_x * b_x) * (a_y * b_y) == (a_x * b_y) * (a_x * b_y) }
+}
+
 // How far along this segment it meets `other`, which has to cross it.
 pub fn Segment.meeting(self, other: Segment) -> Fraction {
+  claim if @crosses(other) {
+    0 < result.part < result.whole and is_on_line(self, result, other)
+  }
+
   (before, after) = (other.side_of(@from).abs(), other.side_of(@to).abs())
   Fraction { part: before, whole: before + after }
+}
+
+// Whether the place that's this far along the segment is on the other's line. Lengths are scaled by
+// the fraction's whole, to keep them exact.
+spec fn is_on_line(segment: Segment, along: Fraction, other: Segment) -> Bool {
+  x = along.whole * (segment.from.x - other.from.x) + along.part * (segment.to.x - segment.from.x)
+  y = along.whole * (segment.from.y - other.from.y) + along.part * (segment.to.y - segment.from.y)
+  x * (other.to.y - other.from.y) == y * (other.to.x - other.from.x)
+}
+
+// Neither has an end on the other, apart from the corner that they share if one continues the
+// other.
+pub spec fn keeps_off(later: Segment, earlier: Segment, continues: Bool) -> Bool {
+  not later.touches(earlier.from)
+    and not earlier.touches(later.to)
+    and (continues or not (later.touches(earlier.to) or earlier.touches(later.from)))
+}
+
+// Whether `a` and `b` both cross this segment, and at the same place.
+pub spec fn Segment.meets_both_at_once(self, a: Segment, b: Segment) -> Bool {
+  @crosses(a) and @crosses(b) and @meeting(a).is_level_with(@meeting(b))
+}
+
+pub spec fn Fraction.is_level_with(self, other: Fraction) -> Bool {
+  @part * other.whole == other.part * @whole
 }
 
 pub fn Segment.place_at(self, fraction: Fraction) -> Vector {
@@ -86,4 +136,42 @@ pub fn Segment.nearest_to(self, place: Vector) -> Vector {
 
 pub fn Fraction.is_less_than(self, other: Fraction) -> Bool {
   @part * other.whole < other.part * @whole
+}
+
+// A sort needs this of its comparison.
+pub proof fn fractions_are_ordered() {
+  claim every a: Fraction {
+    every b: Fraction {
+      every c: Fraction {
+        if a.is_less_than(c) { a.is_less_than(b) or b.is_less_than(c) }
+      }
+    }
+  }
+}
+
+pub spec fn are_all_different(fractions: [Fraction]) -> Bool {
+  every j in 0..fractions.size {
+    every i in 0..j { not fractions[i].is_level_with(fractions[j]) }
+  }
+}
+
+pub fn has_tie(take fractions: List<Fraction>) -> Bool {
+  claim result == not are_all_different(old fractions)
+
+  proof fractions_are_ordered()
+  fractions.sort_with((a, b) => a.is_less_than(b))
+  proof permutation_all_pairs(fractions, old fractions, (a, b) => not a.is_level_with(b))
+  prove are_all_different(fractions) == are_all_different(old fractions)
+  for i in 1..fractions.size {
+    invariant every k in 0..i {
+      every j in 0..k { fractions[j].is_less_than(fractions[k]) }
+    }
+
+    prove not fractions[i].is_less_than(fractions[i - 1])
+    prove fractions[i - 1].is_less_than(fractions[i])
+      or fractions[i - 1].is_level_with(fractions[i])
+    if not fractions[i - 1].is_less_than(fractions[i]) { return true }
+  }
+
+  false
 }

@@ -1,5 +1,6 @@
 // The batter that's in the oil, and where it has joined.
-import ./geometry { Point, Segment }
+import ./geometry { Fraction, Point, Segment, are_all_different, has_tie, keeps_off }
+import ./ties { tie_is_shared }
 import ./vector { Vector }
 
 // The oil's radius, in millimeters.
@@ -48,6 +49,37 @@ pub type Pan {
       i > 0 and @stretches[i - 1].segment.to == stretch.segment.from
     }
   }
+  // Batter never ends on other batter, except where a strand goes on.
+  claim every stretch in @stretches { stretch.segment.from != stretch.segment.to }
+  claim every later in 0..@stretches.size {
+    every earlier in 0..later {
+      keeps_off(
+        @stretches[later].segment,
+        @stretches[earlier].segment,
+        earlier == later - 1 and @stretches[later].continues,
+      )
+    }
+  }
+  // Nor does it run through a place where earlier batter crosses.
+  claim every i, stretch in @stretches { crosses_one_at_a_time(stretch.segment, @stretches[..i]) }
+
+// No two of the stretches cross the segment at the same place.
+spec fn crosses_one_at_a_time(segment: Segment, stretches: [Stretch]) -> Bool {
+  every j, second in stretches {
+    every i in 0..j {
+      not segment.meets_both_at_once(stretches[i].segment, second.segment)
+    }
+  }
+}
+
+// Whether the segment could be laid next, and keep off all of the batter and its crossings.
+spec fn fits(stretches: [Stretch], segment: Segment, continues: Bool) -> Bool {
+  segment.from != segment.to
+    and (every i, other in stretches {
+      keeps_off(segment, other.segment, continues and i == stretches.size - 1)
+    })
+    and crosses_one_at_a_time(segment, stretches)
+}
 
 spec fn is_crossing(stretches: [Stretch], crossing: Crossing) -> Bool {
   0 <= crossing.under < crossing.over < stretches.size
@@ -75,7 +107,20 @@ pub fn Pan.is_soft(self, stretch: Stretch) -> Bool { @age_of(stretch) < soft_tim
 
 // Lays the first stretch of a new strand. Returns false if there was no room for it.
 pub fn Pan.begin_strand(edit self, from: Point, to: Point, batter: Batter) -> Bool {
-  claim if result { has_laid(old self, self, false) } else { identical(self, old self) }
+  spec asked = Segment { from, to }
+  claim if result {
+    has_laid(old self, self, asked, false, batter)
+  } else {
+    identical(self, old self)
+  }
+
+  // It's only moved if it has to be, and only refused if no nudge makes room for it.
+  claim if fits(old @stretches, asked, false) { result and @stretches.last()?.segment == asked }
+  claim result == any nudge in nudges {
+    from.moved(nudge.0, nudge.1) is some(start)
+      and to.moved(nudge.1, -nudge.0) is some(end)
+      and fits(old @stretches, Segment { from: start, to: end }, false)
+  }
 
   for (x, y) in nudges {
     start = from.moved(x, y) else continue
@@ -91,7 +136,21 @@ pub fn Pan.begin_strand(edit self, from: Point, to: Point, batter: Batter) -> Bo
 
 // Adds a stretch to the latest strand. Returns false if there was no room for it.
 pub fn Pan.extend_strand(edit self, to: Point, batter: Batter) -> Bool {
-  claim if result { has_laid(old self, self, true) } else { identical(self, old self) }
+  spec tip = (old @stretches).last()?.segment.to else to
+  spec asked = Segment { from: tip, to }
+  claim if result {
+    has_laid(old self, self, asked, true, batter)
+  } else {
+    identical(self, old self)
+  }
+
+  // It's only moved if it has to be, and only refused if no nudge makes room for it.
+  claim if fits(old @stretches, asked, true) { result and @stretches.last()?.segment == asked }
+  claim result
+    == (old @stretches.size > 0 and any nudge in nudges {
+      to.moved(nudge.0, nudge.1) is some(end)
+        and fits(old @stretches, Segment { from: tip, to: end }, true)
+    })
 
   from = @stretches.last()?.segment.to else return false
   for (x, y) in nudges {
@@ -105,12 +164,19 @@ pub fn Pan.extend_strand(edit self, to: Point, batter: Batter) -> Bool {
   false
 }
 
-// One stretch has been added, fresh, and the rest are as they were.
-spec fn has_laid(before: Pan, after: Pan, continues: Bool) -> Bool {
+// One stretch has been added, fresh and where it was asked for, and the rest are as they were.
+spec fn has_laid(before: Pan, after: Pan, asked: Segment, continues: Bool, batter: Batter) -> Bool {
   laid = after.stretches.last() else return false
   identical(after.stretches, before.stretches + [laid])
-    and laid.laid_at == before.now
-    and laid.continues == continues
+    and identical(laid, Stretch { segment: laid.segment, laid_at: before.now, continues, batter })
+    and is_close(laid.segment.from, asked.from)
+    and is_close(laid.segment.to, asked.to)
+    and after.now == before.now
+}
+
+// Within four steps of the grid, which is an eighth of a millimeter.
+spec fn is_close(a: Point, b: Point) -> Bool {
+  (a.x - b.x) * (a.x - b.x) + (a.y - b.y) * (a.y - b.y) <= 4 * 4
 }
 
 // Batter that would land exactly on other batter's center line, or on a crossing, is moved by the
@@ -136,20 +202,36 @@ fn runs_over_an_end(segment: Segment, other: Segment) -> Bool {
 }
 
 fn Pan.runs_over_a_crossing(self, segment: Segment) -> Bool {
-  var meetings = @stretches.filter_map(stretch => {
-    if segment.crosses(stretch.segment) { segment.meeting(stretch.segment) } else { none }
-  })
+  claim result == not crosses_one_at_a_time(segment, @stretches)
 
-  meetings.sort_with((a, b) => a.is_less_than(b))
-  for i in 1..meetings.size {
-    if not meetings[i - 1].is_less_than(meetings[i]) { return true }
+  has_tie(meetings_with(@stretches, segment))
+}
+
+// How far along the segment each stretch that crosses it does so.
+fn meetings_with(stretches: [Stretch], segment: Segment) -> List<Fraction> {
+  claim are_all_different(result) == crosses_one_at_a_time(segment, stretches)
+
+  var meetings = List<Fraction>()
+  for at, stretch in stretches {
+    invariant are_all_different(meetings) == crosses_one_at_a_time(segment, stretches[..at])
+    invariant every other in stretches[..at] {
+      if segment.crosses(other.segment) { meetings.has(segment.meeting(other.segment)) }
+    }
+
+    invariant every meeting in meetings {
+      any other in stretches[..at] {
+        segment.crosses(other.segment) and meeting == segment.meeting(other.segment)
+      }
+    }
+
+    if segment.crosses(stretch.segment) { meetings.push(segment.meeting(stretch.segment)) }
   }
 
-  false
+  meetings
 }
 
 fn Pan.add(edit self, stretch: Stretch) {
-  proved require stretch.laid_at == @now
+  proved require stretch.laid_at == @now and fits(@stretches, stretch.segment, stretch.continues)
   proved require if stretch.continues { @stretches.last()?.segment.to == stretch.segment.from }
   claim identical(@stretches, old @stretches + [stretch]) and @now == old @now
 
@@ -184,4 +266,21 @@ fn crossings_by(stretches: [Stretch], segment: Segment) -> List<Crossing> {
 pub fn Pan.place_of(self, crossing: Crossing) -> Vector {
   upper = @stretches[crossing.over].segment
   upper.place_at(upper.meeting(@stretches[crossing.under].segment))
+}
+
+// So no three stretches meet at one place, in whatever order they were laid.
+pub proof fn no_three_meet(pan: Pan, a: Int, b: Int, c: Int) {
+  require 0 <= a < pan.stretches.size, 0 <= b < c < pan.stretches.size
+
+  spec stretches = pan.stretches
+  claim not stretches[a].segment.meets_both_at_once(stretches[b].segment, stretches[c].segment)
+
+  (first, second, third) = (stretches[a].segment, stretches[b].segment, stretches[c].segment)
+  prove crosses_one_at_a_time(first, stretches[..a])
+    and crosses_one_at_a_time(third, stretches[..c])
+  if a < c and first.meets_both_at_once(second, third) {
+    prove keeps_off(third, second, b == c - 1 and stretches[c].continues)
+    tie_is_shared(first, second, third, b == c - 1 and stretches[c].continues)
+    prove third.meets_both_at_once(first, second) and third.meets_both_at_once(second, first)
+  }
 }

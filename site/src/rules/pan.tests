@@ -43,6 +43,20 @@ test "three strands through one point cross at three different places" {
     == 3
 }
 
+test "batter lands where it's aimed, or a step aside if that's on other batter" {
+  var pan = Pan()
+  pipe(edit pan, [(-10, 0), (10, 0)])
+  pipe(edit pan, [(0, -20), (0, -10), (0, 0)])
+  expect pan.stretches[1].segment.to == Point { x: 0, y: -320 }
+  expect pan.stretches[2].segment.to == Point { x: 0, y: 1 }
+}
+
+test "strands that are piped on the very same line are all laid" {
+  var pan = Pan()
+  for _ in 0..4 { pipe(edit pan, [(0, 0), (10, 10)]) }
+  expect Set.of(pan.stretches.map(stretch => stretch.segment.from)).size == 4
+}
+
 test "an empty pan has no strand to extend" {
   var pan = Pan()
   expect not pan.extend_strand(Point { x: 1, y: 1 }, Batter {})
