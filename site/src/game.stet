@@ -4,9 +4,8 @@ import ./rules/goals { Stars, stars_for }
 import ./rules/orders { Order, goals_of }
 import ./rules/pan { Stretch }
 import ./rules/pattern { Pattern }
-import ./rules/piece { Piece, stretch_at }
 import ./rules/stove { Hand, Stove, tick }
-import ./rules/sweet { Sweet, lift }
+import ./rules/sweet { Sweet, batter_at, lift }
 import ./rules/vector { Vector }
 import ./saved
 
@@ -114,15 +113,10 @@ pub fn set_height(height: F64) { @stove.spout.set_height(height) }
 pub fn point_at(place: Vector) {
   @hand.aim = place
   @is_inspecting = true
-  if @phase is :choosing(_) { @phase = :choosing(batter_at(place)) }
+  if @phase is :choosing(_) { @phase = :choosing(batter_at(@stove.pan, place)) }
 }
 
 pub fn look_away() { @is_inspecting = false }
-
-fn batter_at(place: Vector) -> List<Stretch> {
-  gripped = stretch_at(@stove.pan, place) else return []
-  Piece(@stove.pan, gripped).stretches(@stove.pan)
-}
 
 pub fn press(place: Vector) {
   if @is_watching { start_over() }
@@ -148,7 +142,7 @@ pub fn let_go() {
 pub fn take_tongs() {
   if @phase is not :piping or not @can_lift { return }
   let_go()
-  @phase = :choosing(batter_at(@hand.aim))
+  @phase = :choosing(batter_at(@stove.pan, @hand.aim))
 }
 
 pub fn keep_piping() {

@@ -24,6 +24,15 @@ test "distance is measured to the nearest part of a segment" {
   expect level.distance_to(Vector { x: 11.0, y: 4.0 }) == 5.0
 }
 
+test "the nearest place is on the segment, and none along it is nearer" (a: Segment, point: Point) {
+  (from, to, place) = (a.from.place(), a.to.place(), point.place())
+  nearest = a.nearest_to(place)
+  expect (from.distance_to(nearest) + nearest.distance_to(to)).is_near(a.length(), 1e-9)
+  for step in 0..=100 {
+    expect a.distance_to(place) <= place.distance_to(from.toward(to, F64(step) / 100.0)) + 1e-9
+  }
+}
+
 test "crossing segments agree on where they meet" (a: Segment, b: Segment) {
   if a.crosses(b) {
     expect a.place_at(a.meeting(b)).distance_to(b.place_at(b.meeting(a))) < 1e-9

@@ -2,7 +2,7 @@
 
 pub data Link { a: Int, b: Int }
 
-// Each group is named after one of its members, its leader. The search that found a group reached
+// Each group is named after its first member, its leader. The search that found a group reached
 // every other member from a parent, which is one link closer to the leader.
 pub data Groups { leaders: List<Int>, parents: List<Int>, depths: List<Int> }
 
@@ -29,6 +29,9 @@ pub fn Groups.new(count: Size, links: [Link]) -> Groups {
   require links.all(link => 0 <= link.a < count and 0 <= link.b < count)
   claim result.leaders.size == count and breaks_no_link(result.leaders, links)
   claim every member, leader in result.leaders { are_connected(count, links, member, leader) }
+  claim every member, leader in result.leaders {
+    leader <= member and result.leaders[leader] == leader
+  }
 
   neighbors = neighbors_of(count, links)
   var leaders = List.filled(count, unreached)
@@ -68,7 +71,10 @@ pub fn Groups.new(count: Size, links: [Link]) -> Groups {
 // Everything that the search has reached is connected to its leader.
 spec fn is_truthful(count: Int, links: [Link], leaders: [Int]) -> Bool {
   leaders.size == count and every member, leader in leaders {
-    leader == unreached or are_connected(count, links, member, leader)
+    leader == unreached
+      or (are_connected(count, links, member, leader)
+        and leader <= member
+        and leaders[leader] == leader)
   }
 }
 

@@ -41,6 +41,7 @@ pub type Pan {
       }
     }
   }
+  claim are_in_order(@joints) and are_in_order(@loose_crossings)
   claim every stretch in @stretches { 0 <= stretch.laid_at <= @now }
   claim @now >= 0
   // A strand has no gaps.
@@ -84,6 +85,16 @@ spec fn fits(stretches: [Stretch], segment: Segment, continues: Bool) -> Bool {
 spec fn is_crossing(stretches: [Stretch], crossing: Crossing) -> Bool {
   0 <= crossing.under < crossing.over < stretches.size
     and stretches[crossing.over].segment.crosses(stretches[crossing.under].segment)
+}
+
+// Crossings are listed in the order that they were made, so none is listed twice.
+spec fn are_in_order(crossings: [Crossing]) -> Bool {
+  every j, later in crossings {
+    every i in 0..j {
+      crossings[i].over < later.over
+        or (crossings[i].over == later.over and crossings[i].under < later.under)
+    }
+  }
 }
 
 // Whether both stretches were in the oil, and still soft, when the upper one landed.
@@ -246,6 +257,7 @@ fn Pan.add(edit self, stretch: Stretch) {
 // The crossings that a segment would make if it were laid next.
 fn crossings_by(stretches: [Stretch], segment: Segment) -> List<Crossing> {
   spec over = stretches.size
+  claim are_in_order(result)
   claim every crossing in result {
     0 <= crossing.under < crossing.over == over
       and segment.crosses(stretches[crossing.under].segment)

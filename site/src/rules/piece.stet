@@ -11,11 +11,20 @@ pub data Piece { includes: List<Bool> }
 
 // The stretch that the tongs would take. Where one lies on another, that's the upper one.
 pub fn stretch_at(pan: Pan, spot: Vector) -> Int? {
-  claim if result is some(index) { 0 <= index < pan.stretches.size }
+  claim (result is not none) == any stretch in pan.stretches { gap_to(stretch, spot) <= 14.0 }
+  claim if result is some(index) { is_nearest(pan.stretches, spot, index) }
 
   var nearest: Int? = none, least_gap = reach
   for index, stretch in pan.stretches {
-    gap = max(stretch.segment.distance_to(spot) - stretch.batter.width / 2.0, 0.0)
+    invariant if nearest is some(best) {
+      is_nearest(pan.stretches[..index], spot, best)
+        and identical(least_gap, gap_to(pan.stretches[best], spot))
+    } else {
+      identical(least_gap, reach)
+        and not any other in pan.stretches[..index] { gap_to(other, spot) <= reach }
+    }
+
+    gap = gap_to(stretch, spot)
     if gap <= least_gap {
       nearest = index
       least_gap = gap
@@ -23,6 +32,20 @@ pub fn stretch_at(pan: Pan, spot: Vector) -> Int? {
   }
 
   nearest
+}
+
+// How far the spot is from the batter's edge, or 0 if it's on the batter.
+fn gap_to(stretch: Stretch, spot: Vector) -> F64 {
+  max(stretch.segment.distance_to(spot) - stretch.batter.width / 2.0, 0.0)
+}
+
+// It's within 14 mm, nothing is nearer, and nothing that was laid later is as near.
+spec fn is_nearest(stretches: [Stretch], spot: Vector, index: Int) -> Bool {
+  stretch = stretches.get(index) else return false
+  gap = gap_to(stretch, spot)
+  gap <= 14.0 and every i, other in stretches {
+    not (gap_to(other, spot) < gap or (i > index and gap_to(other, spot) <= gap))
+  }
 }
 
 pub fn Piece.new(pan: Pan, gripped: Int) -> Piece {
@@ -49,10 +72,8 @@ pub fn Piece.new(pan: Pan, gripped: Int) -> Piece {
 }
 
 // Two stretches are attached if they can't be put on different plates without tearing something.
-spec fn is_attached(pan: Pan, a: Int, b: Int) -> Bool {
-  require 0 <= a < pan.stretches.size and 0 <= b < pan.stretches.size
-
-  every plates: List<Int> {
+pub spec fn is_attached(pan: Pan, a: Int, b: Int) -> Bool {
+  0 <= a < pan.stretches.size and 0 <= b < pan.stretches.size and every plates: List<Int> {
     if tears_nothing(pan, plates) { plates[a] == plates[b] }
   }
 }
@@ -96,6 +117,14 @@ pub fn Piece.stretches(self, pan: Pan) -> List<Stretch> { @select(pan, true) }
 pub fn Piece.left_behind(self, pan: Pan) -> List<Stretch> { @select(pan, false) }
 
 fn Piece.select(self, pan: Pan, is_included: Bool) -> List<Stretch> {
+  claim @includes.size < pan.stretches.size
+    or identical(
+      result,
+      range_list(0, pan.stretches.size)
+        .filter(i => @includes[i] == is_included)
+        .map(i => pan.stretches[i]),
+    )
+
   var selected = List<Stretch>()
   for index, stretch in pan.stretches {
     if @includes[index] == is_included { selected.push(stretch) }
@@ -105,4 +134,36 @@ fn Piece.select(self, pan: Pan, is_included: Bool) -> List<Stretch> {
 }
 
 // How many separate pieces the pan holds.
-pub fn count_pieces(pan: Pan) -> Int { Set.of(Groups(pan.stretches.size, bonds(pan)).leaders).size }
+pub fn count_pieces(pan: Pan) -> Int {
+  claim result == range_list(0, pan.stretches.size).count(index => begins_a_piece(pan, index))
+  claim (result == 0) == pan.stretches.is_empty()
+  claim (result <= 1) == every index in 0..pan.stretches.size { is_attached(pan, index, 0) }
+
+  links = bonds(pan)
+  leaders = Groups(pan.stretches.size, links).leaders
+  prove every plates: List<Int> {
+    if tears_nothing(pan, plates) { groups.breaks_no_link(plates, links) }
+  }
+
+  prove tears_nothing(pan, leaders)
+
+  var count = 0
+  for index, leader in leaders {
+    invariant count == range_list(0, index).count(i => begins_a_piece(pan, i))
+
+    invariant (count == 0) == (index == 0)
+      and (count <= 1) == every i in 0..index { leaders[i] == 0 }
+
+    prove is_attached(pan, index, leader)
+    prove begins_a_piece(pan, index) == (leader == index)
+    if leader == index { count += 1 }
+  }
+
+  prove every index, leader in leaders { is_attached(pan, index, 0) == (leader == 0) }
+  count
+}
+
+// Each piece has just one stretch that's attached to no earlier one.
+pub spec fn begins_a_piece(pan: Pan, index: Int) -> Bool {
+  every earlier in 0..index { not is_attached(pan, index, earlier) }
+}

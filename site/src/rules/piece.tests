@@ -1,5 +1,5 @@
 import ./helpers { Move, at, pipe, scribble }
-import ./pan { soft_time }
+import ./pan { Batter, soft_time }
 
 // The first bar has set before the post crosses it, and the second hasn't.
 fn two_bars_and_a_post() -> Pan {
@@ -29,6 +29,14 @@ test "the tongs catch nothing in open oil" {
   expect stretch_at(two_bars_and_a_post(), at(30, -16)) == 1
   expect stretch_at(two_bars_and_a_post(), at(30, -17)) is none
   expect stretch_at(Pan(), at(0, 0)) is none and count_pieces(Pan()) == 0
+}
+
+test "the tongs measure to the batter's edge, so thick batter can be the nearer" {
+  var pan = Pan()
+  pipe(edit pan, [(-40, 0), (40, 0)], batter: Batter { width: 6.0 })
+  pipe(edit pan, [(-40, 11), (40, 11)], batter: Batter { width: 2.0 })
+  expect [-18, -17, 6, 7, 26, 27].map(y => stretch_at(pan, at(0, y)) else -1)
+    == [-1, 0, 0, 1, 1, -1]
 }
 
 // The model works from the stretches alone, and spreads until nothing more sticks.

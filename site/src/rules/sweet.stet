@@ -1,13 +1,14 @@
 // A piece that has been lifted out and dipped in syrup.
 import ./openings { Kind, Opening, openings_in }
 import ./pan { Crossing, Pan, Stretch }
-import ./piece { Piece, count_pieces, stretch_at }
+import ./piece { Piece, begins_a_piece, count_pieces, is_attached, stretch_at }
 import ./vector { Vector }
 
 // Syrup fills a pocket this many millimeters deep.
 const syrup_depth = 4
 
-// `grip` is where the tongs hold it. `late_crossings` counts those of its own that didn't join.
+// `grip` is where the tongs hold it. `late_crossings` counts the places where it crossed itself, or
+// batter that stayed behind, too late to join.
 pub data Sweet {
   grip: Vector,
   stretches: List<Stretch>,
@@ -20,8 +21,22 @@ pub data Sweet {
 
 // Returns none if there's no batter at the spot.
 pub fn lift(pan: Pan, spot: Vector) -> Sweet? {
+  claim (result is none) == (stretch_at(pan, spot) is none)
+  claim if result is some(sweet) { is_lifted_from(pan, spot, sweet) }
+
+  // No batter is lost or made, some always comes out, and what glowed is what's lifted.
+  claim if result is some(sweet) {
+    is_permutation(sweet.stretches + sweet.left_behind, pan.stretches) and sweet.stretches.size > 0
+  }
+
+  claim if result is some(sweet) { identical(sweet.stretches, batter_at(pan, spot)) }
+
+  // The player is told that it came out in one piece just when nothing stayed in the oil.
+  claim if result is some(sweet) { (sweet.pieces_left == 0) == sweet.left_behind.is_empty() }
+
   gripped = try stretch_at(pan, spot)
   piece = Piece(pan, gripped)
+  proof batter_is_shared_out(pan, gripped)
   Sweet {
     grip: pan.stretches[gripped].segment.nearest_to(spot),
     stretches: piece.stretches(pan),
@@ -33,6 +48,61 @@ pub fn lift(pan: Pan, spot: Vector) -> Sweet? {
       late => piece.includes[late.under] or piece.includes[late.over]
     ),
   }
+}
+
+// The batter that the tongs would lift from the spot, without the work of finding its openings.
+pub fn batter_at(pan: Pan, spot: Vector) -> List<Stretch> {
+  claim if stretch_at(pan, spot) is some(gripped) {
+    identical(result, batter_of(pan, gripped, true))
+  } else {
+    result.is_empty()
+  }
+
+  gripped = stretch_at(pan, spot) else return []
+  Piece(pan, gripped).stretches(pan)
+}
+
+// Whether the sweet is the batter that's attached to the spot, with that batter's figures.
+pub spec fn is_lifted_from(pan: Pan, spot: Vector, sweet: Sweet) -> Bool {
+  gripped = stretch_at(pan, spot) else return false
+  identical(sweet.stretches, batter_of(pan, gripped, true))
+    and identical(sweet.left_behind, batter_of(pan, gripped, false))
+    and identical(sweet.grip, pan.stretches[gripped].segment.nearest_to(spot))
+    and identical(sweet.openings, openings_in(pan, Piece(pan, gripped)))
+    and sweet.joints == pan.joints.filter(joint => is_attached(pan, joint.under, gripped))
+    and sweet.pieces_left
+      == range_list(0, pan.stretches.size).count(i => begins_a_piece(pan, i)) - 1
+    and sweet.late_crossings == pan.loose_crossings.count(
+      late => is_attached(pan, late.under, gripped) or is_attached(pan, late.over, gripped)
+    )
+}
+
+// The stretches that are attached to the gripped one, or those that aren't, in the order they fell.
+spec fn batter_of(pan: Pan, gripped: Int, is_lifted: Bool) -> [Stretch] {
+  range_list(0, pan.stretches.size)
+    .filter(i => is_attached(pan, i, gripped) == is_lifted)
+    .map(i => pan.stretches[i])
+}
+
+proof fn batter_is_shared_out(pan: Pan, gripped: Int) {
+  require 0 <= gripped < pan.stretches.size
+
+  spec (lifted, left) = (batter_of(pan, gripped, true), batter_of(pan, gripped, false))
+  claim is_permutation(lifted + left, pan.stretches)
+  claim left.is_empty() == every i in 0..pan.stretches.size { is_attached(pan, i, 0) }
+
+  all = range_list(0, pan.stretches.size)
+  ins = all.filter(i => is_attached(pan, i, gripped) == true)
+  outs = all.filter(i => is_attached(pan, i, gripped) == false)
+  permutation_partition(
+    all,
+    i => is_attached(pan, i, gripped) == true,
+    i => is_attached(pan, i, gripped) == false,
+  )
+  permutation_map(ins + outs, all, i => pan.stretches[i])
+  map_join(ins, outs, i => pan.stretches[i])
+  prove identical(all.map(i => pan.stretches[i]), pan.stretches)
+  prove outs.is_empty() == every i in 0..pan.stretches.size { is_attached(pan, i, gripped) }
 }
 
 pub fn Sweet.count(self, kind: Kind) -> Int { @openings.count(opening => opening.kind() == kind) }

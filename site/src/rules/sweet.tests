@@ -1,4 +1,5 @@
-import ./helpers { at, ladder_and_stray }
+import ./helpers { Move, Peg, at, ladder_and_stray, pipe, scribble }
+import ./pan { soft_time }
 
 test "a sweet's figures are those of the piece that was lifted" {
   sweet = lift(ladder_and_stray(), at(50, 3)) else panic("the ladder is there")
@@ -15,3 +16,27 @@ test "what stays in the oil holds no syrup" {
 }
 
 test "open oil lifts nothing" { expect lift(ladder_and_stray(), at(50, 60)) is none }
+
+test "a sweet counts the late crossings over and under it, and none between other pieces" {
+  // Each strand sets before the next lands. Two posts cross the long bar, and one the short bar.
+  var pan = Pan()
+  for corners in [
+    [(-40, 0), (80, 0)],
+    [(-40, 40), (20, 40)],
+    [(0, -20), (0, 90)],
+    [(60, -20), (60, 20)],
+    [(-100, -90), (-100, 90)],
+  ] {
+    pipe(edit pan, corners)
+    pan.fry(soft_time)
+  }
+
+  spots = [at(-30, 0), at(-30, 40), at(0, 80), at(60, -19), at(-100, 0)]
+  expect spots.map(spot => lift(pan, spot)?.late_crossings else -1) == [2, 1, 2, 1, 0]
+  expect spots.all(spot => lift(pan, spot)?.pieces_left == 4)
+}
+
+test "the batter that glows is the batter that's lifted" (moves: List<Move>, x: Peg, y: Peg) {
+  (pan, spot) = (scribble(moves), at(20 * x + 3, 20 * y - 5))
+  expect batter_at(pan, spot) == (lift(pan, spot)?.stretches else [])
+}
