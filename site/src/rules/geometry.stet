@@ -86,9 +86,9 @@ proof fn opposite_ways(a_x: Int, a_y: Int, b_x: Int, b_y: Int) {
 
 // How far along this segment it meets `other`, which has to cross it.
 pub fn Segment.meeting(self, other: Segment) -> Fraction {
-  claim if @crosses(other) {
-    0 < result.part < result.whole and is_on_line(self, result, other)
-  }
+  require @crosses(other)
+  claim never panics
+  claim 0 < result.part < result.whole and is_on_line(self, result, other)
 
   (before, after) = (other.side_of(@from).abs(), other.side_of(@to).abs())
   Fraction { part: before, whole: before + after }

@@ -6,7 +6,8 @@ pub data Link { a: Int, b: Int }
 // every other member from a parent, which is one link closer to the leader.
 pub data Groups { leaders: List<Int>, parents: List<Int>, depths: List<Int> }
 
-const unreached = -1
+// This is also the parent of a leader.
+pub const unreached = -1
 
 pub spec fn are_among(count: Int, links: [Link]) -> Bool {
   every link in links { 0 <= link.a < count and 0 <= link.b < count }
@@ -33,22 +34,27 @@ pub fn Groups.new(count: Size, links: [Link]) -> Groups {
     leader <= member and result.leaders[leader] == leader
   }
 
+  claim are_trees(links, result.leaders, result.parents, result.depths)
+
   neighbors = neighbors_of(count, links)
   var leaders = List.filled(count, unreached)
   var parents = List.filled(count, unreached), depths = List.filled(count, 0)
   for leader in 0..count {
     invariant is_truthful(count, links, leaders) and has_spread(links, leaders, [])
+    invariant are_trees(links, leaders, parents, depths)
 
     if leaders[leader] != unreached { continue }
     leaders[leader] = leader
     var waiting: List<Int> = [leader]
     while waiting.pop() is some(member) {
       invariant is_truthful(count, links, leaders) and has_spread(links, leaders, waiting)
+      invariant are_trees(links, leaders, parents, depths)
       invariant every other in waiting { 0 <= other < count and leaders[other] == leader }
 
       for at, neighbor in neighbors[member] {
         invariant is_truthful(count, links, leaders)
           and has_spread(links, leaders, waiting + [member])
+        invariant are_trees(links, leaders, parents, depths)
         invariant every earlier in 0..=leader { leaders[earlier] != unreached }
         invariant every other in waiting + [member] {
           0 <= other < count and leaders[other] == leader
@@ -75,6 +81,20 @@ spec fn is_truthful(count: Int, links: [Link], leaders: [Int]) -> Bool {
       or (are_connected(count, links, member, leader)
         and leader <= member
         and leaders[leader] == leader)
+  }
+}
+
+// Each member that the search has reached is a leader, or is one link deeper than its parent.
+pub spec fn are_trees(links: [Link], leaders: [Int], parents: [Int], depths: [Int]) -> Bool {
+  parents.size == leaders.size == depths.size and every member, parent in parents {
+    if leaders[member] == unreached or leaders[member] == member {
+      parent == unreached and depths[member] == 0
+    } else {
+      0 <= parent < parents.size
+        and leaders[parent] == leaders[member]
+        and depths[member] == depths[parent] + 1 > 0
+        and (links.has(Link { a: member, b: parent }) or links.has(Link { a: parent, b: member }))
+    }
   }
 }
 

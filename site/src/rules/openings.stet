@@ -47,6 +47,8 @@ pub fn Opening.contains(self, place: Vector) -> Bool {
 
 // An opening is a gap that's walled in by joined rings of the piece's batter.
 pub fn openings_in(pan: Pan, piece: Piece) -> List<Opening> {
+  proved require piece.is_whole(pan)
+
   web = Web(pan, piece)
   next = web.next_sides()
 

@@ -82,7 +82,7 @@ spec fn fits(stretches: [Stretch], segment: Segment, continues: Bool) -> Bool {
     and crosses_one_at_a_time(segment, stretches)
 }
 
-spec fn is_crossing(stretches: [Stretch], crossing: Crossing) -> Bool {
+pub spec fn is_crossing(stretches: [Stretch], crossing: Crossing) -> Bool {
   0 <= crossing.under < crossing.over < stretches.size
     and stretches[crossing.over].segment.crosses(stretches[crossing.under].segment)
 }

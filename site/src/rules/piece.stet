@@ -108,6 +108,13 @@ fn bonds(pan: Pan) -> List<Link> {
   links
 }
 
+// Whether it has a flag for each of the pan's stretches, and takes whole strands.
+pub spec fn Piece.is_whole(self, pan: Pan) -> Bool {
+  @includes.size == pan.stretches.size and every i in 1..pan.stretches.size {
+    if pan.stretches[i].continues { @includes[i] == @includes[i - 1] }
+  }
+}
+
 pub fn Piece.has_both(self, crossing: Crossing) -> Bool {
   @includes[crossing.under] and @includes[crossing.over]
 }

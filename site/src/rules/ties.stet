@@ -28,12 +28,13 @@ spec fn agree(a_from: Int, a_to: Int, t: Fraction, b_from: Int, b_to: Int, u: Fr
   u.whole * along(a_from, a_to, t) == t.whole * along(b_from, b_to, u)
 }
 
-spec fn is_same_place(a: Segment, t: Fraction, b: Segment, u: Fraction) -> Bool {
+// Whether going `t` of the way along `a` ends just where going `u` along `b` does.
+pub spec fn is_same_place(a: Segment, t: Fraction, b: Segment, u: Fraction) -> Bool {
   agree(a.from.x, a.to.x, t, b.from.x, b.to.x, u)
     and agree(a.from.y, a.to.y, t, b.from.y, b.to.y, u)
 }
 
-proof fn meetings_agree(a: Segment, b: Segment) {
+pub proof fn meetings_agree(a: Segment, b: Segment) {
   require a.crosses(b)
   claim is_same_place(a, a.meeting(b), b, b.meeting(a))
 
