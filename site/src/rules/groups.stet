@@ -131,7 +131,7 @@ pub fn list_groups(count: Size, links: [Link]) -> List<List<Int>> {
     any group in result { group.has(member) }
   }
 
-  claim every group in result { not group.is_empty() }
+  claim every group in result { not group.is_empty() and is_rising(group) }
   claim every i, group in result {
     every j, other in result {
       every a in group {
@@ -144,7 +144,9 @@ pub fn list_groups(count: Size, links: [Link]) -> List<List<Int>> {
   var members = Map<Int, List<Int>>()
   for member, leader in leaders {
     invariant every key, group in members {
-      not group.is_empty() and every other in group { 0 <= other < count and leaders[other] == key }
+      not group.is_empty()
+        and is_rising(group)
+        and every other in group { 0 <= other < member and leaders[other] == key }
     }
 
     invariant every earlier in 0..member {
@@ -155,4 +157,8 @@ pub fn list_groups(count: Size, links: [Link]) -> List<List<Int>> {
   }
 
   members.values()
+}
+
+pub spec fn is_rising(members: [Int]) -> Bool {
+  every i in 1..members.size { members[i - 1] < members[i] }
 }

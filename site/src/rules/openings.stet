@@ -1,5 +1,5 @@
 // The closed openings in a piece, and which of them hold syrup.
-import ./groups { Link, list_groups }
+import ./groups { Link, breaks_no_link, is_rising, list_groups }
 import ./pan { Pan }
 import ./piece { Piece }
 import ./vector { Vector }
@@ -49,20 +49,88 @@ pub fn Opening.contains(self, place: Vector) -> Bool {
 pub fn openings_in(pan: Pan, piece: Piece) -> List<Opening> {
   proved require piece.is_whole(pan)
 
+  // Every gap but one is an opening, just once, and has that gap's area.
+  spec all_areas = areas_of(Web(pan, piece))
+  claim result.size == max(all_areas.size - 1, 0)
+  claim if all_areas.size > 0 {
+    any outside in 0..all_areas.size {
+      every i, opening in result {
+        opening.area == rounded(all_areas[if i < outside { i } else { i + 1 }])
+      }
+    }
+  }
+
   web = Web(pan, piece)
   next = web.next_sides()
-
-  // Two sides face the same gap if one follows the other, or if there's only loose batter between.
-  along = List.filled_by(next.size, side => Link { a: side, b: next[side] })
-  across = web.loose_spans().map(span => Link { a: left_of(span), b: right_of(span) })
-  var gaps = list_groups(next.size, along + across)
+  gaps = gaps_in(web, next)
+  areas = gaps.map(sides => area_within(web, sides))
 
   // The walk goes round the outside the other way, so that's the one gap whose area isn't positive.
-  outside = gaps.min_by(sides => area_within(web, sides)) else return []
-  gaps.filter(sides => sides != outside).map(sides => Opening {
-    area: area_within(web, sides).round().to_int_clamped(),
-    outlines: outlines_of(web, next, sides),
+  outside = List.filled_by(gaps.size, gap => gap).min_by(gap => areas[gap]) else return []
+  List.filled_by(gaps.size - 1, i => {
+    gap = if i < outside { i } else { i + 1 }
+    Opening { area: rounded(areas[gap]), outlines: outlines_of(web, next, gaps[gap]) }
   })
+}
+
+spec fn areas_of(web: Web) -> [F64] {
+  gaps_in(web, web.next_sides()).map(sides => area_within(web, sides))
+}
+
+fn rounded(area: F64) -> Int { area.round().to_int_clamped() }
+
+// Lists the sides that face each gap, given the side that follows each.
+fn gaps_in(web: Web, next: [Int]) -> List<List<Int>> {
+  proved require next.size == 2 * web.spans.size and every side in next { 0 <= side < next.size }
+
+  // Every side is listed once, along with just those that face the same gap.
+  claim every side in 0..next.size {
+    any sides in result { sides.has(side) }
+  }
+
+  claim every sides in result { not sides.is_empty() and is_rising(sides) }
+  claim every i, sides in result {
+    every j, others in result {
+      every a in sides {
+        every b in others { face_one_gap(web, next, a, b) == (i == j) }
+      }
+    }
+  }
+
+  along = List.filled_by(next.size, side => Link { a: side, b: next[side] })
+  across = web.loose_spans().map(span => Link { a: left_of(span), b: right_of(span) })
+  prove every colors: List<Int> {
+    if colors.size == next.size {
+      changes_only_at_rings(web, next, colors) == breaks_no_link(colors, along + across)
+    }
+  } by {
+    prove breaks_no_link(colors, along + across)
+      == (breaks_no_link(colors, along) and breaks_no_link(colors, across))
+    prove breaks_no_link(colors, along)
+      == every side, after in next { colors[side] == colors[after] }
+    prove breaks_no_link(colors, across) == every span in 0..web.spans.size {
+      if web.is_loose(span) { colors[2 * span] == colors[2 * span + 1] }
+    }
+  }
+
+  list_groups(next.size, along + across)
+}
+
+// Two sides face one gap if they get the same color however the gaps are painted.
+spec fn face_one_gap(web: Web, next: [Int], a: Int, b: Int) -> Bool {
+  0 <= a < next.size and 0 <= b < next.size and every colors: List<Int> {
+    if colors.size == next.size and changes_only_at_rings(web, next, colors) {
+      colors[a] == colors[b]
+    }
+  }
+}
+
+// A side has the color of the one that follows it, and a loose span has one color on both sides.
+spec fn changes_only_at_rings(web: Web, next: [Int], colors: [Int]) -> Bool {
+  (every side, after in next { colors.get(side) == colors.get(after) })
+    and every span in 0..web.spans.size {
+      if web.is_loose(span) { colors.get(2 * span) == colors.get(2 * span + 1) }
+    }
 }
 
 // This is the shoelace formula. The two sides of a loose span cancel out.
