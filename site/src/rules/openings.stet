@@ -61,20 +61,21 @@ pub fn openings_in(pan: Pan, piece: Piece) -> List<Opening> {
   }
 
   web = Web(pan, piece)
-  next = web.next_sides()
+  (corners, next) = (web.corners(), web.next_sides())
   gaps = gaps_in(web, next)
-  areas = gaps.map(sides => area_within(web, sides))
+  areas = gaps.map(sides => area_within(corners, next, sides))
 
   // The walk goes round the outside the other way, so that's the one gap whose area isn't positive.
   outside = List.filled_by(gaps.size, gap => gap).min_by(gap => areas[gap]) else return []
   List.filled_by(gaps.size - 1, i => {
     gap = if i < outside { i } else { i + 1 }
-    Opening { area: rounded(areas[gap]), outlines: outlines_of(web, next, gaps[gap]) }
+    Opening { area: rounded(areas[gap]), outlines: outlines_of(corners, next, gaps[gap]) }
   })
 }
 
 spec fn areas_of(web: Web) -> [F64] {
-  gaps_in(web, web.next_sides()).map(sides => area_within(web, sides))
+  (corners, next) = (web.corners(), web.next_sides())
+  gaps_in(web, next).map(sides => area_within(corners, next, sides))
 }
 
 fn rounded(area: F64) -> Int { area.round().to_int_clamped() }
@@ -134,20 +135,17 @@ spec fn changes_only_at_rings(web: Web, next: [Int], colors: [Int]) -> Bool {
 }
 
 // This is the shoelace formula. The two sides of a loose span cancel out.
-fn area_within(web: Web, sides: [Int]) -> F64 {
-  sides.sum(side => {
-    (from, to) = web.ends_of(side)
-    from.cross(to) / 2.0
-  })
+fn area_within(corners: [Vector], next: [Int], sides: [Int]) -> F64 {
+  sides.sum(side => corners[side].cross(corners[next[side]]) / 2.0)
 }
 
-fn outlines_of(web: Web, next: [Int], sides: [Int]) -> List<List<Vector>> {
+fn outlines_of(corners: [Vector], next: [Int], sides: [Int]) -> List<List<Vector>> {
   var outlines = List<List<Vector>>(), walked = Set<Int>()
   for start in sides {
     var outline = List<Vector>(), side = start
     while not walked.has(side) {
       walked.add(side)
-      outline.push(web.ends_of(side).0)
+      outline.push(corners[side])
       side = next[side]
     }
 

@@ -7,11 +7,21 @@ pub fn left_of(span: Int) -> Int { 2 * span }
 
 pub fn right_of(span: Int) -> Int { 2 * span + 1 }
 
-// Where that walk enters a side, and where it leaves.
-pub fn Web.ends_of(self, side: Int) -> (Vector, Vector) {
-  span = @spans[side / 2]
-  (from, to) = (span.segment.place_at(span.start), span.segment.place_at(span.end))
-  if side == left_of(side / 2) { (from, to) } else { (to, from) }
+// Where that walk enters each side.
+pub fn Web.corners(self) -> List<Vector> {
+  claim result.size == 2 * @spans.size
+  claim every i, span in @spans {
+    identical(result[2 * i], span.segment.place_at(span.start))
+      and identical(result[2 * i + 1], span.segment.place_at(span.end))
+  }
+
+  var corners = List<Vector>()
+  for span in @spans {
+    corners.push(span.segment.place_at(span.start))
+    corners.push(span.segment.place_at(span.end))
+  }
+
+  corners
 }
 
 // For each side, the one that the walk comes to next.
