@@ -7,10 +7,18 @@ import ./gauges { Gauges }
 import ./help { Help }
 import ./keys
 import ./menu { Menu }
+import ./rules/round { Round }
+import ./saved
 import ./sound { SoundButton }
 import ./stage { Stage }
 import ./tally { Tally }
 import ./ticket { Ticket }
+
+// No handler goes round the code that lifts and records a sweet, or the code that clears the pan.
+claim never uses saved.record except [game.lift_at]
+claim never uses Storage.set except [saved.record, sound.toggle]
+claim never uses Round.close_tongs except [game.lift_at]
+claim never uses Round.new except [game.first_round, game.take_fresh_pan]
 
 view Page() {
   <main

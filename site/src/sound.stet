@@ -15,15 +15,12 @@ live is_muted = storage.slot("muted", false)
 pub view SoundButton() {
   live label = if @is_muted.value { "Turn the sound on" } else { "Turn the sound off" }
 
-  <button
-    class="ghost icon"
-    aria-label={@label}
-    data-tip={@label}
-    on.click={@is_muted.set(not @is_muted.value)}
-  >
+  <button class="ghost icon" aria-label={@label} data-tip={@label} on.click={toggle()}>
     <Icon name={if @is_muted.value { icons.volume_x } else { icons.volume_2 }}/>
   </button>
 }
+
+fn toggle() { @is_muted.set(not @is_muted.value) }
 
 pub fn wake() {
   if @speakers is not none or not window.supports("AudioContext") { return }

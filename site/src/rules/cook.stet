@@ -3,7 +3,7 @@
 import ./pan { Fall }
 import ./pattern { Stroke }
 import ./spout { Spout }
-import ./stove { Hand, Stove, tick }
+import ./stove { Hand, Stove, only_adds_batter, stays_idle, tick }
 import ./vector { Vector }
 
 // How long he takes to reach the start of a stroke, and rests at the end, in ticks.
@@ -51,6 +51,9 @@ pub fn Cook.is_finished(self) -> Bool { @done >= @poses.size }
 
 // Lets one tick pass at the stove.
 pub fn Cook.work(edit self, edit stove: Stove) {
+  claim only_adds_batter(old stove, stove)
+  claim if (old self).is_finished() { @is_finished() and stays_idle(old stove, stove) }
+
   pose = @poses.get(@done)
     else Pose { hand: Hand { aim: stove.spout.place }, height: stove.spout.height }
   stove.spout.set_height(pose.height)

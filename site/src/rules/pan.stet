@@ -104,6 +104,13 @@ spec fn were_soft(stretches: [Stretch], crossing: Crossing) -> Bool {
   0 <= stretches[crossing.over].laid_at - stretches[crossing.under].laid_at < soft_time
 }
 
+// Whether the two pans differ only in their time.
+pub spec fn has_same_batter(a: Pan, b: Pan) -> Bool {
+  identical(a.stretches, b.stretches)
+    and a.joints == b.joints
+    and a.loose_crossings == b.loose_crossings
+}
+
 pub fn Pan.new() -> Pan { Pan {} }
 
 pub fn Pan.fry(edit self, milliseconds: Size) {

@@ -1,6 +1,6 @@
 // A pan, a spout and the batter for one order, as time passes.
 import ./geometry { Point }
-import ./pan { Batter, Pan }
+import ./pan { Batter, Pan, has_same_batter }
 import ./spout { Spout }
 import ./thread { Thread }
 import ./vector { Vector }
@@ -32,8 +32,26 @@ pub data Stove {
   snaps: List<Snap> = [],
 }
 
+// The batter that had fallen is where it was, and none has gone back into the cone.
+pub spec fn only_adds_batter(before: Stove, after: Stove) -> Bool {
+  after.batter_left <= before.batter_left
+    and after.pan.stretches.size >= before.pan.stretches.size
+    and every i, stretch in before.pan.stretches { identical(after.pan.stretches[i], stretch) }
+}
+
+pub spec fn stays_idle(before: Stove, after: Stove) -> Bool {
+  if before.flow is :stopped {
+    after.flow is :stopped
+      and has_same_batter(before.pan, after.pan)
+      and after.batter_left == before.batter_left
+  }
+}
+
 // Lets one tick pass.
 pub fn Stove.advance(edit self, hand: Hand) {
+  claim only_adds_batter(old self, self) and @pan.now == old @pan.now + tick
+  claim if not hand.is_pouring or old @batter_left == 0 { stays_idle(old self, self) }
+
   @pan.fry(tick)
   is_pouring = hand.is_pouring and @batter_left > 0
 
@@ -81,6 +99,8 @@ fn Stove.lay(edit self, take thread: Thread, laid_to: Vector, has_begun: Bool) -
 
 // A thread that was trailing behind the spout falls where it hung, so a stroke doesn't end short.
 pub fn Stove.cut_thread(edit self) {
+  claim only_adds_batter(old self, self) and stays_idle(old self, self) and @flow is :stopped
+
   if @flow is :landed(_, _, true) and @spout.fall() != :loops {
     _ = @pan.extend_strand(Point.nearest(@spout.place), @batter())
   }

@@ -1,6 +1,6 @@
 // A piece that has been lifted out and dipped in syrup.
 import ./openings { Kind, Opening, openings_in }
-import ./pan { Crossing, Pan, Stretch }
+import ./pan { Crossing, Pan, Stretch, has_same_batter }
 import ./piece { Piece, begins_a_piece, count_pieces, is_attached, stretch_at }
 import ./vector { Vector }
 
@@ -82,6 +82,13 @@ spec fn batter_of(pan: Pan, gripped: Int, is_lifted: Bool) -> [Stretch] {
   range_list(0, pan.stretches.size)
     .filter(i => is_attached(pan, i, gripped) == is_lifted)
     .map(i => pan.stretches[i])
+}
+
+// Waiting doesn't change what the tongs would lift.
+pub proof fn time_moves_no_batter(before: Pan, after: Pan, spot: Vector) {
+  claim if has_same_batter(before, after) {
+    identical(batter_at(before, spot), batter_at(after, spot))
+  }
 }
 
 proof fn batter_is_shared_out(pan: Pan, gripped: Int) {

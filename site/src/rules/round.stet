@@ -1,0 +1,168 @@
+// One pan, from the first drop to the lift. A fresh pan is a new round, so the claims here hold
+// whatever a handler does with one.
+import ./cook { Cook, spot_to_lift }
+import ./goals { Stars, percent_followed, stars_for }
+import ./orders { Order, goals_of }
+import ./pan { Stretch, has_same_batter }
+import ./spout { Spout }
+import ./stove { Hand, Stove, only_adds_batter }
+import ./sweet { Sweet, batter_at, is_lifted_from, lift, time_moves_no_batter }
+import ./vector { Vector }
+
+// While choosing, `chosen` is the batter that the tongs would lift from where they are.
+pub type Phase = piping | choosing(chosen: List<Stretch>) | lifted(sweet: Sweet)
+
+// `followed` is how much of the pattern the sweet covers, in percent.
+pub data Score { followed: Int = 0, stars: Stars = 0, syrup: Int = 0 }
+
+// A round that has a cook is his demonstration, and any other is the player's.
+pub type Round {
+  pub readonly order: Order,
+  pub readonly stove: Stove,
+  pub readonly phase: Phase = :piping,
+  pub readonly score: Score = Score {},
+  pub readonly tongs: Vector = Vector {},
+  cook: Cook?,
+}
+  // What glows is the batter that's attached to the spot.
+  claim if @phase is :choosing(chosen) { identical(chosen, batter_at(@stove.pan, @tongs)) }
+  // Only a lifted sweet scores.
+  claim @score == if @phase is :lifted(sweet) { score_of(@order, sweet) } else { Score {} }
+  claim @phase is :piping or @stove.flow is :stopped
+  claim if @cook is some(cook) {
+    @phase is :piping or (@phase is :lifted(_) and cook.is_finished())
+  }
+  // A round stays whose it was, and for the same order.
+  claim every method {
+    @is_cooks() == (old self).is_cooks() and @order == old @order
+  }
+  // Batter stays where it fell, and none falls once the tongs are out.
+  claim every method { only_adds_batter(old @stove, @stove) }
+  claim every method {
+    old @phase is :piping or has_same_batter(old @stove.pan, @stove.pan)
+  }
+  // A lifted sweet and its score never change.
+  claim every method {
+    if old @phase is :lifted(_) { identical(@phase, old @phase) and @score == old @score }
+  }
+
+pub fn Round.new(order: Order, spout: Spout, is_cooks: Bool) -> Round {
+  claim result.phase is :piping and result.stove.pan.stretches.is_empty()
+  claim result.order == order and result.is_cooks() == is_cooks
+  claim result.stove.batter_left == 1000 * order.batter
+
+  Round {
+    order,
+    stove: Stove { spout, batter_left: order.batter * 1000 },
+    cook: if is_cooks { Cook(order.strokes(), spout) } else { none },
+  }
+}
+
+pub fn Round.is_cooks(self) -> Bool { @cook is not none }
+
+fn score_of(order: Order, sweet: Sweet) -> Score {
+  claim result.syrup == sweet.syrup()
+  claim result.followed == percent_followed(order.strokes(), sweet)
+  claim result.stars
+    == if goals_of(order) is some(goals) { stars_for(result.followed, goals, sweet) } else { 0 }
+
+  followed = percent_followed(order.strokes(), sweet)
+  stars = if goals_of(order) is some(goals) { stars_for(followed, goals, sweet) } else { 0 }
+  Score { followed, stars, syrup: sweet.syrup() }
+}
+
+// Lets one tick of the player's round pass.
+pub fn Round.follow(edit self, hand: Hand) {
+  claim identical(@phase, old @phase)
+
+  if @is_cooks() { return }
+  spec before = @stove.pan
+  @stove.advance(Hand { ..hand, is_pouring: hand.is_pouring and @phase is :piping })
+  proof time_moves_no_batter(before, @stove.pan, @tongs)
+}
+
+// Lets one tick of the cook's round pass. He lifts his sweet when he has finished.
+pub fn Round.let_cook_work(edit self) {
+  claim if not (old self).is_cooks() { identical(self, old self) }
+
+  edit cook = @cook else return
+  cook.work(edit @stove)
+  if cook.is_finished() and @phase is :piping {
+    @stove.cut_thread()
+    spot = spot_to_lift(@stove) else return
+    sweet = lift(@stove.pan, spot) else return
+    @score = score_of(@order, sweet)
+    @phase = :lifted(sweet)
+  }
+}
+
+pub fn Round.set_height(edit self, height: F64) { @stove.spout.set_height(height) }
+
+pub fn Round.cut_thread(edit self) {
+  if @phase is :piping and not @is_cooks() { @stove.cut_thread() }
+}
+
+// Hurries the color of a lifted sweet.
+pub fn Round.finish_frying(edit self, milliseconds: Size) {
+  if @phase is :lifted(_) { @stove.pan.fry(milliseconds) }
+}
+
+pub fn Round.can_take_tongs(self) -> Bool {
+  @phase is :piping and not @is_cooks() and not @stove.pan.stretches.is_empty()
+}
+
+pub fn Round.take_tongs(edit self, spot: Vector) {
+  claim if (old self).can_take_tongs() {
+    @phase is :choosing(_) and identical(@tongs, spot)
+  } else {
+    identical(self, old self)
+  }
+
+  if not @can_take_tongs() { return }
+  @stove.cut_thread()
+  @tongs = spot
+  @phase = :choosing(batter_at(@stove.pan, spot))
+}
+
+pub fn Round.move_tongs(edit self, spot: Vector) {
+  claim if old @phase is :choosing(_) {
+    @phase is :choosing(_) and identical(@tongs, spot)
+  } else {
+    identical(self, old self)
+  }
+
+  if @phase is not :choosing(_) { return }
+  @tongs = spot
+  @phase = :choosing(batter_at(@stove.pan, spot))
+}
+
+pub fn Round.can_keep_piping(self) -> Bool { @phase is :choosing(_) and @stove.batter_left > 0 }
+
+pub fn Round.keep_piping(edit self) {
+  claim if (old self).can_keep_piping() { @phase is :piping } else { identical(self, old self) }
+
+  if @can_keep_piping() { @phase = :piping }
+}
+
+// Returns false if nothing was lifted.
+pub fn Round.close_tongs(edit self) -> Bool {
+  // It lifts just when some batter glows, and then exactly that batter.
+  claim result == (old @phase is :choosing(chosen) and not chosen.is_empty())
+  claim if result {
+    old @phase is :choosing(chosen)
+      and @phase is :lifted(sweet)
+      and identical(sweet.stretches, chosen)
+      and is_lifted_from(@stove.pan, old @tongs, sweet)
+  } else {
+    identical(self, old self)
+  }
+
+  // The player can't lift the cook's sweet, or lift their own twice.
+  claim if (old self).is_cooks() or old @phase is :lifted(_) { not result }
+
+  if @phase is not :choosing(_) { return false }
+  sweet = lift(@stove.pan, @tongs) else return false
+  @score = score_of(@order, sweet)
+  @phase = :lifted(sweet)
+  true
+}
