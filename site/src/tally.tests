@@ -23,6 +23,7 @@ test "a lifted ladder holds syrup in its small openings, and a late strand stays
   expect text_of(tab, ".tally h2") == "3 closed openings"
   expect text_of(tab, ".tally b") == "0 | 2 | 1"
   expect text_of(tab, ".tally small") == "under 0.5 cm² | 2.8 ml in all | over 6.0 cm²"
+  expect text_of(tab, "article b") == "0 of 27 | 2.8 ml"
 
   // Each stroke loses about 40 mm to the spout's lag and the thread's drop, which leaves 720 mm
   // lifted and 170 not.

@@ -40,6 +40,23 @@ test "a stray piece costs a star, and lifting the stray earns none" {
   }
 }
 
+test "a lifted sweet keeps its figures and stars through presses and keys, until a fresh pan" {
+  set_time_limit(2m)
+  tab = open_order("Sugar stick")
+  pour(tab, [(-150, 75), (130, -65)], 400)
+  pour(tab, [(-80, 90), (80, 90)], 400)
+  lift_from(tab, (0, 0))
+  pour(tab, [(20, 90), (20, -90)], 400)
+  for key in ["escape", "w", "l"] { tab.press(key) }
+  lift_from(tab, (20, 90))
+  tab.hide()
+  tab.show()
+  tab.click(role(:tab, "Sugar stick, 2 stars"))
+  expect text_of(tab, "article b") == "100% | 0 | 1 left" and tab.count(css(".earned")) == 2
+  tab.press("r")
+  expect text_of(tab, "article b") == "0% |  | " and tab.count(css(".earned")) == 0
+}
+
 test "a row that's piped too fast to coil doesn't follow the pattern" {
   set_time_limit(2m)
   tab = open_order("First coils")
