@@ -101,7 +101,7 @@ spec fn are_in_order(crossings: [Crossing]) -> Bool {
 spec fn were_soft(stretches: [Stretch], crossing: Crossing) -> Bool {
   require is_crossing(stretches, crossing)
 
-  0 <= stretches[crossing.over].laid_at - stretches[crossing.under].laid_at < soft_time
+  0 <= stretches[crossing.over].laid_at - stretches[crossing.under].laid_at < 5000
 }
 
 // Whether the two pans differ only in their time.
