@@ -80,8 +80,6 @@ proof fn opposite_ways(a_x: Int, a_y: Int, b_x: Int, b_y: Int) {
   claim if a_x * b_y == a_y * b_x and a_x * b_x + a_y * b_y <= 0 {
     a_x * b_x <= 0 and a_y * b_y <= 0
   }
-
-  prove if a_x * b_y == a_y * b_x { (a_x * b_x) * (a_y * b_y) == (a_x * b_y) * (a_x * b_y) }
 }
 
 // How far along this segment it meets `other`, which has to cross it.
@@ -168,8 +166,6 @@ pub fn has_tie(take fractions: List<Fraction>) -> Bool {
     }
 
     prove not fractions[i].is_less_than(fractions[i - 1])
-    prove fractions[i - 1].is_less_than(fractions[i])
-      or fractions[i - 1].is_level_with(fractions[i])
     if not fractions[i - 1].is_less_than(fractions[i]) { return true }
   }
 

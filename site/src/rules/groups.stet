@@ -41,7 +41,6 @@ pub fn Groups.new(count: Size, links: [Link]) -> Groups {
   var parents = List.filled(count, unreached), depths = List.filled(count, 0)
   for leader in 0..count {
     invariant is_truthful(count, links, leaders) and has_spread(links, leaders, [])
-    invariant are_trees(links, leaders, parents, depths)
 
     if leaders[leader] != unreached { continue }
     leaders[leader] = leader

@@ -9,8 +9,6 @@ pub fn Web.loose_spans(self) -> List<Int> {
   // A span's number stands for its far end, so a span links the previous number to its own.
   var loose = List<Int>(), links = List<Link>()
   for index, span in @spans {
-    invariant are_links_of(@spans[..index], links)
-    invariant every other in loose { 0 <= other < index and not @spans[other].continues }
     invariant every other in 0..index { @spans[other].continues or loose.has(other) }
 
     if span.continues { links.push(Link { a: index - 1, b: index }) } else { loose.push(index) }
@@ -27,7 +25,6 @@ pub fn Web.loose_spans(self) -> List<Int> {
   are_ringed = are_on_rings(@spans.size, links + welds)
   for i, link in links {
     invariant every span in loose { 0 <= span < @spans.size and @is_loose(span) }
-    invariant every span in 0..@spans.size { @spans[span].continues or loose.has(span) }
     invariant every earlier in links[..i] { loose.has(earlier.b) or not @is_loose(earlier.b) }
 
     if not are_ringed[i] { loose.push(link.b) }

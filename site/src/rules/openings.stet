@@ -105,10 +105,6 @@ fn gaps_in(web: Web, next: [Int]) -> List<List<Int>> {
       changes_only_at_rings(web, next, colors) == breaks_no_link(colors, along + across)
     }
   } by {
-    prove breaks_no_link(colors, along + across)
-      == (breaks_no_link(colors, along) and breaks_no_link(colors, across))
-    prove breaks_no_link(colors, along)
-      == every side, after in next { colors[side] == colors[after] }
     prove breaks_no_link(colors, across) == every span in 0..web.spans.size {
       if web.is_loose(span) { colors[2 * span] == colors[2 * span + 1] }
     }

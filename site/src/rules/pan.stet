@@ -298,8 +298,6 @@ pub proof fn no_three_meet(pan: Pan, a: Int, b: Int, c: Int) {
   prove crosses_one_at_a_time(first, stretches[..a])
     and crosses_one_at_a_time(third, stretches[..c])
   if a < c and first.meets_both_at_once(second, third) {
-    prove keeps_off(third, second, b == c - 1 and stretches[c].continues)
     tie_is_shared(first, second, third, b == c - 1 and stretches[c].continues)
-    prove third.meets_both_at_once(first, second) and third.meets_both_at_once(second, first)
   }
 }

@@ -162,7 +162,6 @@ pub fn count_pieces(pan: Pan) -> Int {
       and (count <= 1) == every i in 0..index { leaders[i] == 0 }
 
     prove is_attached(pan, index, leader)
-    prove begins_a_piece(pan, index) == (leader == index)
     if leader == index { count += 1 }
   }
 

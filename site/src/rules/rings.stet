@@ -35,13 +35,11 @@ pub fn are_on_rings(count: Size, links: [Link]) -> List<Bool> {
 
   trees = Groups(count, links)
   Groups { parents, depths, .. } = trees
-  prove spans(trees, links)
 
   // The links to parents form a tree. Any other link closes a ring, which goes up the tree from
   // both of that link's ends until they meet.
   var is_ring_above = List.filled(count, false)
   for at, link in links {
-    invariant is_ring_above.size == count
     invariant every member in 0..count {
       is_ring_above[member] == is_bypassed(trees, links[..at], member)
     }
@@ -49,8 +47,6 @@ pub fn are_on_rings(count: Size, links: [Link]) -> List<Bool> {
     if child_of(link, parents) is not none { continue }
     var a = link.a, b = link.b
     while a != b {
-      invariant is_ring_above.size == count
-      invariant 0 <= a < count and 0 <= b < count and trees.leaders[a] == trees.leaders[b]
       invariant every member in 0..count {
         (is_ring_above[member] or straddles(trees, a, b, member))
           == (is_bypassed(trees, links[..at], member) or straddles(trees, link.a, link.b, member))

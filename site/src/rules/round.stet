@@ -78,6 +78,8 @@ pub fn Round.follow(edit self, hand: Hand) {
   if @is_cooks() { return }
   spec before = @stove.pan
   @stove.advance(Hand { ..hand, is_pouring: hand.is_pouring and @phase is :piping })
+
+  // Time has passed, but the same batter should still glow.
   proof time_moves_no_batter(before, @stove.pan, @tongs)
 }
 

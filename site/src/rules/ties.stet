@@ -9,8 +9,10 @@ pub proof fn tie_is_shared(middle: Segment, earlier: Segment, later: Segment, co
 
   (t, v) = (later.meeting(middle), middle.meeting(later))
   (u, w) = (earlier.meeting(middle), middle.meeting(earlier))
+
+  // Each meets the middle one at the same place, so that place is inside both.
   meetings_agree(later, middle)
-  meetings_agree(earlier, middle)
+  meetings_agree(earlier, middle)  // The same goes for the other.
   agree_through(
     later.from.x, later.to.x, t, earlier.from.x, earlier.to.x, u, middle.from.x, middle.to.x, v, w,
   )
@@ -39,10 +41,9 @@ pub proof fn meetings_agree(a: Segment, b: Segment) {
   claim is_same_place(a, a.meeting(b), b, b.meeting(a))
 
   (t, u) = (a.meeting(b), b.meeting(a))
-  prove b.side_of(a.to) - b.side_of(a.from) == a.side_of(b.from) - a.side_of(b.to)
   prove t.whole == u.whole
-  prove along(a.from.x, a.to.x, t) == along(b.from.x, b.to.x, u) by { cases b.side_of(a.from) > 0 }
-  prove along(a.from.y, a.to.y, t) == along(b.from.y, b.to.y, u) by { cases b.side_of(a.from) > 0 }
+  prove along(a.from.x, a.to.x, t) == along(b.from.x, b.to.x, u)
+  prove along(a.from.y, a.to.y, t) == along(b.from.y, b.to.y, u)
 }
 
 proof fn agree_through(
@@ -63,29 +64,6 @@ proof fn agree_through(
   claim agree(a_from, a_to, t, b_from, b_to, u)
 
   prove w.whole * along(from, to, v) == v.whole * along(from, to, w)
-
-  equal_ratios(
-    along(a_from, a_to, t),
-    t.whole,
-    along(from, to, v),
-    v.whole,
-    along(from, to, w),
-    w.whole,
-  )
-  equal_ratios(
-    along(a_from, a_to, t),
-    t.whole,
-    along(from, to, w),
-    w.whole,
-    along(b_from, b_to, u),
-    u.whole,
-  )
-}
-
-// If a / b is c / d, and that's e / f, then so is a / b.
-proof fn equal_ratios(a: Int, b: Int, c: Int, d: Int, e: Int, f: Int) {
-  require a * d == c * b, c * f == e * d, d > 0
-  claim a * f == e * b
 }
 
 // Two segments with a place inside both either cross there, or overlap so that one ends on the
@@ -102,21 +80,18 @@ proof fn cross_where_they_meet(
   require keeps_off(later, earlier, continues), if continues { later.from == earlier.to }
   claim later.crosses(earlier) and later.meeting(earlier).is_level_with(t)
 
-  prove along(earlier.side_of(later.from), earlier.side_of(later.to), t) == 0
   prove along(later.side_of(earlier.from), later.side_of(earlier.to), u) == 0
 
   passes_zero(earlier.side_of(later.from), earlier.side_of(later.to), t)
   passes_zero(later.side_of(earlier.from), later.side_of(earlier.to), u)
-  prove earlier.side_of(later.to) - earlier.side_of(later.from)
-    == later.side_of(earlier.from) - later.side_of(earlier.to)
   if earlier.side_of(later.to) == 0 {
     overlap(later.from.x, later.to.x, t, earlier.from.x, earlier.to.x, u)
     overlap(later.from.y, later.to.y, t, earlier.from.y, earlier.to.y, u)
-    prove (later.from.x == later.to.x) == (earlier.from.x == earlier.to.x)
     touches_if_level(later, earlier.from)
     touches_if_level(later, earlier.to)
-    touches_if_level(earlier, later.from)
     touches_if_level(earlier, later.to)
+
+    // They lie along one line and overlap, so one ends on the other, which `keeps_off` rules out.
     prove false
   }
 }
@@ -152,7 +127,6 @@ proof fn starts_before_end(
   (above, below) = (along(a_from, a_to, t) - t.whole * low, u.whole * high - along(b_from, b_to, u))
   prove above >= 0 and (above > 0 or a_from == a_to)
   prove below >= 0 and (below > 0 or b_from == b_to)
-  prove u.whole * above + t.whole * below == t.whole * u.whole * (high - low)
 }
 
 // A point on a segment's line is on the segment if it's between the ends along one axis.

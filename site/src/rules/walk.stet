@@ -35,7 +35,6 @@ pub fn Web.next_sides(self) -> List<Int> {
   // The walk never jumps, and it never steps over batter.
   claim every side, next in result { @walks_on(side, next) }
 
-  proof spans_run_on(self)
   var next = List<Int>()
   for index, span in @spans {
     invariant next.size == 2 * index and every side, after in next { after == @straight_on(side) }
@@ -48,8 +47,9 @@ pub fn Web.next_sides(self) -> List<Int> {
 
   // At a junction, it turns left.
   for at, Junction { leftward, rightward, .. } in @junctions {
-    invariant next.size == 2 * @spans.size
     invariant every junction in @junctions[..at] { turns_at(junction, next) }
+
+    // The sides that reach no junction still go straight on.
     invariant every side, after in next {
       after == @straight_on(side)
         or any junction in @junctions[..at] { junction.is_reached_by(side) }

@@ -193,11 +193,8 @@ fn cuts_by_stretch(pan: Pan, crossings: [Crossing]) -> List<List<Cut>> {
     )
   }
 
-  for at, edit along_one in cuts {
+  for edit along_one in cuts {
     invariant has_cuts_of(pan, crossings, cuts)
-    invariant every i, other in cuts {
-      if i < at { are_in_order(other) } else { are_apart(other) }
-    }
 
     sort_cuts(edit along_one)
   }
@@ -209,10 +206,7 @@ fn sort_cuts(edit cuts: List<Cut>) {
   proved require are_apart(cuts)
   claim is_permutation(cuts, old cuts) and are_in_order(cuts)
 
-  proof fractions_are_ordered()
   cuts.sort_with((a, b) => a.at.is_less_than(b.at))
-  proof permutation_all_pairs(cuts, old cuts, (a, b) => not a.at.is_level_with(b.at))
-  prove are_apart(cuts)
 }
 
 // Tells each cut's junction which span runs into it, if the stretch's spans begin at `first`.
@@ -221,8 +215,6 @@ fn attach(edit junctions: List<Junction>, first: Size, cuts: [Cut]) {
   claim are_attached(old junctions, junctions, first, cuts)
 
   for i, cut in cuts {
-    invariant are_attached(old junctions, junctions, first, cuts[..i])
-
     edit junction = junctions[cut.junction]
     if cut.is_leftward { junction.leftward = first + i } else { junction.rightward = first + i }
   }

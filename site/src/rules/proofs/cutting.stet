@@ -144,16 +144,6 @@ proof fn stretch_is_placed(
   }
 
   claim are_placed_before(index + 1, pan, spans, crossings, junctions)
-
-  prove every j, junction in junctions {
-    every is_leftward: Bool {
-      host_of(pan, crossings[j], is_leftward) > index
-        or is_placed(pan, spans, crossings[j], is_leftward, junction)
-    }
-  } by {
-    prove (host_of(pan, crossings[j], is_leftward) == index)
-      == any cut in cuts[index] { cut.junction == j and cut.is_leftward == is_leftward }
-  }
 }
 
 proof fn placed_junctions_are_sound(
@@ -180,12 +170,6 @@ proof fn placed_junctions_are_sound(
       and is_placed(pan, spans, crossings[j], false, junction)
   }
 
-  prove every j, junction in junctions {
-    is_crossroads(spans, junction) and crossing_at(spans, junction) == crossings[j]
-  } by {
-    placed_is_crossroads(pan, piece, spans, crossings[j], junction)
-  }
-
   prove every j, later in junctions {
     every i in 0..j {
       not later.takes(junctions[i].leftward) and not later.takes(junctions[i].rightward)
@@ -193,24 +177,6 @@ proof fn placed_junctions_are_sound(
   } by {
     junctions_are_apart(pan, spans, crossings[i], junctions[i], crossings[j], later)
   }
-}
-
-proof fn placed_is_crossroads(
-  pan: Pan,
-  piece: Piece,
-  spans: [Span],
-  crossing: Crossing,
-  junction: Junction,
-) {
-  require is_crossing(pan.stretches, crossing), every span in spans { is_part_of(span, pan, piece) }
-  require is_placed(pan, spans, crossing, true, junction),
-    is_placed(pan, spans, crossing, false, junction)
-  claim is_crossroads(spans, junction) and crossing_at(spans, junction) == crossing
-
-  (under, over) = (pan.stretches[crossing.under].segment, pan.stretches[crossing.over].segment)
-  prove under.side_of(over.to) - under.side_of(over.from)
-    == over.side_of(under.from) - over.side_of(under.to)
-  prove (under.side_of(over.to) > 0) != (over.side_of(under.to) > 0)
 }
 
 proof fn junctions_are_apart(

@@ -14,18 +14,8 @@ proof fn spans_run_on(web: Web) {
     runs_on(web.spans, junction.leftward)
       and runs_on(web.spans, junction.rightward)
       and (junction.leftward - junction.rightward).abs() > 1
-  }
-
-  prove every junction in web.junctions {
-    runs_on(web.spans, junction.leftward)
-      and runs_on(web.spans, junction.rightward)
-      and (junction.leftward - junction.rightward).abs() > 1
   } by {
     prove is_crossroads(web.spans, junction)
-    prove web.spans[junction.leftward].end != tip and web.spans[junction.rightward].end != tip
-    prove web.spans[junction.leftward].segment != web.spans[junction.rightward].segment
-    prove comes_after(web.spans[junction.leftward + 1], web.spans[junction.leftward])
-    prove comes_after(web.spans[junction.rightward + 1], web.spans[junction.rightward])
   }
 }
 
@@ -59,25 +49,12 @@ proof fn links_are_different(web: Web, links: [Link], welds: [Link]) {
   claim groups.are_among(web.spans.size, links + welds) and join_different_pairs(links + welds)
 
   spans_run_on(web)
-  prove every weld in welds {
-    0 <= weld.a < web.spans.size and 0 <= weld.b < web.spans.size and (weld.a - weld.b).abs() > 1
-  }
 }
 
 proof fn ring_holds_span(web: Web, links: [Link], welds: [Link], i: Int) {
   require are_links_of(web.spans, links), are_welds_of(web.junctions, welds), 0 <= i < links.size
   require groups.are_among(web.spans.size, links + welds)
   claim is_on_ring(web.spans.size, links + welds, i) == not web.is_loose(links[i].b)
-
-  prove every plates: List<Int> {
-    if plates.size == web.spans.size {
-      breaks_no_other(plates, links + welds, i) == web.tears_only(links[i].b, plates)
-    }
-  } by {
-    prove breaks_no_other(plates, links + welds, i)
-      == ((every link in links { link.b == links[i].b or plates[link.a] == plates[link.b] })
-        and every weld in welds { plates[weld.a] == plates[weld.b] })
-  }
 }
 
 spec fn turns_at(junction: Junction, next: [Int]) -> Bool {
@@ -108,19 +85,10 @@ proof fn step_is_sound(web: Web, next: [Int], side: Int) {
     meetings_agree(leftward, rightward)
     meetings_agree(rightward, leftward)
     prove turn(rightward, leftward) > 0 and turn(leftward, rightward) < 0
-  } else {
-    index = if side % 2 == 0 { side / 2 + 1 } else { side / 2 }
-    if 0 < index < web.spans.size { prove comes_after(web.spans[index], web.spans[index - 1]) }
   }
 }
 
 proof fn steps_differ(web: Web, next: [Int], a: Int, b: Int) {
   require web.is_routed_by(next), 0 <= a < b < next.size
   claim next[a] != next[b]
-
-  spans_run_on(web)
-  first = web.junctions.find_where(junction => junction.is_reached_by(a))
-  second = web.junctions.find_where(junction => junction.is_reached_by(b))
-  if first is some(i) { prove turns_at(web.junctions[i], next) }
-  if second is some(j) { prove turns_at(web.junctions[j], next) }
 }
