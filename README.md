@@ -27,7 +27,7 @@ It's a web page written in Stet, whose pages are experimental. It has only been 
 2. **Lifting takes exactly the piece that's connected to the chosen spot.** That's the nearest
    batter within 14 mm, or the upper strand where one lies on another.
 3. **Every closed opening is counted once, and its size decides whether it holds syrup.** One of
-   0.5 to 6 cm² does, measured to the middle of the batter.
+   0.5 to 6 cm² does, measured to the middle of the batter, and to the nearest mm².
 
 The brief doesn't say whether a crossing that came too late can close an opening. Here an opening is
 a gap that's walled in by joined rings of the lifted batter. So a loop whose ends didn't join is
@@ -36,26 +36,65 @@ overlap, each gap between them counts, even if they didn't join each other there
 
 ## What's proved
 
-- The pan has a joint at every place where two bits of batter crossed while both were soft, and
-  nowhere else. The test for crossing agrees with the textbook one, in exact arithmetic.
-- Given the bit of batter that the tongs hold, the piece is exactly what can't be parted from it
-  without tearing a strand or a joint. Finding that bit from the pointer, and gathering the piece's
-  batter to draw and score it, are only tested.
-- Given which edges of the batter face the same gap, every gap is listed, and none twice. Working
-  out which edges those are, which gap is the outside, and each gap's area is only tested.
-- An opening holds syrup just when it's from 0.5 to 6 cm², and it's in just one of the three tallies.
-- A sweet gets no stars just when it covers under 70% of the pattern, and three just when it covers
-  that much and meets both goals. Measuring the cover and each goal is only tested.
-- Recording a sweet never lowers the best stars or the most syrup.
+**Joining**
+
+- The pan has one joint at every place where two bits of batter crossed while both were soft, and
+  none anywhere else. Its tests for crossing and touching agree with the textbook's, in exact
+  arithmetic.
+- The pan lays batter just where it's asked to, unless that would end on other batter, or run over
+  an end or a crossing. Then it moves the batter by at most ⅛ mm, and refuses it only if none of its
+  ten nudges makes room. So strands cross cleanly or don't meet, and no three meet at one place.
+  Where the falling thread asks for batter is only tested.
+
+**Lifting**
+
+- The tongs take the nearest batter within 14 mm, the latest if there's a tie, and nothing if none
+  is that near. Measuring the distance to a bit of batter is only tested.
+- The sweet is exactly what can't be parted from that batter without tearing a strand or a joint,
+  and the rest stays in the oil. The sweet has just that piece's joints, counts the other pieces,
+  and counts just the late crossings that are over or under its own batter.
+- The batter that's chosen to glow is the batter that the tongs then lift.
+
+**Openings**
+
+- The piece is cut at each of its crossings, in order along each strand, and a bit of it counts as
+  a wall just when it's on a ring of joined batter.
+- Each side of each bit is on just one closed walk, which never jumps, and turns left at every
+  crossing. Sides face the same gap just when a chain of walks and loose batter links them. Every
+  gap but one is listed as an opening, and none twice.
+- The proof stops there. That those gaps are the regions that a person sees, that the one left out
+  is the outside, and each one's area and outline, are only tested.
+- Given its area, an opening holds syrup just when it's from 0.5 to 6 cm², and it's in just one of
+  the three tallies. A sweet's syrup is the area of those openings, 4 mm deep.
+
+**Stars**
+
+- A sweet's cover is the share of the pattern's dots that have lifted batter of the right kind near
+  them, rounded down. Placing the dots is only tested.
+- It gets no stars under 70%, and otherwise one, and another for each goal that it meets. Each goal
+  is judged on the sweet's openings, its syrup, or what stayed in the oil.
+- Recording a sweet keeps the better of the old and new stars, and of the old and new syrup, and
+  changes no other order's stars.
+
+**Whatever a handler does**
+
+- Until there's a fresh pan, batter stays where it fell, none falls while the tongs are out, and a
+  lifted sweet and its stars don't change. Which presses and keys bring a fresh pan is only tested.
+- Only a sweet that the player lifted can be recorded, and never the cook's. Nothing else is saved
+  but the sound's setting. That each lift's score does reach the browser's storage is only tested.
+
+These say nothing about a call that panics or never ends. Indexes and sums that aren't proved safe
+are checked as the page runs. The claims about handlers rest on Stet's experimental model of a page.
 
 ## What's only tested
 
-- Openings are compared with Euler's formula on scribbles that keep landing on their own corners,
-  and with a separate flood fill on lattices where only some crossings joined.
+- Sweets are compared with a slow model that floods slices of the pan, on coils that cross
+  themselves late, on scribbles that keep landing on their own corners, and on the real thread.
+  Openings are also compared with Euler's formula, and with a flood of a lattice's cells.
 - How the thread falls at each speed and height, and that the cook can earn three stars on every
   order with the player's own controls.
-- The page, in Chromium: its figures, some of the canvas's pixels, keys, touch, interrupted gestures
-  and saved stars.
+- All that the page shows, in Chromium: its figures, keys, touch, interrupted gestures, saved stars
+  and syrup, and some of the canvas's pixels, such as the glow and the beads on joints.
 
 Nobody has listened to the sound, and the orders' difficulty hasn't been tried on people.
 
@@ -63,9 +102,10 @@ Nobody has listened to the sound, and the orders' difficulty hasn't been tried o
 
 - site/src/rules/ has the rules, with no vars or views. `pan`, `piece` and `openings` keep the three
   above, and `thread` has the physics. Its loops come from a published model of falling syrup, and
-  its waves are steered, since that model's take too long to appear in a pan.
+  its waves are steered, since that model's take too long to appear in a pan. `round` takes one pan
+  from the first drop to the lift. The longer proofs are in `ties` and proofs/.
 - site/src/picture/ draws the canvas.
-- site/src/game.stet holds the state of play, and the files beside it are the views.
+- site/src/game.stet holds the round and the pointer's state, and the files beside it are the views.
 
 The page uses Stet's look, icons, tabs, dialog, tooltips and shortcuts. The keys for height don't go
 through widgets/shortcuts, since they act for as long as they're held, and it only reports presses.
