@@ -4,11 +4,11 @@ import ./picture/camera
 import ./rules/vector { Vector }
 
 // Each step of a test in Chromium is slow, so the pointer moves once a frame, at a low frame rate.
-const frames_a_second = 10
+const usual_frame_rate = 10
 
 pub fn open_game() -> BrowserTab {
   tab = open_tab("/")
-  tab.set_frame_rate(frames_a_second)
+  tab.set_frame_rate(usual_frame_rate)
   tab
 }
 
@@ -30,8 +30,15 @@ pub fn point(tab: BrowserTab, place: (Int, Int)) {
   tab.point_at(css("canvas"), pixel.x, pixel.y)
 }
 
-// Moves the pointer in a straight line, at this many millimeters a second.
-pub fn glide(tab: BrowserTab, from: (Int, Int), to: (Int, Int), speed: Int) {
+// Moves the pointer in a straight line, at this many millimeters a second. Every wait ends with a
+// frame, so a test that lowers the tab's frame rate has to pass it here too.
+pub fn glide(
+  tab: BrowserTab,
+  from: (Int, Int),
+  to: (Int, Int),
+  speed: Int,
+  frames_a_second: Int = usual_frame_rate,
+) {
   (start, end) = (pixel_of(tab, from), pixel_of(tab, to))
   length = F64(to.0 - from.0).hypot(F64(to.1 - from.1))
   frames = (length / F64(speed) * F64(frames_a_second)).round().to_int_clamped()
@@ -42,10 +49,18 @@ pub fn glide(tab: BrowserTab, from: (Int, Int), to: (Int, Int), speed: Int) {
   }
 }
 
-pub fn pour(tab: BrowserTab, corners: [(Int, Int)], speed: Int) {
+pub fn pour(
+  tab: BrowserTab,
+  corners: [(Int, Int)],
+  speed: Int,
+  frames_a_second: Int = usual_frame_rate,
+) {
   point(tab, corners[0])
   tab.pointer_down()
-  for i in 1..corners.size { glide(tab, corners[i - 1], corners[i], speed) }
+  for i in 1..corners.size {
+    glide(tab, corners[i - 1], corners[i], speed, frames_a_second)
+  }
+
   tab.pointer_up()
 }
 
