@@ -11,8 +11,10 @@ import ./saved
 // How fast a held key moves the spout up or down, in millimeters a second.
 const climb_speed = 70.0
 
-// A hidden tab gets no frames, so a longer gap than this, in milliseconds, counts as this long.
-const longest_frame = 100.0
+// A slow frame counts in full, or the hand would seem to have moved faster than it did. But a
+// device can sleep without warning, so a longer gap than this, in milliseconds, counts as this
+// long.
+const longest_gap = 5000.0
 
 var round = first_round()
 
@@ -47,6 +49,9 @@ pub live percent_followed = if @phase is :lifted(_) {
 // Where the hand was at the last frame.
 var last_aim = Vector {}
 
+// How far the game has been played, on the clock of frames and events. It's none after a pause.
+var played_to: F64? = none
+
 // The milliseconds that were too few to make a tick.
 var spare_time = 0.0
 
@@ -55,9 +60,18 @@ fn first_round() -> Round {
   Round(saved.best.next_order(), Spout {}, saved.best.total() == 0)
 }
 
-// `climb` is 1 to raise the spout, -1 to lower it, or 0.
-pub fn advance(milliseconds: F64, climb: F64) {
-  elapsed = milliseconds.clamp(0.0, longest_frame)
+// Plays up to `now`, with the controls as they are. Events call this as well as frames, so that
+// each counts from when it happened. `climb` is 1 to raise the spout, -1 to lower it, or 0.
+pub fn advance_to(now: F64, climb: F64) {
+  since = @played_to else now
+  @played_to = max(since, now)
+  advance((now - since).clamp(0.0, longest_gap), climb)
+}
+
+// The time from here to the next frame or event doesn't count.
+pub fn pause() { @played_to = none }
+
+fn advance(elapsed: F64, climb: F64) {
   set_height(@stove.spout.height + climb * climb_speed * elapsed / 1000.0)
   ticks = ((@spare_time + elapsed) / F64(tick)).floor().to_int_clamped()
   @spare_time += elapsed - F64(ticks * tick)

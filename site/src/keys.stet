@@ -20,13 +20,17 @@ pub fn hold(event: KeyEvent) {
 
   event.prevent_default()
   if not event.repeat {
+    game.advance_to(event.time_stamp, @climb)
     game.set_height(game.stove.spout.height + direction * tap_step)
   }
 
   @held.add(key)
 }
 
-pub fn release(event: KeyEvent) { _ = @held.swap_remove(event.key.lower_ascii()) }
+pub fn release(event: KeyEvent) {
+  game.advance_to(event.time_stamp, @climb)
+  _ = @held.swap_remove(event.key.lower_ascii())
+}
 
 // A key that's let go in another window is never reported.
 pub fn release_all() { @held = Set<Text>() }

@@ -15,7 +15,7 @@ pub view Stage() {
     aria-label="A pan of hot oil"
     on.mount={await run(element)}
     on.pointerdown={press(event)}
-    on.pointermove={if @pressed is none or @pressed == event.id { game.point_at(place_of(event)) }}
+    on.pointermove={if @pressed is none or @pressed == event.id { follow(event) }}
     on.pointerup={release(event)}
     on.pointerleave={if not event.touch { game.look_away() }}
     on.contextmenu={if @pressed is not none { event.prevent_default() }}
@@ -25,13 +25,11 @@ pub view Stage() {
 
 fn run(canvas: HTMLCanvasElement) {
   pen = canvas.get_context("2d") else return
-  var last_frame = await Window.next_frame()
   loop {
+    now = await Window.next_frame()
+    game.advance_to(now, keys.climb)
     scene.prepare(canvas, pen)
     scene.draw(pen)
-    now = await Window.next_frame()
-    game.advance(now - last_frame, keys.climb)
-    last_frame = now
   }
 }
 
@@ -39,15 +37,24 @@ fn place_of(event: PointerEvent) -> Vector {
   camera.place_under(Vector { x: event.x, y: event.y }, event.width)
 }
 
+// The hand is timed by its own events, since the first frame after a stall can have a time from
+// before it.
+fn follow(event: PointerEvent) {
+  game.point_at(place_of(event))
+  game.advance_to(event.time_stamp, keys.climb)
+}
+
 fn press(event: PointerEvent) {
   if event.button != 0 or (@pressed is some(id) and id != event.id) { return }
   @pressed = event.id
+  follow(event)
   game.press(place_of(event))
 }
 
 fn release(event: PointerEvent) {
   if @pressed != event.id { return }
   @pressed = none
+  follow(event)
   game.release(place_of(event))
 }
 
@@ -61,5 +68,13 @@ task let_go_when_left {
     await Window.wait_for(["blur"])
     interrupt()
     keys.release_all()
+  }
+}
+
+// A hidden tab gets no frames, and its pan waits for the player to come back.
+task pause_when_hidden {
+  loop {
+    await Window.wait_for(["visibilitychange"])
+    game.pause()
   }
 }
