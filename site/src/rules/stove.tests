@@ -2,10 +2,10 @@ import ./openings { Opening, openings_in }
 import ./pan { oil_radius }
 import ./piece { Piece, count_pieces }
 
-// Pours along the middle of the pan, at a steady speed.
-fn pass(height: F64, speed: F64) -> Stove {
+// Pours along the middle of the pan, at a steady speed, for `length` millimeters.
+fn pass(height: F64, speed: F64, length: F64 = 240.0) -> Stove {
   var stove = Stove { spout: Spout { height }, batter_left: 60_000 }
-  for i in 0..(240.0 / speed / tick_seconds).to_int_clamped() {
+  for i in 0..(length / speed / tick_seconds).to_int_clamped() {
     stove.advance(Hand {
       aim: Vector { x: F64(i) * tick_seconds * speed - 120.0 },
       is_pouring: true,
@@ -62,6 +62,13 @@ test "a line ends under the spout" {
   var stove = pass(80.0, 300.0)
   stove.cut_thread()
   expect stove.pan.stretches.last()?.segment.to == Point.nearest(stove.spout.place)
+}
+
+test "letting go while a wave has swung ahead of the spout closes no loop" {
+  var stove = pass(100.0, 126.5, length: 145.0)
+  expect stove.spout.fall() == :waves and stove.pan.joints.is_empty()
+  stove.cut_thread()
+  expect openings(stove).map(opening => opening.area) == []
 }
 
 test "height sets the size of the loops" {
