@@ -19,6 +19,10 @@ fn openings(stove: Stove) -> List<Opening> { openings_in(stove.pan, Piece(stove.
 
 fn pockets(stove: Stove) -> Int { openings(stove).count(opening => opening.kind() == :pocket) }
 
+fn tip_of(stove: Stove) -> Vector {
+  stove.pan.stretches.last()?.segment.to.place() else panic("the pan is empty")
+}
+
 // Where the batter is from side to side. The first third is left out, since the spout is still
 // gathering speed there.
 fn sways(stove: Stove) -> List<F64> {
@@ -69,6 +73,24 @@ test "letting go while a wave has swung ahead of the spout closes no loop" {
   expect stove.spout.fall() == :waves and stove.pan.joints.is_empty()
   stove.cut_thread()
   expect openings(stove).map(opening => opening.area) == []
+}
+
+test "wherever a pass in waves or a line is let go, it reaches the spout without turning back" {
+  height = each(10.0, 30.0, 60.0, 100.0)
+  var stove = Stove { spout: Spout { height }, batter_left: 60_000 }
+  speed = each(0.52, 0.55, 0.6, 0.7, 0.9, 1.5) * stove.spout.fall_speed()
+  for i in 0..(200.0 / speed / tick_seconds).to_int_clamped() {
+    stove.advance(Hand {
+      aim: Vector { x: F64(i) * tick_seconds * speed - 120.0 },
+      is_pouring: true,
+    })
+
+    if stove.pan.stretches.is_empty() or stove.spout.fall() == :loops { continue }
+    var let_go = copy stove
+    let_go.cut_thread()
+    expect let_go.pan.joints.is_empty()
+    expect tip_of(let_go).x.is_near(max(tip_of(stove).x, stove.spout.place.x), stretch_length)
+  }
 }
 
 test "height sets the size of the loops" {
