@@ -98,10 +98,11 @@ fn Stove.lay(edit self, take thread: Thread, laid_to: Vector, has_begun: Bool) -
 }
 
 // A thread that was trailing behind the spout falls where it hung, so a stroke doesn't end short.
+// One that had swung ahead ends where it is, since it would have to double back over its own wave.
 pub fn Stove.cut_thread(edit self) {
   claim only_adds_batter(old self, self) and stays_idle(old self, self) and @flow is :stopped
 
-  if @flow is :landed(_, _, true) and @spout.fall() != :loops {
+  if @flow is :landed(thread, _, true) and @spout.fall() != :loops and thread.is_behind(@spout) {
     _ = @pan.extend_strand(Point.nearest(@spout.place), @batter())
   }
 

@@ -28,6 +28,10 @@ pub fn Thread.advance(edit self, spout: Spout, seconds: F64) {
   @foot = in_the_oil(spout.place + offset.no_longer_than(tether * radius))
 }
 
+pub fn Thread.is_behind(self, spout: Spout) -> Bool {
+  (spout.place - @foot).dot(spout.velocity) > 0.0
+}
+
 // How sharply a slack thread turns, in radians for each coil radius that it lays. No loop is drawn
 // as such: they come from this law, which Brun, Audoly, Ribe, Eaves and Lister fitted to real syrup
 // in "Liquid ropes: a geometrical model for thin viscous jet instabilities" (2015).
