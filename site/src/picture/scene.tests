@@ -75,3 +75,12 @@ test "the tongs lift where they're let go, and not where they were pressed" {
   expect [(-40, -60), (-40, 60), (0, 0)].map(place => look_at(tab, place, above: held_at))
     == [:oil, :set_batter, :set_batter]
 }
+
+test "batter lands under the pointer in a window that opens 700 pixels wide" {
+  set_time_limit(2m)
+  tab = open_free_pan()
+  tab.resize(700, 700)
+  tab.reload()
+  pour(tab, [(-120, 40), (120, 40)], 300)
+  expect look_at(tab, (20, 40)) == :soft_batter
+}
