@@ -1,5 +1,5 @@
 import test_tabs { BrowserTab, css, open_blank_tab, role, wait }
-import ./hands { advice, look_at, point, text_of, touch }
+import ./hands { advice, look_at, point, pour, text_of, touch }
 
 with test_tabs
 
@@ -19,6 +19,31 @@ test "the page fits a phone, with the whole pan on the first screen" {
   pan = tab.bounding_box(css("canvas"))
   expect not tab.overflows_horizontally(css("html"))
   expect pan.width == 390.0 and pan.y + pan.height < 800.0
+}
+
+// Phones held each way, a narrow frame, and desktop windows.
+const windows: List<(Int, Int)> = [
+  (300, 600), (320, 568), (568, 320), (360, 640), (640, 360), (844, 390), (700, 700), (768, 1024),
+  (1366, 600),
+]
+
+fn open_window(size: (Int, Int)) -> BrowserTab {
+  tab = open_blank_tab()
+  tab.resize(size.0, size.1)
+  tab.set_frame_rate(10)
+  tab.visit("/")
+  tab
+}
+
+test "batter shows where it was poured, in any window, and once that's turned" {
+  set_time_limit(3m)
+  size = windows[each(0..windows.size)]
+  tab = open_window(size)
+  pour(tab, [(-120, 80), (120, 80)], 300)
+  expect look_at(tab, (20, 80)) == :soft_batter and look_at(tab, (20, 70)) == :oil
+  tab.resize(size.1, size.0)
+  wait(100ms)
+  expect look_at(tab, (20, 80)) == :soft_batter and look_at(tab, (20, 70)) == :oil
 }
 
 test "a second finger neither moves the spout nor stops the pour" {
