@@ -14,10 +14,9 @@ import ./lifting { draw_lift, draw_measure, draw_tongs }
 pub fn prepare(canvas: HTMLCanvasElement, pen: Pen) {
   pixels = (F64(canvas.client_width) * min(window.device_pixel_ratio, 2.0)).round()
   scale = pixels / camera.width
-  if F64(canvas.width) != pixels {
-    canvas.width = pixels
-    canvas.height = (camera.height * scale).round()
-  }
+  rows = (camera.height * scale).round()
+  if F64(canvas.width) != pixels { canvas.width = pixels }
+  if F64(canvas.height) != rows { canvas.height = rows }
 
   pen.set_transform(scale, 0.0, 0.0, scale, 0.0, 0.0)
   pen.clear_rect(0, 0, camera.width, camera.height + 1.0)
