@@ -21,6 +21,13 @@ test "the page fits a phone, with the whole pan on the first screen" {
   expect pan.width == 390.0 and pan.y + pan.height < 800.0
 }
 
+test "the whole pan fits a small phone that's held sideways" {
+  set_time_limit(2m)
+  tab = open_phone()
+  tab.resize(640, 360)
+  expect tab.bounding_box(css("canvas")).height <= 360.0
+}
+
 // Phones held each way, a narrow frame, and desktop windows.
 const windows: List<(Int, Int)> = [
   (300, 600), (320, 568), (568, 320), (360, 640), (640, 360), (844, 390), (700, 700), (768, 1024),
