@@ -53,6 +53,18 @@ test "batter shows where it was poured, in any window, and once that's turned" {
   expect look_at(tab, (20, 80)) == :soft_batter and look_at(tab, (20, 70)) == :oil
 }
 
+test "in any window, the whole pan fits, and leaves a finger room to scroll by" {
+  set_time_limit(2m)
+  tab = open_phone()
+  for (width, height) in windows {
+    tab.resize(width, height)
+    pan = tab.bounding_box(css("canvas"))
+    (spare_x, spare_y) = (F64(width) - pan.width, F64(height) - pan.height)
+    expect min(spare_x, spare_y) >= 0.0 and max(spare_x, spare_y) >= 44.0
+    expect pan.width >= 280.0 and not tab.overflows_horizontally(css("html"))
+  }
+}
+
 test "a second finger neither moves the spout nor stops the pour" {
   set_time_limit(2m)
   tab = open_phone()
