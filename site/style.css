@@ -161,8 +161,11 @@ canvas {
 
   .ticket { padding-top: 0.3rem; }
 
+  /* A finger on the pan pours, so the pan can't fill the screen, or there'd be no way to scroll. */
   .stage {
+    justify-self: stretch;
     aspect-ratio: 8 / 7;
+    max-height: 85svh;
     margin-inline: -0.75rem;
   }
 
