@@ -3,8 +3,8 @@ import ./pan { Batter, Pan }
 
 const row = Stroke { path: through([(0, 0), (100, 0)]), fall: :line, height: 10.0 }
 
-fn covered_by(corners: [(Int, Int)], fall: Fall) -> Int {
-  var pan = Pan(), pattern = Pattern([row])
+fn covered_by(corners: [(Int, Int)], fall: Fall, asked: Fall = :line) -> Int {
+  var pan = Pan(), pattern = Pattern([Stroke { ..row, fall: asked }])
   pipe(edit pan, corners, batter: Batter { fall })
   pattern.cover(pan.stretches)
   pattern.percent_covered()
@@ -20,6 +20,12 @@ test "batter covers the marks that it's near" {
   expect covered_by([(0, 10), (100, 10)], :line) == 100
   expect covered_by([(0, 12), (100, 12)], :line) == 0
   expect covered_by([(0, 0), (35, 0)], :line) == 50
+}
+
+test "a mark is covered from 11 mm away by a line, 18 by waves and 22 by loops, and no further" {
+  (fall, away) = each((Fall.line, 11), (Fall.waves, 18), (Fall.loops, 22))
+  expect covered_by([(-28, away), (100, away)], fall, asked: fall) == 100
+  expect covered_by([(-28, away + 1), (100, away + 1)], fall, asked: fall) == 0
 }
 
 test "batter that fell the wrong way covers nothing" {

@@ -5,7 +5,7 @@ import ./goals { Stars, percent_followed, stars_for }
 import ./orders { Order, goals_of }
 import ./pan { Stretch, has_same_batter }
 import ./spout { Spout }
-import ./stove { Hand, Stove, only_adds_batter }
+import ./stove { Hand, Stove, only_adds_batter, tick }
 import ./sweet { Sweet, batter_at, is_lifted_from, lift, time_moves_no_batter }
 import ./vector { Vector }
 
@@ -74,6 +74,9 @@ fn score_of(order: Order, sweet: Sweet) -> Score {
 // Lets one tick of the player's round pass.
 pub fn Round.follow(edit self, hand: Hand) {
   claim identical(@phase, old @phase)
+
+  // Batter goes on setting, even while the tongs are out.
+  claim @is_cooks() or @stove.pan.now == old @stove.pan.now + tick
 
   if @is_cooks() { return }
   spec before = @stove.pan
