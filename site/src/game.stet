@@ -12,8 +12,7 @@ import ./saved
 const climb_speed = 70.0
 
 // A slow frame counts in full, or the hand would seem to have moved faster than it did. But a
-// device can sleep without warning, so a longer gap than this, in milliseconds, counts as this
-// long.
+// device can sleep without warning, so no gap counts for more than this many milliseconds.
 const longest_gap = 5000.0
 
 var round = first_round()
@@ -46,7 +45,7 @@ pub live percent_followed = if @phase is :lifted(_) {
   @pattern.percent_covered()
 }
 
-// Where the hand was at the last frame.
+// Where the hand was at the last tick.
 var last_aim = Vector {}
 
 // How far the game has been played, on the clock of frames and events. It's none after a pause.
@@ -73,8 +72,9 @@ pub fn pause() { @played_to = none }
 
 fn advance(elapsed: F64, climb: F64) {
   set_height(@stove.spout.height + climb * climb_speed * elapsed / 1000.0)
-  ticks = ((@spare_time + elapsed) / F64(tick)).floor().to_int_clamped()
-  @spare_time += elapsed - F64(ticks * tick)
+  @spare_time += elapsed
+  ticks = (@spare_time / F64(tick)).floor().to_int_clamped()
+  @spare_time -= F64(ticks * tick)
   if @is_watching { let_cook_work(ticks) } else { follow_hand(ticks) }
   cover_pattern()
   if @phase is :lifted(_) {
@@ -91,7 +91,7 @@ fn cover_pattern() {
   @stretches_seen = @stove.pan.stretches.size
 }
 
-// The hand is taken to have moved steadily since the last frame.
+// The hand is taken to have moved steadily since the last tick.
 fn follow_hand(ticks: Int) {
   for i in 1..=ticks {
     @round.follow(Hand { ..@hand, aim: @last_aim.toward(@hand.aim, F64(i) / F64(ticks)) })
