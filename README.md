@@ -10,6 +10,25 @@ It's a web page written in Stet, whose pages are experimental. It has only been 
     stet test           # the page's tests need Chromium
     stet release        # writes the site to site/dist
 
+## Questions for the owner
+
+The brief doesn't settle these. Each says what the game does today.
+
+1. **Should an opening count if the batter hides it?** Openings are measured to the middle of
+   batter that's 3 to 5 mm wide. So holding still for 20 seconds makes one ring and about 2,200
+   "closed openings", and two strands at most 3 mm apart can hold syrup with no gap showing. A tiny
+   curl also costs the star for making no openings. Instead, only gaps that show could count.
+2. **Should a late crossing ever close an opening?** A garland of overlapping coils whose ends meet
+   18 seconds apart has its middle counted, though a plain ring wouldn't (see the rules). Instead,
+   every crossing round an opening could have to be a joint.
+3. **Should soft batter join wherever it touches?** A strand that stops just short of another's
+   center line is drawn melted into it, and stays behind in the oil.
+4. **Should a pan be protected?** Fresh pan (R), Show me (M), another order and a reload each clear
+   it at once, with no undo. So does an arrow key on the row of orders. Only stars and the most
+   syrup are kept. Instead, the last pan could be brought back.
+5. **Should it be playable with only a keyboard?** Pouring, aiming and closing the tongs, and
+   reading one opening's size all need a pointer.
+
 ## How to play
 
 - **Pour** by pressing and holding over the oil, with a mouse or a finger. Cover the order's dots
@@ -23,7 +42,8 @@ It's a web page written in Stet, whose pages are experimental. It has only been 
 ## The rules
 
 1. **Strands join only where they cross while both are soft,** which is for 5 seconds after they
-   land. They cross where their center lines do, so lying side by side doesn't join them.
+   land. They cross where their center lines do, so lying side by side doesn't join them. The pan
+   keeps real time on a slow device, and waits while its tab is hidden.
 2. **Lifting takes exactly the piece that's connected to the chosen spot.** That's the nearest
    batter within 14 mm, or the upper strand where one lies on another.
 3. **Every closed opening is counted once, and its size decides whether it holds syrup.** One of
@@ -40,7 +60,7 @@ overlap, each gap between them counts, even if they didn't join each other there
 
 - The pan has one joint at every place where two bits of batter crossed while both were soft, and
   none anywhere else. Its tests for crossing and touching agree with the textbook's, in exact
-  arithmetic.
+  arithmetic. That the pan's clock keeps real time is only tested.
 - The pan lays batter just where it's asked to, unless that would end on other batter, or run over
   an end or a crossing. Then it moves the batter by at most ⅛ mm, and refuses it only if none of its
   ten nudges makes room. So strands cross cleanly or don't meet, and no three meet at one place.
@@ -70,7 +90,7 @@ overlap, each gap between them counts, even if they didn't join each other there
 **Stars**
 
 - A sweet's cover is the share of the pattern's dots that have lifted batter of the right kind near
-  them, rounded down. Placing the dots is only tested.
+  them, rounded down. Placing the dots, and how near is near enough, are only tested.
 - It gets no stars under 70%, and otherwise one, and another for each goal that it meets. Each goal
   is judged on the sweet's openings, its syrup, or what stayed in the oil.
 - Recording a sweet keeps the better of the old and new stars, and of the old and new syrup, and
@@ -93,8 +113,10 @@ are checked as the page runs. The claims about handlers rest on Stet's experimen
   Openings are also compared with Euler's formula, and with a flood of a lattice's cells.
 - How the thread falls at each speed and height, and that the cook can earn three stars on every
   order with the player's own controls.
-- All that the page shows, in Chromium: its figures, keys, touch, interrupted gestures, saved stars
-  and syrup, and some of the canvas's pixels, such as the glow and the beads on joints.
+- All that the page shows, in Chromium: its figures, keys, touch, interrupted gestures, slow frames,
+  window sizes, saved stars and syrup, and some of the canvas's pixels, such as the glow and the
+  beads on joints.
+- That a stroke outlasts a real stall. Run slow/stall.py by hand after changing how time is kept.
 
 Nobody has listened to the sound, and the orders' difficulty hasn't been tried on people.
 
