@@ -10,25 +10,6 @@ It's a web page written in Stet, whose pages are experimental. It has only been 
     stet test           # the page's tests need Chromium
     stet release        # writes the site to site/dist
 
-## Questions for the owner
-
-The brief doesn't settle these. Each says what the game does today.
-
-1. **Should an opening count if the batter hides it?** Openings are measured to the middle of
-   batter that's 3 to 5 mm wide. So holding still for 20 seconds makes one ring and about 2,200
-   "closed openings", and two strands at most 3 mm apart can hold syrup with no gap showing. A tiny
-   curl also costs the star for making no openings. Instead, only gaps that show could count.
-2. **Should a late crossing ever close an opening?** A garland of overlapping coils whose ends meet
-   18 seconds apart has its middle counted, though a plain ring wouldn't (see the rules). Instead,
-   every crossing round an opening could have to be a joint.
-3. **Should soft batter join wherever it touches?** A strand that stops just short of another's
-   center line is drawn melted into it, and stays behind in the oil.
-4. **Should a pan be protected?** Fresh pan (R), Show me (M), another order and a reload each clear
-   it at once, with no undo. So does an arrow key on the row of orders. Only stars and the most
-   syrup are kept. Instead, the last pan could be brought back.
-5. **Should it be playable with only a keyboard?** Pouring, aiming and closing the tongs, and
-   reading one opening's size all need a pointer.
-
 ## How to play
 
 - **Pour** by pressing and holding over the oil, with a mouse or a finger. Cover the order's dots
@@ -42,17 +23,37 @@ The brief doesn't settle these. Each says what the game does today.
 ## The rules
 
 1. **Strands join only where they cross while both are soft,** which is for 5 seconds after they
-   land. They cross where their center lines do, so lying side by side doesn't join them. The pan
-   keeps real time on a slow device, and waits while its tab is hidden.
+   land. They cross where their center lines do, so touching or lying side by side doesn't join
+   them. Batter is drawn melted together only at a joint, which has a bead, and anywhere else that
+   it touches, a dark edge shows. The pan keeps real time on a slow device, and waits while its tab
+   is hidden.
 2. **Lifting takes exactly the piece that's connected to the chosen spot.** That's the nearest
    batter within 14 mm, or the upper strand where one lies on another.
-3. **Every closed opening is counted once, and its size decides whether it holds syrup.** One of
-   0.5 to 6 cm² does, measured to the middle of the batter, and to the nearest mm².
+3. **Every closed opening is counted once, and its size alone decides whether it holds syrup.**
 
-The brief doesn't say whether a crossing that came too late can close an opening. Here an opening is
-a gap that's walled in by joined rings of the lifted batter. So a loop whose ends didn't join is
-open, and a loose tail across an opening doesn't divide it. Where two joined rings of one piece
-overlap, each gap between them counts, even if they didn't join each other there.
+A gap is walled in by joined rings of the lifted batter. So a loop whose ends didn't join is open,
+and a loose tail neither divides a gap nor narrows it. Where two joined rings of one piece overlap,
+each gap between them counts, even if they didn't join each other there. So a garland's middle
+counts, though its ends met late.
+
+A gap's size has two figures, both measured to the middle of its walls: its area, to the nearest
+mm², and how far it is **across**, which is the diameter of the biggest circle that fits inside it.
+
+| Across | What it is |
+|-|-|
+| Under 4 mm | No opening, since the batter fills it. No tally, goal or label counts it. |
+| From 4 mm to under 8 mm | A closed opening that's too small, whatever its area. It holds no syrup, counts toward no goal, for or against, and isn't in a goal's figure. |
+| From 8 mm | A closed opening that holds its area of syrup, 4 mm deep, up to 6 cm². Above that, it's too wide. |
+
+Within 0.1 mm of either limit, either answer will do.
+
+## Limits
+
+- A cleared pan has no undo. Fresh pan (R), Show me (M), another order and a reload each clear it at
+  once. Only stars and the most syrup are kept.
+- Pouring and lifting need a pointer, and so does reading one opening's size.
+- A trailing thread falls where it hung, even across its own last wave.
+- A heap shows beads only on its latest joints.
 
 ## What's proved
 
