@@ -126,10 +126,7 @@ pub fn Segment.length(self) -> F64 { @from.place().distance_to(@to.place()) }
 pub fn Segment.distance_to(self, place: Vector) -> F64 { place.distance_to(@nearest_to(place)) }
 
 pub fn Segment.nearest_to(self, place: Vector) -> Vector {
-  start = @from.place()
-  run = @to.place() - start
-  share = if @from == @to { 0.0 } else { (place - start).dot(run) / run.dot(run) }
-  start + run * share.clamp(0.0, 1.0)
+  place.nearest_on(@from.place(), @to.place())
 }
 
 pub fn Fraction.is_less_than(self, other: Fraction) -> Bool {

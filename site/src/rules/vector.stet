@@ -18,6 +18,13 @@ pub fn Vector.cross(self, other: Vector) -> F64 { @x * other.y - @y * other.x }
 
 pub fn Vector.toward(self, other: Vector, share: F64) -> Vector { self + (other - self) * share }
 
+// The nearest place on the straight line between two others.
+pub fn Vector.nearest_on(self, from: Vector, to: Vector) -> Vector {
+  run = to - from
+  share = if from == to { 0.0 } else { (self - from).dot(run) / run.dot(run) }
+  from + run * share.clamp(0.0, 1.0)
+}
+
 pub fn Vector.no_longer_than(self, limit: F64) -> Vector {
   length = @length()
   if length > limit { self * (limit / length) } else { self }
