@@ -2,7 +2,7 @@
 import icons { Icon }
 import widgets/dialog
 import ./menu { Sketch }
-import ./rules/openings { largest_pocket, smallest_pocket }
+import ./rules/openings { largest_pocket, narrowest_opening, narrowest_pocket }
 import ./rules/pan { Fall, soft_time }
 import ./rules/pattern { Stroke, through }
 import ./tally { area }
@@ -63,7 +63,11 @@ view Instructions() {
     <dd>"The tongs take what's joined to the spot that you choose. The rest stays in the oil."</dd>
     <dt>"Syrup"</dt>
     <dd>
-      "Joined batter closes openings, and those from {area(smallest_pocket)} to {area(largest_pocket)} hold syrup. Point at one after the lift to see its size."
+      "Joined batter closes openings. One holds syrup if a circle {narrowest_pocket} mm across fits inside it, and it's no more than {area(largest_pocket)}. Point at one after the lift to see its size."
+    </dd>
+    <dt>"Too small"</dt>
+    <dd>
+      "An opening that's under {narrowest_pocket} mm across holds no syrup. Under {narrowest_opening} mm, the batter fills it, and it's no opening at all."
     </dd>
   </dl>
 }

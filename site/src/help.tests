@@ -8,7 +8,11 @@ test "the instructions give the rules' own figures, and close again" {
   tab = open_free_pan()
   tab.click("How to play")
   expect tab.has_text(role(:dialog), "soft for 5 seconds")
-  expect tab.has_text(role(:dialog), "from 0.5 cm² to 6.0 cm² hold syrup")
+  expect tab.has_text(
+    role(:dialog),
+    "a circle 8 mm across fits inside it, and it's no more than 6.0 cm²",
+  )
+  expect tab.has_text(role(:dialog), "Under 4 mm, the batter fills it")
   tab.press("w")
   tab.click("To the pan")
   expect tab.count(role(:dialog)) == 0 and text_of(tab, "#height-figure") == "4.0 cm"

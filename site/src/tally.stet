@@ -1,5 +1,5 @@
 // What a lifted sweet came to.
-import ./rules/openings { largest_pocket, smallest_pocket }
+import ./rules/openings { largest_pocket, narrowest_pocket }
 import ./rules/sweet { Sweet }
 
 pub view Tally(sweet: Sweet) {
@@ -7,7 +7,7 @@ pub view Tally(sweet: Sweet) {
     <h2>{sweet.openings.size.with_noun("closed opening", "closed openings")}</h2>
     <ul>
       <li class="pinhole">
-        <b>{sweet.count(:pinhole)}</b>"too small"<small>"under {area(smallest_pocket)}"</small>
+        <b>{sweet.count(:pinhole)}</b>"too small"<small>"under {narrowest_pocket} mm across"</small>
       </li>
       <li class="pocket">
         <b>{sweet.count(:pocket)}</b>

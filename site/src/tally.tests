@@ -22,7 +22,7 @@ test "a lifted ladder holds syrup in its small openings, and a late strand stays
   lift_from(tab, (-45, 10))
   expect text_of(tab, ".tally h2") == "3 closed openings"
   expect text_of(tab, ".tally b") == "0 | 2 | 1"
-  expect text_of(tab, ".tally small") == "under 0.5 cm² | 2.8 ml in all | over 6.0 cm²"
+  expect text_of(tab, ".tally small") == "under 8 mm across | 2.8 ml in all | over 6.0 cm²"
   expect text_of(tab, "article b") == "0 of 27 | 2.8 ml"
 
   // Each stroke loses about 40 mm to the spout's lag and the thread's drop, which leaves 720 mm
@@ -72,6 +72,17 @@ test "running out of batter brings the tongs, but that same press doesn't lift" 
   tap_oil(tab, (0, 0))
   expect advice(tab).starts_with("It all came out in one piece. ")
   expect advice(tab).ends_with(" crossings came too late to join.")
+  expect text_of(tab, ".tally h2") == "0 closed openings"
   tab.press("r")
   expect tab.count(css(".tally")) == 0 and text_of(tab, "#batter-figure") == "20.0 s"
+}
+
+test "a row of coils tallies just the openings that show" {
+  set_time_limit(2m)
+  tab = open_free_pan()
+  pour(tab, [(-90, -30), (60, -30)], 35)
+  lift_from(tab, (0, -30))
+  expect text_of(tab, ".tally h2") == "12 closed openings"
+  expect text_of(tab, ".tally b") == "4 | 8 | 0"
+  expect text_of(tab, ".tally .pocket small") == "7.9 ml in all"
 }

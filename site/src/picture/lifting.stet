@@ -1,6 +1,6 @@
 // The tongs, and a sweet as it rises from the oil and takes its syrup.
 import browser
-import ../rules/openings { Opening }
+import ../rules/openings { Opening, narrowest_pocket }
 import ../rules/pan { Pan }
 import ../rules/sweet { Sweet }
 import ../rules/vector { Vector }
@@ -9,9 +9,6 @@ import ./camera { Pen, add_line, draw_label, fill_circle, on_oil, scatter, seen_
 
 // How high the sweet is held, in millimeters.
 pub const held_at = 42.0
-
-// An opening of fewer square millimeters than this is hidden by the batter round it.
-const smallest_seen = 10
 
 // When each part of the lift begins, in seconds.
 const rise_ends = 0.8
@@ -48,7 +45,6 @@ pub fn draw_lift(pen: Pen, pan: Pan, sweet: Sweet, seconds: F64) {
 
 fn draw_sweet(pen: Pen, pan: Pan, sweet: Sweet, seconds: F64) {
   for i, opening in sweet.openings {
-    if opening.area < smallest_seen { continue }
     corner = opening.outlines[0][0]
 
     // The syrup sweeps across from the left.
@@ -134,7 +130,7 @@ fn measure(sweet: Sweet, aim: Vector) -> Text? {
   place = camera.place_seen_at(seen_at(aim), held_at)
   opening = try sweet.openings.first_where(opening => opening.contains(place))
   verdict = match opening.kind() {
-    :pinhole => "too small"
+    :pinhole => "too small: under {narrowest_pocket} mm across"
     :pocket => "holds syrup"
     :window => "too wide"
   }

@@ -1,4 +1,5 @@
 import ./goals { percent_followed, stars_for }
+import ./openings { Kind }
 import ./orders { Order, goals_of }
 import ./sweet { Sweet, lift }
 
@@ -30,4 +31,15 @@ test "the extra syrup needs the spout raised, but not all the way" {
   height = each(40.0, 100.0)
   order = Order.syrup_lover
   expect stars(order, order.strokes().map(stroke => Stroke { ..stroke, height })) < 3
+}
+
+// How many openings are too small, hold syrup, and are too wide.
+fn tallies(sweet: Sweet) -> List<Int> { Kind.all.map(kind => sweet.count(kind)) }
+
+fn made(order: Order) -> Sweet { cooked(order.strokes(), order.batter) }
+
+test "the cook's sweets have the openings that show" {
+  expect tallies(made(:classic)) == [0, 0, 4]
+  expect tallies(made(:first_coils)) == [3, 12, 0] and made(:first_coils).syrup() / 100 == 118
+  expect tallies(made(:syrup_lover)) == [0, 11, 0]
 }

@@ -18,13 +18,14 @@ pub type Goal =
   | window(Int)
 
 pub fn Goal.is_met_by(self, sweet: Sweet) -> Bool {
-  // Each goal means what its ticket says, in terms of the batter and the openings' areas.
+  // Each goal means what its ticket says, in terms of the batter and the openings' sizes.
   claim result == match self {
     :one_piece => sweet.left_behind.size == 0
     :no_openings => sweet.openings.size == 0
-    :no_windows => every opening in sweet.openings { opening.area <= 600 }
+    :no_windows => every opening in sweet.openings { opening.across < 8 or opening.area <= 600 }
     :openings(least) => sweet.openings.size >= least
-    :pockets(least) => sweet.openings.count(opening => 50 <= opening.area <= 600) >= least
+    :pockets(least) =>
+      sweet.openings.count(opening => opening.across >= 8 and opening.area <= 600) >= least
     :syrup(least) => sweet.syrup() >= 1000 * least
     :window(least) => sweet.widest_opening() >= 100 * least
   }

@@ -38,12 +38,13 @@ pub fn scribble(moves: [Move], pause: Size = soft_time / 2) -> Pan {
 
 fn peg(x: Peg, y: Peg) -> Point { Point.nearest(at(x * 20, y * 20)) }
 
-// A ladder of 500 mm with openings of 40, 200, 400 and 800 square millimeters, and a stray 125 mm.
+// A ladder of 560 mm, and a stray 140 mm. The ladder has a gap that's filled, and openings of 100,
+// 200, 400 and 800 square millimeters, of which the first is 5 mm across.
 pub fn ladder_and_stray() -> Pan {
   var pan = Pan()
   for y in [0, 20] { pipe(edit pan, [(-10, y), (90, y)]) }
-  for x in [0, 2, 12, 32, 72] { pipe(edit pan, [(x, -20), (x, 40)]) }
-  pipe(edit pan, [(-10, 80), (115, 80)])
+  for x in [-5, 0, 2, 12, 32, 72] { pipe(edit pan, [(x, -20), (x, 40)]) }
+  pipe(edit pan, [(-10, 80), (130, 80)])
   pan
 }
 

@@ -1,26 +1,35 @@
 // The closed openings in a piece, and which of them hold syrup.
+import ./across { Wall, across }
 import ./groups { Link, breaks_no_link, is_rising, list_groups }
 import ./pan { Pan }
 import ./piece { Piece }
 import ./vector { Vector }
 import ./web { Web, left_of, right_of }
 
-// The sizes of opening that hold syrup, in square millimeters.
-pub const smallest_pocket = 50
+// Batter fills a gap that's less than this many millimeters across.
+pub const narrowest_opening = 4
+
+// An opening holds syrup from this many millimeters across, up to this many square millimeters.
+pub const narrowest_pocket = 8
 pub const largest_pocket = 600
 
-// A pinhole fries shut, and syrup runs out of a window.
+// A pinhole fries shut, however long it is, and syrup runs out of a window.
 pub type Kind = pinhole | pocket | window
 
 // The area is in square millimeters, measured to the middle of the batter. There's more than one
-// outline if loose batter lies across the opening.
-pub data Opening { area: Int, outlines: List<List<Vector>> }
+// outline if loose batter lies across the gap, and that batter isn't among its walls.
+pub data Gap { area: Int, outlines: List<List<Vector>>, walls: List<Wall> }
+
+// A gap that shows. `across` is in whole millimeters, rounded down. A circle that's 8 mm across
+// covers 50 square millimeters by itself.
+pub data Opening { area: Int, across: Int, outlines: List<List<Vector>> }
+  where across >= 4 and (across < 8 or area >= 50)
 
 pub fn Opening.kind(self) -> Kind {
-  claim (result == :pocket) == (50 <= @area <= 600)
-  claim (result == :pinhole) == (@area < 50)
+  claim (result == :pocket) == (@across >= 8 and @area <= 600)
+  claim (result == :pinhole) == (@across < 8)
 
-  if @area < smallest_pocket {
+  if @across < narrowest_pocket {
     :pinhole
   } else if @area <= largest_pocket {
     :pocket
@@ -45,44 +54,70 @@ pub fn Opening.contains(self, place: Vector) -> Bool {
   is_inside
 }
 
-// An opening is a gap that's walled in by joined rings of the piece's batter.
 pub fn openings_in(pan: Pan, piece: Piece) -> List<Opening> {
   proved require piece.is_whole(pan)
 
-  // Every gap but one is an opening, just once, and has that gap's area.
+  // Each closed gap that's 4 mm or more across is an opening, just once, and no other is.
+  claim identical(result, closed_gaps(pan, piece).filter_map(gap => gap.opening()))
+
+  closed_gaps(pan, piece).filter_map(gap => gap.opening())
+}
+
+fn Gap.opening(self) -> Opening? {
+  claim result?.across == across(@walls, 4)
+  claim if result is some(opening) { opening.area == @area }
+
+  Opening { area: @area, across: try across(@walls, narrowest_opening), outlines: @outlines }
+}
+
+// The gaps that are walled in by joined rings of the piece's batter, however small.
+pub fn closed_gaps(pan: Pan, piece: Piece) -> List<Gap> {
+  proved require piece.is_whole(pan)
+
+  // Every gap but one is listed, just once, with its area.
   spec all_areas = areas_of(Web(pan, piece))
   claim result.size == max(all_areas.size - 1, 0)
   claim if all_areas.size > 0 {
     any outside in 0..all_areas.size {
-      every i, opening in result {
-        opening.area == rounded(all_areas[if i < outside { i } else { i + 1 }])
+      every i, gap in result {
+        gap.area == rounded(all_areas[if i < outside { i } else { i + 1 }])
       }
     }
   }
 
   web = Web(pan, piece)
-  (corners, next) = (web.corners(), web.next_sides())
-  gaps = gaps_in(web, next)
+  (corners, next, loose) = (web.corners(), web.next_sides(), web.loose_spans())
+  gaps = gaps_in(web, next, loose)
+  var is_loose = List.filled(web.spans.size, false)
+  for span in loose { is_loose[span] = true }
+
   areas = gaps.map(sides => area_within(corners, next, sides))
 
   // The walk goes round the outside the other way, so that's the one gap whose area isn't positive.
   outside = List.filled_by(gaps.size, gap => gap).min_by(gap => areas[gap]) else return []
   List.filled_by(gaps.size - 1, i => {
     gap = if i < outside { i } else { i + 1 }
-    Opening { area: rounded(areas[gap]), outlines: outlines_of(corners, next, gaps[gap]) }
+    Gap {
+      area: rounded(areas[gap]),
+      outlines: outlines_of(corners, next, gaps[gap]),
+      walls: gaps[gap]
+        .filter(side => not is_loose[side / 2])
+        .map(side => Wall { from: corners[side], to: corners[next[side]] }),
+    }
   })
 }
 
 spec fn areas_of(web: Web) -> [F64] {
   (corners, next) = (web.corners(), web.next_sides())
-  gaps_in(web, next).map(sides => area_within(corners, next, sides))
+  gaps_in(web, next, web.loose_spans()).map(sides => area_within(corners, next, sides))
 }
 
 fn rounded(area: F64) -> Int { area.round().to_int_clamped() }
 
 // Lists the sides that face each gap, given the side that follows each.
-fn gaps_in(web: Web, next: [Int]) -> List<List<Int>> {
+fn gaps_in(web: Web, next: [Int], loose: [Int]) -> List<List<Int>> {
   proved require next.size == 2 * web.spans.size and every side in next { 0 <= side < next.size }
+  proved require loose == web.loose_spans()
 
   // Every side is listed once, along with just those that face the same gap.
   claim every side in 0..next.size {
@@ -99,18 +134,18 @@ fn gaps_in(web: Web, next: [Int]) -> List<List<Int>> {
   }
 
   along = List.filled_by(next.size, side => Link { a: side, b: next[side] })
-  across = web.loose_spans().map(span => Link { a: left_of(span), b: right_of(span) })
+  over = loose.map(span => Link { a: left_of(span), b: right_of(span) })
   prove every colors: List<Int> {
     if colors.size == next.size {
-      changes_only_at_rings(web, next, colors) == breaks_no_link(colors, along + across)
+      changes_only_at_rings(web, next, colors) == breaks_no_link(colors, along + over)
     }
   } by {
-    prove breaks_no_link(colors, across) == every span in 0..web.spans.size {
+    prove breaks_no_link(colors, over) == every span in 0..web.spans.size {
       if web.is_loose(span) { colors[2 * span] == colors[2 * span + 1] }
     }
   }
 
-  list_groups(next.size, along + across)
+  list_groups(next.size, along + over)
 }
 
 // Two sides face one gap if they get the same color however the gaps are painted.

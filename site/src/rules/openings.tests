@@ -3,7 +3,7 @@ import ./helpers { Move, pipe, scribble }
 import ./pan { soft_time }
 
 fn areas(pan: Pan, gripped: Int = 0) -> List<Int> {
-  openings_in(pan, Piece(pan, gripped)).map(opening => opening.area).sorted()
+  closed_gaps(pan, Piece(pan, gripped)).map(gap => gap.area).sorted()
 }
 
 // A loop that's 30 by 20, with a tail at each end.
@@ -72,8 +72,9 @@ test "each place is in the opening that surrounds it, and no other" {
 }
 
 test "size alone decides what holds syrup" {
-  kinds = [0, 49, 50, 600, 601].map(area => Opening { area, outlines: [] }.kind())
-  expect kinds == [:pinhole, :pinhole, :pocket, :pocket, :window]
+  sizes = [(4, 13), (7, 600), (7, 601), (8, 50), (8, 600), (8, 601)]
+  kinds = sizes.map(((across, area)) => Opening { area, across, outlines: [] }.kind())
+  expect kinds == [:pinhole, :pinhole, :pinhole, :pocket, :pocket, :window]
 }
 
 test "while all is soft, the count follows Euler's formula" (moves: List<Move>) {
@@ -88,15 +89,15 @@ test "while all is soft, the count follows Euler's formula" (moves: List<Move>) 
 test "outlines enclose the area that's reported" (moves: List<Move>) {
   pan = scribble(moves)
   if pan.stretches.is_empty() { return }
-  for opening in openings_in(pan, Piece(pan, 0)) {
+  for gap in closed_gaps(pan, Piece(pan, 0)) {
     var area = 0.0
-    for outline in opening.outlines {
+    for outline in gap.outlines {
       for i, a in outline {
         b = outline[(i + 1) % outline.size]
         area += (a.x - b.x) * (a.y + b.y) / 2.0
       }
     }
 
-    expect opening.area >= 0 and area.is_near(F64(opening.area), 0.501)
+    expect gap.area >= 0 and area.is_near(F64(gap.area), 0.501)
   }
 }

@@ -77,7 +77,7 @@ pub table goals_of(order: Order) -> [Goal; 2]? {
   :sugar_stick => [:no_openings, :one_piece]
   :river       => [:no_openings, :one_piece]
   :bangle      => [:window(120), :one_piece]
-  :syrup_lover => [:syrup(20), :no_windows]
+  :syrup_lover => [:syrup(18), :no_windows]
   :classic     => [:openings(2), :one_piece]
   :jaali       => [:pockets(2), :one_piece]
   :kite        => [:window(50), :pockets(3)]

@@ -7,8 +7,9 @@ import math { tau }
 import random
 import ./geometry { Point }
 import ./helpers { Move, scribble }
+import ./openings { closed_gaps }
 import ./pan { Batter, Pan, Stretch }
-import ./piece { stretch_at }
+import ./piece { Piece, stretch_at }
 import ./spout { Spout }
 import ./stove { Hand, Stove }
 import ./sweet { Sweet, lift }
@@ -23,13 +24,26 @@ data Knot { name: Int, share: F64, place: Vector }
 // The batter between one knot and the next.
 data Bit { stretch: Int, from: Knot, to: Knot }
 
-// The part of a slice that's between two walls, as its height at each edge.
-data Cell { slice: Int, left: (F64, F64), right: (F64, F64), middle: Vector, area: F64 }
+// The part of a slice that's between two walls, as its height at each of the slice's edges.
+data Cell {
+  slice: Int,
+  edges: (F64, F64),
+  left: (F64, F64),
+  right: (F64, F64),
+  middle: Vector,
+  area: F64,
+}
 
 // `inside` is a place that's well within it.
-data Room { area: F64, inside: Vector }
+data Room { area: F64, inside: Vector, cells: List<Cell> }
 
-data Model { lifted: Set<Int>, joints: Int, late: List<(Int, Int)>, rooms: List<Room> }
+data Model {
+  lifted: Set<Int>,
+  joints: Int,
+  late: List<(Int, Int)>,
+  walls: List<Bit>,
+  rooms: List<Room>,
+}
 
 fn turned(place: Vector, angle: F64) -> Vector {
   Vector {
@@ -93,6 +107,7 @@ fn model_of(stretches: [Stretch], gripped: Int) -> Model {
     late: late.filter(((a, b)) => lifted.has(a) or lifted.has(b)),
     rooms: rooms_in(cells_between(walls)),
     lifted,
+    walls,
   }
 }
 
@@ -126,6 +141,7 @@ fn cells_between(walls: [Bit]) -> List<Cell> {
       (low, high) = (floors[j - 1], floors[j])
       cells.push(Cell {
         slice,
+        edges: (left, right),
         left: (low.0, high.0),
         right: (low.1, high.1),
         middle: Vector { x: (left + right) / 2.0, y: (low.0 + low.1 + high.0 + high.1) / 4.0 },
@@ -155,39 +171,83 @@ fn rooms_in(cells: [Cell]) -> List<Room> {
   var seen = reachable([0], i => doors[i]), rooms = List<Room>()
   for start in 0..cells.size {
     if seen.has(start) { continue }
-    var area = 0.0, largest = start
+    var area = 0.0, largest = start, own = List<Cell>()
     for i in reachable([start], i => doors[i]) {
       seen.add(i)
+      own.push(cells[i])
       area += cells[i].area
       if cells[i].area > cells[largest].area { largest = i }
     }
 
-    rooms.push(Room { area, inside: turned(cells[largest].middle, -tilt) })
+    rooms.push(Room { area, inside: turned(cells[largest].middle, -tilt), cells: own })
   }
 
   rooms.sort_with((a, b) => a.area < b.area)
   rooms
 }
 
+fn distance_to(wall: Bit, place: Vector) -> F64 {
+  (from, to) = (wall.from.place, wall.to.place)
+  if (place - from).dot(to - from) <= 0.0 { return place.distance_to(from) }
+  if (place - to).dot(from - to) <= 0.0 { return place.distance_to(to) }
+  (to - from).cross(place - from).abs() / from.distance_to(to)
+}
+
+// Tries centers all over the room, a twentieth of a millimeter apart, and skips only those that are
+// too near a wall that it has measured. So it finds any circle that fits with 0.1 mm to spare.
+fn holds_circle(room: Room, walls: [Bit], diameter: F64) -> Bool {
+  step = 0.05
+  for cell in room.cells {
+    var column = (cell.edges.0 / step).ceil()
+    while column * step < cell.edges.1 {
+      share = (column * step - cell.edges.0) / (cell.edges.1 - cell.edges.0)
+      top = cell.left.1 + (cell.right.1 - cell.left.1) * share - diameter / 2.0
+      var y = cell.left.0 + (cell.right.0 - cell.left.0) * share + diameter / 2.0
+      while y <= top {
+        center = Vector { x: column * step, y }
+        wall =
+          walls.first_where(wall => distance_to(wall, center) < diameter / 2.0) else return true
+        y += max(diameter / 2.0 - distance_to(wall, center), step)
+      }
+
+      column += 1.0
+    }
+  }
+
+  false
+}
+
 // Lifts from the end of a stretch, and returns the model that the sweet agreed with.
 fn compare(pan: Pan, choice: Int) -> Model {
   spot = pan.stretches[choice % pan.stretches.size].segment.to.place()
   sweet = lift(pan, spot) else panic("there's batter at the spot")
-  model = model_of(pan.stretches, stretch_at(pan, spot) else panic("the tongs held something"))
+  gripped = stretch_at(pan, spot) else panic("the tongs held something")
+  model = model_of(pan.stretches, gripped)
   expect sweet.stretches.size == model.lifted.size
   expect sweet.joints.size == model.joints and sweet.late_crossings == model.late.size
 
-  areas = sweet.openings.map(opening => opening.area).sorted()
+  areas = closed_gaps(pan, Piece(pan, gripped)).map(gap => gap.area).sorted()
   expect areas.size == model.rooms.size
+  var openings_found = 0
   for i, room in model.rooms {
     expect room.area.is_near(F64(areas[i]), 0.501)
 
     // Syrup is drawn, and a size is shown, by an opening's outlines.
     if room.area < 1.0 { continue }
     around = sweet.openings.filter(opening => opening.contains(room.inside))
+    if around.is_empty() {
+      expect not holds_circle(room, model.walls, 4.1)
+      continue
+    }
+
     expect around.size == 1 and room.area.is_near(F64(around[0].area), 0.501)
+    across = F64(around[0].across)
+    expect across >= 4.0 and holds_circle(room, model.walls, across - 0.1)
+    expect not holds_circle(room, model.walls, across + 1.1)
+    openings_found += 1
   }
 
+  expect openings_found == sweet.openings.size
   model
 }
 

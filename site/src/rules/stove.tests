@@ -1,4 +1,4 @@
-import ./openings { Opening, openings_in }
+import ./openings { Kind, Opening, closed_gaps, openings_in }
 import ./pan { oil_radius }
 import ./piece { Piece, count_pieces }
 
@@ -72,7 +72,7 @@ test "letting go while a wave has swung ahead of the spout closes no loop" {
   var stove = pass(100.0, 126.5, length: 145.0)
   expect stove.spout.fall() == :waves and stove.pan.joints.is_empty()
   stove.cut_thread()
-  expect openings(stove).map(opening => opening.area) == []
+  expect closed_gaps(stove.pan, Piece(stove.pan, 0)).map(gap => gap.area) == []
 }
 
 test "wherever a pass in waves or a line is let go, it reaches the spout without turning back" {
@@ -117,7 +117,15 @@ test "the tightest heap of a whole cone has few enough crossings to lift" {
   var stove = Stove { spout: Spout { height: 10.0 }, batter_left: 20_000 }
   for _ in 0..5000 { stove.advance(Hand { is_pouring: true }) }
   expect stove.pan.joints.size + stove.pan.loose_crossings.size < 15_000
-  expect openings(stove).size > 1000
+  expect closed_gaps(stove.pan, Piece(stove.pan, 0)).size > 1000 and openings(stove).is_empty()
+}
+
+test "holding still makes one opening, in the middle of the ring" {
+  (height, seconds, kind) = each((40.0, 20, Kind.pocket), (100.0, 4, Kind.window))
+  var stove = Stove { spout: Spout { height }, batter_left: seconds * 1000 }
+  while stove.batter_left > 0 { stove.advance(Hand { is_pouring: true }) }
+  expect openings(stove).map(opening => opening.kind()) == [kind]
+  expect openings(stove)[0].contains(Vector {})
 }
 
 data Gesture { x: i8, y: i8, height: u8, ticks: u8, is_pouring: Bool }

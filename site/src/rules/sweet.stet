@@ -128,8 +128,11 @@ pub fn Sweet.widest_opening(self) -> Int {
 
 // In cubic millimeters, of which a thousand make a milliliter.
 pub fn Sweet.syrup(self) -> Int {
-  claim result
-    == @openings.sum(opening => if 50 <= opening.area <= 600 { 4 * opening.area } else { 0 })
+  claim result == @openings.sum(opening => if opening.across >= 8 and opening.area <= 600 {
+    4 * opening.area
+  } else {
+    0
+  })
 
   // Only a pocket holds any, and each holds some.
   claim 200 * @count(:pocket) <= result <= 2400 * @count(:pocket)

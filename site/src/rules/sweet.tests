@@ -4,7 +4,7 @@ import ./pan { soft_time }
 test "a sweet's figures are those of the piece that was lifted" {
   sweet = lift(ladder_and_stray(), at(50, 3)) else panic("the ladder is there")
   expect Kind.all.map(kind => sweet.count(kind)) == [1, 2, 1]
-  expect sweet.syrup() == 2400 and sweet.joints.size == 10
+  expect sweet.syrup() == 2400 and sweet.joints.size == 12
   expect sweet.percent_lifted() == 80 and sweet.pieces_left == 1
   expect sweet.grip.distance_to(at(50, 0)) < 1e-9
 }
@@ -12,7 +12,7 @@ test "a sweet's figures are those of the piece that was lifted" {
 test "what stays in the oil holds no syrup" {
   sweet = lift(ladder_and_stray(), at(50, 80)) else panic("the stray is there")
   expect sweet.openings.is_empty() and sweet.syrup() == 0 and sweet.joints.is_empty()
-  expect sweet.percent_lifted() == 20 and sweet.left_behind.size == 7
+  expect sweet.percent_lifted() == 20 and sweet.left_behind.size == 8
 }
 
 test "open oil lifts nothing" { expect lift(ladder_and_stray(), at(50, 60)) is none }
@@ -39,4 +39,38 @@ test "a sweet counts the late crossings over and under it, and none between othe
 test "the batter that glows is the batter that's lifted" (moves: List<Move>, x: Peg, y: Peg) {
   (pan, spot) = (scribble(moves), at(20 * x + 3, 20 * y - 5))
   expect batter_at(pan, spot) == (lift(pan, spot)?.stretches else [])
+}
+
+// One ring through these corners, the first of which is (0, 0). Its ends cross there.
+fn ring(corners: [(Int, Int)]) -> Pan {
+  var pan = Pan()
+  pipe(edit pan, [(-5, 0)] + corners[1..] + [(0, -5)])
+  pan
+}
+
+fn box(width: Int, height: Int) -> Pan { ring([(0, 0), (width, 0), (width, height), (0, height)]) }
+
+fn triangle(width: Int, height: Int) -> Pan { ring([(0, 0), (width, 0), (0, height)]) }
+
+fn kinds_and_syrup(pan: Pan) -> (List<Kind>, Int) {
+  sweet = lift(pan, at(0, 0)) else panic("the ring is there")
+  (sweet.openings.map(opening => opening.kind()), sweet.syrup())
+}
+
+test "a ring is judged by how far it is across, and then by its area" {
+  expect kinds_and_syrup(box(3, 30)) == ([], 0)
+  expect kinds_and_syrup(box(5, 30)) == ([:pinhole], 0)
+  expect kinds_and_syrup(box(7, 100)) == ([:pinhole], 0)
+  expect kinds_and_syrup(triangle(9, 12)) == ([:pinhole], 0)
+  expect kinds_and_syrup(triangle(15, 20)) == ([:pocket], 600)
+  expect kinds_and_syrup(box(9, 9)) == ([:pocket], 324)
+  expect kinds_and_syrup(box(20, 30)) == ([:pocket], 2400)
+  expect kinds_and_syrup(box(20, 31)) == ([:window], 0)
+}
+
+test "a loose tail down a ring's middle doesn't narrow it" {
+  width = each(10, 20)
+  var pan = box(width, 30)
+  pipe(edit pan, [(width / 2, -5), (width / 2, 28)])
+  expect pan.joints.size == 2 and kinds_and_syrup(pan) == ([:pocket], 4 * 30 * width)
 }
