@@ -67,7 +67,7 @@ view Instructions() {
     </dd>
     <dt>"Too small"</dt>
     <dd>
-      "An opening that's under {narrowest_pocket} mm across holds no syrup. Under {narrowest_opening} mm, the batter fills it, and it's no opening at all."
+      "An opening that's under {narrowest_pocket} mm across holds no syrup, and never wins or costs a star. Under {narrowest_opening} mm, the batter fills it, and it's no opening at all."
     </dd>
   </dl>
 }

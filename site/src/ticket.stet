@@ -2,6 +2,7 @@
 import icons { Icon }
 import ./game
 import ./rules/goals { Goal, passing_cover }
+import ./rules/openings { narrowest_pocket }
 import ./rules/orders { Order, goals_of, request }
 import ./rules/sweet { Sweet }
 import ./saved
@@ -78,9 +79,9 @@ view Row(wording: Str, figure: Str, is_earned: Bool) {
 fn wording(goal: Goal) -> Text {
   match goal {
     :one_piece => "Leave nothing in the oil"
-    :no_openings => "Make no closed openings"
+    :no_openings => "Close no opening {narrowest_pocket} mm or more across"
     :no_windows => "Make no opening too wide"
-    :openings(least) => "Close {least} openings"
+    :openings(least) => "Close {least} openings {narrowest_pocket} mm or more across"
     :pockets(least) => "Fill {least} openings with syrup"
     :syrup(least) => "Hold {least} ml of syrup"
     :window(least) => "Close an opening of {least} cm²"
@@ -90,7 +91,7 @@ fn wording(goal: Goal) -> Text {
 fn figure(goal: Goal, sweet: Sweet) -> Text {
   match goal {
     :one_piece => "{sweet.pieces_left} left"
-    :no_openings | :openings(_) => "{sweet.openings.size}"
+    :no_openings | :openings(_) => "{sweet.judged_openings().size}"
     :no_windows => "{sweet.count(:window)}"
     :pockets(_) => "{sweet.count(:pocket)}"
     :syrup(_) => milliliters(sweet.syrup())

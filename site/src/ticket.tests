@@ -1,5 +1,5 @@
 import test_tabs { css, role, wait }
-import ./hands { color_at, lift_from, open_order, pour, text_of }
+import ./hands { color_at, glide, lift_from, open_order, point, pour, text_of }
 import ./rules/helpers { ladder }
 
 with test_tabs
@@ -9,7 +9,7 @@ test "each goal is shown with the figure that it's judged by" {
     :one_piece, :no_openings, :no_windows, :openings(9), :pockets(9), :syrup(9), :window(9),
   ]
   expect goals.map(goal => figure(goal, ladder()))
-    == ["1 left", "4", "1", "4", "2", "2.4 ml", "8 cm²"]
+    == ["1 left", "3", "1", "3", "2", "2.4 ml", "8 cm²"]
 }
 
 test "a good stick earns three stars, and leads to the next order" {
@@ -23,6 +23,27 @@ test "a good stick earns three stars, and leads to the next order" {
   expect text_of(tab, ".verdict") == "Wah! Just what I wanted."
   tab.click("Next order")
   expect text_of(tab, "article h2") == "River ribbon" and text_of(tab, "article b") == "0% |  | "
+}
+
+test "a knot that's too small costs a stick no star, and a curl that holds syrup costs one" {
+  set_time_limit(2m)
+  tab = open_order("Sugar stick")
+  expect text_of(tab, "article li").contains("Close no opening 8 mm or more across")
+  for (height, rest, tallies, figures, stars) in [
+    ("10", 400ms, "1 | 0 | 0", "96% | 0 | 0 left", 3),
+    ("40", 1s, "0 | 1 | 0", "88% | 1 | 0 left", 2),
+  ] {
+    tab.type("Height", height)
+    point(tab, (-110, 55))
+    tab.pointer_down()
+    wait(rest)
+    glide(tab, (-110, 55), (110, -55), 250)
+    tab.pointer_up()
+    lift_from(tab, (0, 0))
+    expect text_of(tab, ".tally b") == tallies
+    expect text_of(tab, "article b") == figures and tab.count(css(".earned")) == stars
+    tab.click("Fresh pan")
+  }
 }
 
 test "a stray piece costs a star, and lifting the stray earns none" {

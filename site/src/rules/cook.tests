@@ -1,4 +1,4 @@
-import ./goals { percent_followed, stars_for }
+import ./goals { Goal, percent_followed, stars_for }
 import ./openings { Kind }
 import ./orders { Order, goals_of }
 import ./sweet { Sweet, lift }
@@ -42,4 +42,17 @@ test "the cook's sweets have the openings that show" {
   expect tallies(made(:classic)) == [0, 0, 4]
   expect tallies(made(:first_coils)) == [3, 12, 0] and made(:first_coils).syrup() / 100 == 118
   expect tallies(made(:syrup_lover)) == [0, 11, 0]
+}
+
+test "the knot where a spiral began doesn't stand in for the stroke that ties it" {
+  spiral = Order.classic.strokes()[0]
+  var stove = Stove { spout: Spout { height: spiral.height }, batter_left: 12_000 }
+  for _ in 0..400 / tick {
+    stove.advance(Hand { aim: spiral.path[0], is_pouring: true })
+  }
+
+  for pose in follow(spiral) { stove.advance(pose.hand) }
+  stove.cut_thread()
+  sweet = lift(stove.pan, spiral.path[0]) else panic("the spiral is there")
+  expect sweet.joints.size >= 2 and not Goal.openings(2).is_met_by(sweet)
 }

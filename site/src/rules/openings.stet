@@ -117,7 +117,8 @@ fn rounded(area: F64) -> Int { area.round().to_int_clamped() }
 // Lists the sides that face each gap, given the side that follows each.
 fn gaps_in(web: Web, next: [Int], loose: [Int]) -> List<List<Int>> {
   proved require next.size == 2 * web.spans.size and every side in next { 0 <= side < next.size }
-  proved require loose == web.loose_spans()
+  proved require every span in loose { 0 <= span < web.spans.size }
+  proved require every span in 0..web.spans.size { loose.has(span) == web.is_loose(span) }
 
   // Every side is listed once, along with just those that face the same gap.
   claim every side in 0..next.size {

@@ -118,12 +118,20 @@ pub proof fn each_opening_is_tallied_once(sweet: Sweet) {
   claim sweet.count(:pinhole) + sweet.count(:pocket) + sweet.count(:window) == sweet.openings.size
 }
 
-// In square millimeters.
-pub fn Sweet.widest_opening(self) -> Int {
-  claim every opening in @openings { opening.area <= result }
-  claim if @openings.is_empty() { result == 0 } else { @openings.any(it => it.area == result) }
+// The openings that count toward a goal, which are all but those that are too small.
+pub fn Sweet.judged_openings(self) -> List<Opening> {
+  claim identical(result, @openings.filter(opening => opening.across >= 8))
 
-  @openings.map(opening => opening.area).max() else 0
+  @openings.filter(opening => opening.kind() != :pinhole)
+}
+
+// The largest area of those, in square millimeters.
+pub fn Sweet.widest_opening(self) -> Int {
+  spec judged = @judged_openings()
+  claim every opening in judged { opening.area <= result }
+  claim if judged.is_empty() { result == 0 } else { judged.any(it => it.area == result) }
+
+  @judged_openings().map(opening => opening.area).max() else 0
 }
 
 // In cubic millimeters, of which a thousand make a milliliter.
@@ -137,7 +145,8 @@ pub fn Sweet.syrup(self) -> Int {
   // Only a pocket holds any, and each holds some.
   claim 200 * @count(:pocket) <= result <= 2400 * @count(:pocket)
 
-  @openings.filter(opening => opening.kind() == :pocket).sum(opening => opening.area) * syrup_depth
+  pockets = @judged_openings().filter(opening => opening.kind() == :pocket)
+  pockets.sum(opening => opening.area) * syrup_depth
 }
 
 // How much of the batter came out, by length. It's only 100 if nothing was left behind.
