@@ -1,5 +1,6 @@
 import test_tabs { BrowserTab, css, wait }
 import ../hands { advice, lift_from, open_free_pan, pixel_of, point, pour }
+import ./lifting { held_at }
 
 with test_tabs
 
@@ -52,4 +53,65 @@ test "a leg that only touches a bar shows a dark edge, and one that crosses it m
 
   lift_from(tab, (80, -40))
   expect advice(tab).ends_with("1 loose piece stayed in the oil.")
+}
+
+// `sides` are a place on each of two bits of batter that touch without a joint. `along` is a length
+// of the upper one that passes them.
+data Touch {
+  strands: List<List<(Int, Int)>>,
+  sides: ((Int, Int), (Int, Int)),
+  along: ((Int, Int), (Int, Int)),
+}
+
+// Every strand reaches a post at x = 60, so each of these comes out in one piece.
+const touches: List<Touch> = [
+  // Side by side.
+  Touch {
+    strands: [[(-80, 0), (100, 0)], [(-80, 3), (100, 3)]],
+    sides: ((0, 0), (0, 3)),
+    along: ((-15, 3), (15, 3)),
+  },
+  // At a shallow crossing, well away from its joint.
+  Touch {
+    strands: [[(-80, 0), (100, 0)], [(-80, 9), (100, -3)]],
+    sides: ((10, 0), (10, 3)),
+    along: ((-5, 4), (25, 2)),
+  },
+  // Over the tip of an earlier strand.
+  Touch {
+    strands: [[(110, 50), (0, 50), (0, -9)], [(-80, 0), (100, 0)]],
+    sides: ((0, 5), (0, 0)),
+    along: ((-15, 0), (15, 0)),
+  },
+  // Beside its own earlier length.
+  Touch {
+    strands: [[(-60, 0), (100, 0), (100, 50), (-90, 50), (-90, 3), (40, 3)]],
+    sides: ((0, 0), (0, 3)),
+    along: ((-15, 3), (15, 3)),
+  },
+]
+
+fn shows_edge_and_no_seam(tab: BrowserTab, touch: Touch, above: F64 = 0.0) -> Bool {
+  is_parted(tab, touch.sides.0, touch.sides.1, above)
+    and not is_parted(tab, touch.along.0, touch.along.1, above)
+}
+
+test "however batter touches, an edge shows and no seam does: soft, set, and lifted or left" {
+  set_time_limit(3m)
+  touch = touches[each(0..touches.size)]
+  is_lifted = each(true, false)
+  tab = open_sharp_pan()
+  tab.type("Height", "10")
+  for strand in touch.strands + [[(60, -60), (60, 90)], [(-60, -90), (60, -90)]] {
+    pour(tab, strand, 300)
+  }
+
+  // The tongs are out so that the cone isn't in the way.
+  tab.press("l")
+  point(tab, (130, -60))
+  wait(if is_lifted { 100ms } else { 11s })
+  expect shows_edge_and_no_seam(tab, touch)
+  lift_from(tab, if is_lifted { (60, 70) } else { (0, -90) })
+  expect advice(tab).ends_with(", and 1 loose piece stayed in the oil.")
+  expect shows_edge_and_no_seam(tab, touch, above: if is_lifted { held_at } else { 0.0 })
 }
