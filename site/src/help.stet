@@ -57,7 +57,7 @@ view Instructions() {
     </dd>
     <dt>"Joining"</dt>
     <dd>
-      "Batter is pale and soft for {soft_time / 1000} seconds. Strands join only where they cross while both are soft."
+      "Batter is pale and soft for {soft_time / 1000} seconds. Strands join only where they cross while both are soft. A strand has to cross right over, since touching isn't enough. A joint has a bead, and a dark edge shows where there's none."
     </dd>
     <dt>"Lifting"</dt>
     <dd>"The tongs take what's joined to the spot that you choose. The rest stays in the oil."</dd>

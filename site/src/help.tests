@@ -8,6 +8,7 @@ test "the instructions give the rules' own figures, and close again" {
   tab = open_free_pan()
   tab.click("How to play")
   expect tab.has_text(role(:dialog), "soft for 5 seconds")
+  expect tab.has_text(role(:dialog), "A strand has to cross right over")
   expect tab.has_text(
     role(:dialog),
     "a circle 8 mm across fits inside it, and it's no more than 6.0 cm²",

@@ -4,53 +4,38 @@ import math { tau }
 import ../rules/pan { Crossing, Pan, Stretch, soft_time }
 import ../rules/vector { Vector }
 import ./camera { Pen, add_circle, add_line, scatter, stroke, stroke_circle, stroke_line }
+import ./runs { runs_of }
 
-// Stretches that were laid within this many milliseconds are drawn in one stroke.
-const run_time = 80
+// The stretches are whole strands from the pan, in the order that they fell.
+pub fn draw_strands(pen: Pen, pan: Pan, stretches: [Stretch]) {
+  runs = runs_of(pan, stretches)
 
-// `lead_in` is the point before the run, if its strand has one.
-data Run { points: List<Vector>, lead_in: Vector?, laid_at: Int, width: F64 }
-
-// `now` is the pan's time, which sets their color.
-pub fn draw_strands(pen: Pen, stretches: [Stretch], now: Int) {
-  runs = runs_of(stretches)
-
-  // A run's dark edge goes under the batter that was soft when it landed, and over what had set.
-  // So strands melt together where they've joined, and overlap where they haven't.
-  var edged = 0
+  // A run's dark edge goes over all earlier batter, except at a joint. There it goes under the
+  // batter that was soft when it landed, so that the two melt together.
+  var melted = 0
   for run in runs {
-    while runs.get(edged) is some(later) and later.laid_at < run.laid_at + soft_time {
-      stroke_line(pen, later.points, color(now - later.laid_at, -24.0), later.width + 1.3)
-      edged += 1
+    while runs.get(melted) is some(later) and later.laid_at < run.laid_at + soft_time {
+      draw_edge(pen, later.melted, pan.now - later.laid_at, later.width)
+      melted += 1
     }
 
-    stroke_line(pen, run.points, color(now - run.laid_at, 0.0), run.width - 0.3)
-    shine = (if run.lead_in is some(point) { [point] + run.points } else { run.points }).map(
-      point => point - run.width * 0.15
-    )
-    stroke_line(pen, shine, color(now - run.laid_at, 17.0), run.width * 0.26)
+    age = pan.now - run.laid_at
+    draw_edge(pen, run.bare, age, run.width)
+
+    // Each layer starts further back than the last, and covers its round end, so no seam shows.
+    overlap = if run.bare.is_empty() { 0 } else { 1 }
+    stroke_line(pen, run.led_in(overlap), color(age, 0.0), run.width - 0.3)
+    shine = run.led_in(overlap + 1).map(point => point - run.width * 0.15)
+    stroke_line(pen, shine, color(age, 17.0), run.width * 0.26)
   }
 }
 
-fn runs_of(stretches: [Stretch]) -> List<Run> {
-  var runs = List<Run>()
-  for i, stretch in stretches {
-    if stretch.continues
-        and edit runs.last() is some(run)
-        and stretch.laid_at < run.laid_at + run_time {
-      run.points.push(stretch.segment.to.place())
-      continue
-    }
+fn draw_edge(pen: Pen, lines: [List<Vector>], age: Int, width: F64) {
+  if lines.is_empty() { return }
+  pen.begin_path()
+  for line in lines { add_line(pen, line) }
 
-    runs.push(Run {
-      points: [stretch.segment.from.place(), stretch.segment.to.place()],
-      lead_in: if stretch.continues { stretches[i - 1].segment.from.place() } else { none },
-      laid_at: stretch.laid_at,
-      width: stretch.batter.width,
-    })
-  }
-
-  runs
+  stroke(pen, if age < soft_time { "hsl(36 75% 33%)" } else { color(age, -26.0) }, width + 1.3)
 }
 
 // The color jumps as the batter sets, so that the player can see what will still join.

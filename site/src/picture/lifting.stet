@@ -31,7 +31,7 @@ pub fn draw_lift(pen: Pen, pan: Pan, sweet: Sweet, seconds: F64) {
       "rgb(15 6 0 / 0.4)",
       6.0,
     )
-    draw_strands(pen, sweet.left_behind, pan.now)
+    draw_strands(pen, pan, sweet.left_behind)
   })
 
   // The pan dims, so that what's left in it stands apart from what came out.
@@ -52,7 +52,7 @@ fn draw_sweet(pen: Pen, pan: Pan, sweet: Sweet, seconds: F64) {
   }
 
   draw_drips(pen, sweet, seconds)
-  draw_strands(pen, sweet.stretches, pan.now)
+  draw_strands(pen, pan, sweet.stretches)
   draw_joints(pen, pan, sweet.joints)
 }
 

@@ -55,6 +55,6 @@ fn draw_frying(pen: Pen, pan: Pan, chosen: [Stretch]) {
   draw_silhouette(pen, pan.stretches, Vector { x: 1.0, y: 2.5 }, "rgb(20 8 0 / 0.4)", 6.0)
   draw_silhouette(pen, chosen, Vector {}, "rgb(255 255 255 / 0.45)", 11.0)
   draw_fizz(pen, pan)
-  draw_strands(pen, pan.stretches, pan.now)
+  draw_strands(pen, pan, pan.stretches)
   draw_joints(pen, pan, pan.joints)
 }
