@@ -87,6 +87,23 @@ pub fn color_at(tab: BrowserTab, place: (Int, Int), above: F64 = 0.0) -> TestCol
   tab.color_at(css("canvas"), pixel.x, pixel.y)
 }
 
+// How much light a color gives, by the formula that contrast is judged by.
+fn luminance(color: TestColor) -> F64 {
+  linear = [color.r, color.g, color.b].map(level => (F64(level) / 255.0).pow(2.2))
+  0.2126 * linear[0] + 0.7152 * linear[1] + 0.0722 * linear[2]
+}
+
+// A bead is a reddish spot that has a contrast of 3 to 1 with the darkest batter.
+pub fn has_bead(tab: BrowserTab, place: (Int, Int), above: F64 = 0.0) -> Bool {
+  color = color_at(tab, place, above)
+  fried = TestColor { r: 255, g: 122, b: 5 }
+  is_bead = luminance(fried) + 0.05 >= 3.0 * (luminance(color) + 0.05) and color.r > 3 * color.g
+
+  // Anything else has to be batter.
+  expect is_bead or color.r > 170
+  is_bead
+}
+
 pub type Look = oil | soft_batter | set_batter
 
 pub fn look_at(tab: BrowserTab, place: (Int, Int), above: F64 = 0.0) -> Look {

@@ -1,5 +1,5 @@
 import test_tabs { BrowserTab, css, wait }
-import ../hands { advice, lift_from, open_free_pan, pixel_of, point, pour }
+import ../hands { advice, has_bead, lift_from, open_free_pan, pixel_of, point, pour }
 import ./lifting { held_at }
 
 with test_tabs
@@ -49,6 +49,7 @@ test "a leg that only touches a bar shows a dark edge, and one that crosses it m
     wait(pause)
     expect is_parted(tab, (-25, -39), (-20, -37))
     expect not is_parted(tab, (35, -39), (38, -39)) and not is_parted(tab, (45, -39), (42, -39))
+    expect has_bead(tab, (40, -40)) and not has_bead(tab, (-20, -37))
   }
 
   lift_from(tab, (80, -40))
