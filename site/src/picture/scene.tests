@@ -1,5 +1,5 @@
 import test_tabs { BrowserTab, wait }
-import ../hands { advice, color_at, look_at, open_free_pan, point, pour, tap_oil }
+import ../hands { advice, color_at, has_bead, look_at, open_free_pan, point, pour, tap_oil }
 import ./lifting { held_at }
 
 with test_tabs
@@ -16,13 +16,6 @@ fn two_bars_and_a_post() -> BrowserTab {
   point(tab, (120, 0))
   wait(6s)
   tab
-}
-
-// A bead is a dark spot on the batter.
-fn has_bead(tab: BrowserTab, place: (Int, Int), above: F64 = 0.0) -> Bool {
-  color = color_at(tab, place, above)
-  expect color.r > 170
-  color.r < 230
 }
 
 // Whether the oil beside the upper bar, the lower bar and the post is lit.
@@ -42,6 +35,21 @@ test "a joint has a bead, and a crossing that came too late has none" {
   tap_oil(tab, (60, 60))
   wait(4s)
   expect has_bead(tab, (0, 60), above: held_at) and not has_bead(tab, (0, -60), above: held_at)
+}
+
+test "a bead is plain to see on a phone, at every stage of frying" {
+  set_time_limit(2m)
+  tab = open_free_pan()
+  tab.resize(390, 844, pixel_ratio: 2.0)
+  tab.type("Height", "10")
+  pour(tab, [(-120, 0), (120, 0)], 400)
+  pour(tab, [(0, -100), (0, 100)], 400)
+  point(tab, (120, 0))
+  for pause in [500ms, 3s, 2s, 6s] {
+    wait(pause)
+    expect [(0, 0), (1, 0), (0, 1)].all(place => has_bead(tab, place))
+    expect not has_bead(tab, (4, 0)) and not has_bead(tab, (0, 4))
+  }
 }
 
 test "the piece under the tongs glows, and that's the piece that rises" {
