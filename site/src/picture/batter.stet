@@ -61,13 +61,12 @@ pub fn draw_silhouette(pen: Pen, stretches: [Stretch], offset: Vector, shade: St
   stroke(pen, shade, thickness)
 }
 
-// Each joint has a bead, and a new one sends out a ring. A heap can have thousands, and then only
-// the latest are drawn.
+// Each joint has a bead, and a new one sends out a ring. A bead is dark with a white glint, so that
+// it shows on both pale and orange batter.
 pub fn draw_joints(pen: Pen, pan: Pan, joints: [Crossing]) {
-  pen.begin_path()
-  for joint in joints[max(joints.size - 600, 0)..] { add_circle(pen, pan.place_of(joint), 1.0) }
-  pen.fill_style = "rgb(176 62 0 / 0.7)"
-  pen.fill()
+  beads = thin_out(joints[max(joints.size - 600, 0)..].map(joint => pan.place_of(joint)))
+  fill_circles(pen, beads, 1.8, "#5e1200")
+  fill_circles(pen, beads.map(bead => bead - 0.7), 0.5, "white")
   for joint in joints[max(joints.size - 12, 0)..] {
     age = F64(pan.age_of(pan.stretches[joint.over])) / 450.0
     if age < 1.0 {
@@ -80,6 +79,26 @@ pub fn draw_joints(pen: Pen, pan: Pan, joints: [Crossing]) {
       )
     }
   }
+}
+
+// A heap can have thousands of joints, whose beads would blot it out. So any 8 mm square that has
+// more than six shows only its latest.
+fn thin_out(beads: [Vector]) -> List<Vector> {
+  var squares = Map<(Int, Int), List<Vector>>()
+  for bead in beads {
+    square = ((bead.x / 8.0).floor().to_int_clamped(), (bead.y / 8.0).floor().to_int_clamped())
+    squares.get_or_insert(square, []).push(bead)
+  }
+
+  squares.values().flat_map(own => if own.size > 6 { own[own.size - 1..] } else { own[..] })
+}
+
+fn fill_circles(pen: Pen, centers: [Vector], radius: F64, shade: Str) {
+  pen.begin_path()
+  for center in centers { add_circle(pen, center, radius) }
+
+  pen.fill_style = shade
+  pen.fill()
 }
 
 // Soft batter fizzes.

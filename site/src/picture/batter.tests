@@ -116,3 +116,9 @@ test "however batter touches, an edge shows and no seam does: soft, set, and lif
   expect advice(tab).ends_with(", and 1 loose piece stayed in the oil.")
   expect shows_edge_and_no_seam(tab, touch, above: if is_lifted { held_at } else { 0.0 })
 }
+
+test "beads that crowd together give way to the latest, and others all show" {
+  crowd = List.filled_by(7, i => Vector { x: F64(i), y: 1.0 })
+  apart: List<Vector> = [Vector { x: 20.0 }, Vector { x: 21.0 }]
+  expect thin_out(crowd + apart) == crowd[6..] + apart and thin_out(crowd[..6]) == crowd[..6]
+}
