@@ -25,8 +25,9 @@ pub fn draw_strands(pen: Pen, pan: Pan, stretches: [Stretch]) {
     // Each layer starts further back than the last, and covers its round end, so no seam shows.
     overlap = if run.bare.is_empty() { 0 } else { 1 }
     stroke_line(pen, run.led_in(overlap), color(age, 0.0), run.width - 0.3)
-    shine = run.led_in(overlap + 1).map(point => point - run.width * 0.15)
-    stroke_line(pen, shine, color(age, 17.0), run.width * 0.26)
+    pen.begin_path()
+    add_line(pen, run.led_in(overlap + 1).map(point => point - run.width * 0.15))
+    stroke_roughly(pen, color(age, 17.0), run.width * 0.26)
   }
 }
 
@@ -42,11 +43,17 @@ fn draw_edge(pen: Pen, lines: [List<Vector>], age: Int, width: F64) {
 fn color(age: Int, lighter: F64) -> Text {
   share = F64(age) / F64(soft_time)
   if share < 1.0 {
-    return "hsl({48.0 - 2.0 * share} {70.0 + 30.0 * share}% {min(88.0 - 14.0 * share + lighter, 99.0)}%)"
+    return hsl(48.0 - 2.0 * share, 70.0 + 30.0 * share, min(88.0 - 14.0 * share + lighter, 99.0))
   }
 
   fried = min(share - 1.0, 1.0)
-  "hsl({34.0 - 6.0 * fried + lighter * 0.5} 100% {54.0 - 3.0 * fried + lighter}%)"
+  hsl(34.0 - 6.0 * fried + lighter * 0.5, 100.0, 54.0 - 3.0 * fried + lighter)
+}
+
+// A frame has hundreds of these, and whole numbers are much quicker to write and to read back.
+fn hsl(hue: F64, saturation: F64, lightness: F64) -> Text {
+  whole = [hue, saturation, lightness].map(figure => figure.round().to_int_clamped())
+  "hsl({whole[0]} {whole[1]}% {whole[2]}%)"
 }
 
 // Strokes all of the batter in one flat color, for a shadow or a glow.
@@ -58,7 +65,15 @@ pub fn draw_silhouette(pen: Pen, stretches: [Stretch], offset: Vector, shade: St
     pen.line_to(to.x, to.y)
   }
 
+  stroke_roughly(pen, shade, thickness)
+}
+
+// Rounding the thousands of corners in a heap is slow, and in a shadow or a shine it wouldn't show.
+fn stroke_roughly(pen: Pen, shade: Str, thickness: F64) {
+  pen.line_join = :miter
+  pen.miter_limit = 1.2
   stroke(pen, shade, thickness)
+  pen.line_join = :round
 }
 
 // Each joint has a bead, and a new one sends out a ring. A bead is dark with a white glint, so that
