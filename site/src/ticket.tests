@@ -110,3 +110,17 @@ test "judging a sweet doesn't move the pan, even in a short window" {
   expect text_of(tab, ".verdict").starts_with("That's not my shape!")
   expect tab.bounding_box(css("canvas")) == before
 }
+
+test "judging a sweet doesn't move the pan on an upright phone, for three stars or for none" {
+  set_time_limit(2m)
+  (speed, stars) = each((45, 3), (400, 0))
+  tab = open_order("First coils")
+  tab.click("My turn")
+  tab.resize(390, 844)
+  before = tab.bounding_box(css("canvas"))
+  pour(tab, [(-110, 0), (110, 0)], speed)
+  lift_from(tab, (0, 0))
+  expect tab.count(css(".earned")) == stars and tab.bounding_box(css("canvas")) == before
+  verdict = tab.bounding_box(css(".verdict"))
+  expect not verdict.overlaps(before) and verdict.y + verdict.height <= 844.0
+}
