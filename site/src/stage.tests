@@ -1,5 +1,6 @@
-import test_tabs { BrowserTab, css, open_blank_tab, role, wait }
-import ./hands { advice, look_at, point, pour, text_of, touch }
+import test_tabs { BoundingBox, BrowserTab, css, open_blank_tab, role, wait }
+import ./hands { advice, lift_from, look_at, open_order, point, pour, tap_oil, text_of, touch }
+import ./rules/orders { Order }
 
 with test_tabs
 
@@ -63,6 +64,42 @@ test "in any window, the whole pan fits, and leaves a finger room to scroll by" 
     expect min(spare_x, spare_y) >= 0.0 and max(spare_x, spare_y) >= 44.0
     expect pan.width >= 280.0 and not tab.overflows_horizontally(css("html"))
   }
+}
+
+// What's measured in each of the windows. The tab is left as a desktop's.
+fn in_every_window(tab: BrowserTab, selector: Str) -> List<BoundingBox> {
+  var boxes = List<BoundingBox>()
+  for (width, height) in windows {
+    tab.resize(width, height)
+    boxes.push(tab.bounding_box(css(selector)))
+  }
+
+  tab.resize(1280, 800)
+  boxes
+}
+
+test "a lift leaves the pan where it was, for any order and in any window" {
+  set_time_limit(3m)
+  tab = open_order(Order.all[each(0..Order.all.size)].title)
+  tab.press("r")
+  before = in_every_window(tab, "canvas")
+  pour(tab, [(-120, 0), (120, 0)], 400)
+  lift_from(tab, (20, 0))
+  expect tab.count(css(".tally")) == 1 and in_every_window(tab, "canvas") == before
+}
+
+test "a lift leaves the pan where it was on a phone that's scrolled down to its buttons" {
+  set_time_limit(2m)
+  tab = open_order(each("Bangle", "Your own pan"))
+  tab.resize(each(390, 560), 700)
+  pour(tab, [(-120, 0), (120, 0)], 400)
+  tab.scroll_by(css(".advice"), 0.0, 500.0)
+  before = tab.bounding_box(css("canvas"))
+  tab.click("Lift it out")
+  expect tab.bounding_box(css("canvas")) == before
+  tap_oil(tab, (20, 0))
+  wait(1s)
+  expect tab.count(css(".tally")) == 1 and tab.bounding_box(css("canvas")) == before
 }
 
 test "a second finger neither moves the spout nor stops the pour" {
