@@ -142,7 +142,7 @@ canvas {
 /* On a phone, or in a tall window, everything is in one column. */
 @media (max-width: 40rem), (max-aspect-ratio: 9 / 10) {
   main {
-    grid-template: "header" "ticket" "stage" "advice" "panel" 1fr / minmax(0, 1fr);
+    grid-template: "header" "ticket" "stage" "verdict" "advice" "panel" 1fr / minmax(0, 1fr);
     max-width: 44rem;
     height: auto;
     padding-inline: 0.75rem;
@@ -175,7 +175,11 @@ canvas {
     line-height: 1.3;
   }
 
-  .panel { padding-top: 0.3rem; }
+  /* If the page got shorter while it was scrolled to its end, the pan would move. */
+  .panel {
+    min-height: 15.5rem;
+    padding-top: 0.3rem;
+  }
 }
 
 /* On a phone that's held sideways, the pan has the whole height. */

@@ -12,7 +12,7 @@ import ./saved
 import ./sound { SoundButton }
 import ./stage { Stage }
 import ./tally { Tally }
-import ./ticket { Ticket }
+import ./ticket { Ticket, Verdict }
 
 // No handler goes round the code that lifts and records a sweet, or the code that clears the pan.
 claim never uses saved.record except [game.lift_at]
@@ -40,6 +40,7 @@ view Page() {
     <Advice/>
     <div class="counter">
       <tabs.Panel id="orders" class="ticket"><Ticket/></tabs.Panel>
+      <Verdict/>
       <div class="panel">
         if game.phase is :lifted(sweet) { <Tally sweet={sweet}/> } else { <Gauges/> }
         <Buttons/>

@@ -91,7 +91,9 @@ test "a lift leaves the pan where it was, for any order and in any window" {
 test "a lift leaves the pan where it was on a phone that's scrolled down to its buttons" {
   set_time_limit(2m)
   tab = open_order(each("Bangle", "Your own pan"))
-  tab.resize(each(390, 560), 700)
+
+  // The whole pan stays on the screen, or the test's own pointer would scroll to it.
+  tab.resize(each(390, 560), 800)
   pour(tab, [(-120, 0), (120, 0)], 400)
   tab.scroll_by(css(".advice"), 0.0, 500.0)
   before = tab.bounding_box(css("canvas"))

@@ -13,6 +13,7 @@ ul {
 
 li {
   display: grid;
+  align-content: start;
   margin: 0;
   padding: 0.45rem 0.2rem;
   border-radius: 0.5rem;

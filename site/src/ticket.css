@@ -1,9 +1,12 @@
 article {
   padding: 1.1rem 1.2rem 1.4rem;
   border-radius: 0.4rem 0.4rem 0 0;
-  background: linear-gradient(170deg, #fff6e0, #f3dfb6);
+  background: linear-gradient(170deg, #fff6e0, #f3dfb6 85%);
   color: #3b2113;
-  /* The slip was torn from a pad. */
+}
+
+/* The slip was torn from a pad. */
+article, .verdict {
   mask: conic-gradient(from -45deg at bottom, transparent, black 1deg 89deg, transparent 90deg) 50% / 14px 100%;
 }
 
@@ -61,8 +64,11 @@ li {
 
 .earned .star :global(svg) { fill: #ffab1f; }
 
+/* It covers the slip's torn edge, and so makes it longer. */
 .verdict {
-  margin-top: 0.8rem;
+  margin-top: -0.6rem;
+  padding: 0 1.2rem 1.4rem;
+  background: #f3dfb6;
   color: #a3281e;
   font-weight: 700;
 }
@@ -88,5 +94,23 @@ li {
     gap: 0.1rem;
     margin-top: 0.4rem;
     padding-top: 0.4rem;
+  }
+
+  /* The slip is above the pan, so a figure that appears mustn't make its wording wrap. */
+  li {
+    grid-template-columns: auto 1fr 3.25rem;
+    gap: 0.3rem;
+  }
+
+  b {
+    justify-self: end;
+    white-space: nowrap;
+  }
+
+  .verdict {
+    grid-area: verdict;
+    margin: 0 0 0.4rem;
+    padding: 0.5rem 0.9rem 0.8rem;
+    border-radius: 0.4rem 0.4rem 0 0;
   }
 }

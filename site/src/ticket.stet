@@ -55,7 +55,11 @@ view Goals(goals: [Goal]) {
       }
     }
   </ul>
-  if game.phase is :lifted(_) and not game.is_watching {
+}
+
+// This is apart from the ticket, so that it can go below the pan when the ticket is above it.
+pub view Verdict() {
+  if game.phase is :lifted(_) and goals_of(game.order) is not none and not game.is_watching {
     <p class="verdict" role="status">{verdict(game.stars)}</p>
   }
 }
