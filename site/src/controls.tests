@@ -1,5 +1,5 @@
 import test_tabs { css, wait }
-import ./hands { advice, open_game, open_order, pour, text_of }
+import ./hands { advice, lift_from, open_free_pan, open_game, open_order, pour, text_of }
 
 with test_tabs
 
@@ -54,4 +54,18 @@ test "a double click takes the tongs, and doesn't put them down again" {
   pour(tab, [(-120, 0), (120, 0)], 400)
   tab.double_click("Lift it out")
   expect advice(tab).starts_with("Choose a spot")
+}
+
+test "all of the advice shows at 700 by 700, down to the late crossing" {
+  set_time_limit(2m)
+  tab = open_free_pan()
+  tab.resize(700, 700)
+  pour(tab, [(-120, 0), (120, 0)], 400)
+  wait(6s)
+  pour(tab, [(0, -120), (0, 120)], 400)
+  lift_from(tab, (60, 0))
+  expect advice(tab).ends_with("1 crossing came too late to join.")
+
+  // Its three lines are 25 pixels high each.
+  expect tab.bounding_box(css(".advice")).y + 75.0 <= 700.0
 }
