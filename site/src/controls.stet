@@ -95,5 +95,5 @@ fn how_it_held(sweet: Sweet) -> Text {
 }
 
 pub view Advice() {
-  <p class="advice" role="status">{@advice}</p>
+  <p class="advice" role="status"><span>{@advice}</span></p>
 }

@@ -31,8 +31,8 @@ test "the whole pan fits a small phone that's held sideways" {
 
 // Phones held each way, a narrow frame, and desktop windows.
 const windows: List<(Int, Int)> = [
-  (300, 600), (320, 568), (568, 320), (360, 640), (640, 360), (844, 390), (700, 700), (768, 1024),
-  (1366, 600),
+  (300, 600), (320, 568), (568, 320), (360, 640), (640, 360), (667, 375), (844, 390), (700, 700),
+  (768, 1024), (1366, 600),
 ]
 
 fn open_window(size: (Int, Int)) -> BrowserTab {
@@ -102,6 +102,30 @@ test "a lift leaves the pan where it was on a phone that's scrolled down to its 
   tap_oil(tab, (20, 0))
   wait(1s)
   expect tab.count(css(".tally")) == 1 and tab.bounding_box(css("canvas")) == before
+}
+
+test "the longest advice stays in its place in any window, and doesn't move the pan" {
+  set_time_limit(2m)
+  tab = open_order("Your own pan")
+  pans = in_every_window(tab, "canvas")
+
+  // A heap crosses itself late thousands of times.
+  for y in [-80, 80] { pour(tab, [(-120, y), (120, y)], 400) }
+  tab.type("Height", "10")
+  point(tab, (0, 0))
+  tab.pointer_down()
+  wait(19s)
+  tab.pointer_up()
+  tap_oil(tab, (0, 0))
+  expect advice(tab).size >= 104 and in_every_window(tab, "canvas") == pans
+  (places, words) = (in_every_window(tab, ".advice"), in_every_window(tab, ".advice span"))
+  for i, (width, height) in windows {
+    bottom = words[i].y + words[i].height
+    expect bottom <= places[i].y + places[i].height + 0.5
+
+    // Only a page that's one column is meant to scroll.
+    if places[i].width < F64(width) - 300.0 { expect bottom <= F64(height) + 0.5 }
+  }
 }
 
 test "a second finger neither moves the spout nor stops the pour" {
