@@ -143,7 +143,7 @@ test "a second finger neither moves the spout nor stops the pour" {
   point(tab, (0, -100))
   wait(1s)
   expect text_of(tab, "#batter-figure") == "18.0 s"
-  expect look_at(tab, (-77, 2)) == :soft_batter and look_at(tab, (83, 2)) == :oil
+  expect look_at(tab, (-84, 0)) == :soft_batter and look_at(tab, (76, 0)) == :oil
 }
 
 test "a touch that's interrupted stops pouring, and lifts nothing" {
