@@ -16,7 +16,7 @@ main {
   grid-template:
     "header header" auto
     "stage  counter" minmax(0, 1fr)
-    "advice counter" 3.25rem
+    "advice counter" minmax(3.25rem, auto)
     / minmax(0, 1fr) 21rem;
   gap: 0 1.5rem;
   max-width: 90rem;
@@ -102,11 +102,23 @@ canvas {
 
 .advice {
   grid-area: advice;
+  display: grid;
   margin: 0;
+  padding-bottom: 0.2rem;
   color: #f6dfc0;
   font-size: 1.05rem;
   text-align: center;
   text-wrap: balance;
+}
+
+.advice span, .advice::after {
+  grid-area: 1 / 1;
+  align-self: start;
+}
+
+.advice::after {
+  content: attr(data-longest);
+  visibility: hidden;
 }
 
 .panel {
@@ -175,6 +187,9 @@ canvas {
     line-height: 1.3;
   }
 
+  /* Here the advice can grow downward. */
+  .advice::after { content: none; }
+
   /* If the page got shorter while it was scrolled to its end, the pan would move. */
   .panel {
     min-height: 15.5rem;
@@ -188,7 +203,7 @@ canvas {
     grid-template:
       "stage  header" auto
       "stage  counter" minmax(0, 1fr)
-      "advice counter" 2.25rem
+      "advice counter" minmax(2.25rem, auto)
       / minmax(0, 1fr) 20rem;
   }
 

@@ -2,7 +2,6 @@
 import widgets/shortcuts
 import ./game
 import ./photo
-import ./rules/sweet { Sweet }
 
 table Command  | label: Str       | keys: shortcuts.Keys {
   take_tongs   | "Lift it out"    | "l"
@@ -79,21 +78,24 @@ live advice: Text = match game.phase {
   :piping if game.can_lift => "Pale batter joins whatever crosses it. Orange batter has set."
   :piping => "Press and hold over the oil to pour."
   :choosing(_) => "Choose a spot for the tongs. Only what's joined to it will come out."
-  :lifted(sweet) => how_it_held(sweet)
+  :lifted(sweet) => how_it_held(sweet.percent_lifted(), sweet.pieces_left, sweet.late_crossings)
 }
 
-fn how_it_held(sweet: Sweet) -> Text {
-  left = sweet.pieces_left.with_noun("loose piece", "loose pieces")
-  held = if sweet.pieces_left == 0 {
+fn how_it_held(percent_lifted: Int, pieces_left: Int, late_crossings: Int) -> Text {
+  left = pieces_left.with_noun("loose piece", "loose pieces")
+  held = if pieces_left == 0 {
     "It all came out in one piece."
   } else {
-    "{sweet.percent_lifted()}% of the batter came out, and {left} stayed in the oil."
+    "{percent_lifted}% of the batter came out, and {left} stayed in the oil."
   }
 
-  late = sweet.late_crossings.with_noun("crossing", "crossings")
-  if sweet.late_crossings == 0 { held } else { "{held} {late} came too late to join." }
+  late = late_crossings.with_noun("crossing", "crossings")
+  if late_crossings == 0 { held } else { "{held} {late} came too late to join." }
 }
 
+// The style sheet keeps room for this, so that no advice is cut off, or moves the pan.
+const longest_advice = how_it_held(99, 100, 10_000)
+
 pub view Advice() {
-  <p class="advice" role="status"><span>{@advice}</span></p>
+  <p class="advice" role="status" data-longest={longest_advice}><span>{@advice}</span></p>
 }

@@ -65,7 +65,6 @@ test "all of the advice shows at 700 by 700, down to the late crossing" {
   pour(tab, [(0, -120), (0, 120)], 400)
   lift_from(tab, (60, 0))
   expect advice(tab).ends_with("1 crossing came too late to join.")
-
-  // Its three lines are 25 pixels high each.
-  expect tab.bounding_box(css(".advice")).y + 75.0 <= 700.0
+  words = tab.bounding_box(css(".advice span"))
+  expect words.y + words.height <= 700.0
 }
