@@ -45,7 +45,7 @@ mm², and how far it is **across**, which is the diameter of the biggest circle 
 | From 4 mm to under 8 mm | A closed opening that's too small, whatever its area. It holds no syrup, counts toward no goal, for or against, and isn't in a goal's figure. |
 | From 8 mm | A closed opening that holds its area of syrup, 4 mm deep, up to 6 cm². Above that, it's too wide. |
 
-Within 0.1 mm of either limit, either answer will do.
+Within 0.1 mm of either limit, either answer will do. The game errs only toward smaller.
 
 ## Limits
 
@@ -53,7 +53,9 @@ Within 0.1 mm of either limit, either answer will do.
   once. Only stars and the most syrup are kept.
 - Pouring and lifting need a pointer, and so does reading one opening's size.
 - A trailing thread falls where it hung, even across its own last wave.
-- A heap shows beads only on its latest joints.
+- Only the pan's latest 600 joints have beads, and where they crowd together in a heap, only the
+  latest of those. Batter that a lift left in the oil has none.
+- The upper strand at a joint is drawn melted for 5 mm each way, into any soft batter that's there.
 
 ## What's proved
 
@@ -82,11 +84,14 @@ Within 0.1 mm of either limit, either answer will do.
   a wall just when it's on a ring of joined batter.
 - Each side of each bit is on just one closed walk, which never jumps, and turns left at every
   crossing. Sides face the same gap just when a chain of walks and loose batter links them. Every
-  gap but one is listed as an opening, and none twice.
+  gap but one is listed, and none twice. Each of those that measures 4 mm or more across is an
+  opening, just once, and no other is.
 - The proof stops there. That those gaps are the regions that a person sees, that the one left out
-  is the outside, and each one's area and outline, are only tested.
-- Given its area, an opening holds syrup just when it's from 0.5 to 6 cm², and it's in just one of
-  the three tallies. A sweet's syrup is the area of those openings, 4 mm deep.
+  is the outside, and each one's area, outline and walls, are only tested.
+- That a circle as wide as a gap measures does fit between its walls is checked on every call. That
+  no bigger one was missed, and the sums for distance and for being inside, are only tested.
+- Given its size, an opening holds syrup just when it's at least 8 mm across and at most 6 cm², and
+  it's in just one of the three tallies. A sweet's syrup is the area of those openings, 4 mm deep.
 
 **Stars**
 
@@ -94,6 +99,9 @@ Within 0.1 mm of either limit, either answer will do.
   them, rounded down. Placing the dots, and how near is near enough, are only tested.
 - It gets no stars under 70%, and otherwise one, and another for each goal that it meets. Each goal
   is judged on the sweet's openings, its syrup, or what stayed in the oil.
+- Given its size, no opening under 8 mm across holds syrup, or wins or costs a star: two sweets that
+  differ only in those hold the same syrup, and meet the same goals. The figure that's shown beside
+  a goal is only tested.
 - Recording a sweet keeps the better of the old and new stars, and of the old and new syrup, and
   changes no other order's stars.
 
@@ -111,23 +119,29 @@ are checked as the page runs. The claims about handlers rest on Stet's experimen
 
 - Sweets are compared with a slow model that floods slices of the pan, on coils that cross
   themselves late, on scribbles that keep landing on their own corners, and on the real thread.
-  Openings are also compared with Euler's formula, and with a flood of a lattice's cells.
+  The model tries circles all over each gap, to check how far it is across. Gaps are also compared
+  with Euler's formula, with a flood of a lattice's cells, and with the circle in a triangle.
 - How the thread falls at each speed and height, and that the cook can earn three stars on every
   order with the player's own controls.
 - All that the page shows, in Chromium: its figures, keys, touch, interrupted gestures, slow frames,
-  window sizes, saved stars and syrup, and some of the canvas's pixels, such as the glow and the
-  beads on joints.
+  window sizes, saved stars and syrup, and some of the canvas's pixels, such as the glow, the beads
+  on joints, and the edges where batter only touches. In ten windows, a lift leaves the pan where it
+  was, and the longest advice fits.
 - That a stroke outlasts a real stall. Run slow/stall.py by hand after changing how time is kept.
+
+The time to lift and to draw a heap was measured by hand, and no test watches it. The worst heap,
+20 seconds at 1 cm, lifts in about 0.3 s.
 
 Nobody has listened to the sound, and the orders' difficulty hasn't been tried on people.
 
 ## The code
 
 - site/src/rules/ has the rules, with no vars or views. `pan`, `piece` and `openings` keep the three
-  above, and `thread` has the physics. Its loops come from a published model of falling syrup, and
-  its waves are steered, since that model's take too long to appear in a pan. `round` takes one pan
-  from the first drop to the lift. The longer proofs are in `ties` and proofs/.
-- site/src/picture/ draws the canvas.
+  above, `across` measures a gap, and `thread` has the physics. Its loops come from a published
+  model of falling syrup, and its waves are steered, since that model's take too long to appear in a
+  pan. `round` takes one pan from the first drop to the lift. The longer proofs are in `ties` and
+  proofs/.
+- site/src/picture/ draws the canvas. `runs` finds where batter is melted together.
 - site/src/game.stet holds the round and the pointer's state, and the files beside it are the views.
 
 The page uses Stet's look, icons, tabs, dialog, tooltips and shortcuts. The keys for height don't go
