@@ -183,6 +183,7 @@ canvas {
 
   .advice {
     min-height: 2.6em;
+    padding: 0;
     font-size: 0.9rem;
     line-height: 1.3;
   }
