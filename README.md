@@ -130,7 +130,7 @@ are checked as the page runs. The claims about handlers rest on Stet's experimen
 - That a stroke outlasts a real stall. Run slow/stall.py by hand after changing how time is kept.
 
 The time to lift and to draw a heap was measured by hand, and no test watches it. The worst heap,
-20 seconds at 1 cm, lifts in about 0.3 s.
+20 seconds at 1 cm, usually lifts in 0.3 to 0.4 s, but has taken 0.56 s on a busy machine.
 
 Nobody has listened to the sound, and the orders' difficulty hasn't been tried on people.
 
