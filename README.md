@@ -2,7 +2,8 @@
 
 Fly a thread of batter over hot oil. Move slowly and it coils by itself, move faster and it waves,
 then pulls straight, then snaps. Lift the shape out to see what holds together, and which of its
-loops catch syrup. There are nine orders to earn stars on, and a pan of your own.
+loops catch syrup. There are nine orders to earn stars on, a pan of your own, and a stall to run for
+a day.
 
 It's a web page written in Stet, whose pages are experimental. It has only been tried in Chromium.
 
@@ -46,6 +47,44 @@ mm², and how far it is **across**, which is the diameter of the biggest circle 
 | From 8 mm | A closed opening that holds its area of syrup, 4 mm deep, up to 6 cm². Above that, it's too wide. |
 
 Within 0.1 mm of either limit, either answer will do. The game errs only toward smaller.
+
+## The stall
+
+**The stall** is the last card. A day there lasts three minutes from the first press over the oil,
+and waits while the tab is hidden. Fry several sweets in one pan, and lift each when it's done.
+
+Three customers stand at the counter, and every day opens with Twist, Dripper and Feast. One leaves
+on buying, or 45 seconds after coming. Another takes that place at once, with a random wish that
+differs from the other two and from the one just gone.
+
+| Wish | The sweet has | Price |
+|-|-|-|
+| Hoop | an opening of 30 cm² or more | ₹5 |
+| Twist | 3 to 5 openings with syrup | ₹10 |
+| Wheel | 4 or more openings too wide | ₹15 |
+| Dripper | 3 or more with syrup, of at least 4 cm² each | ₹20 |
+| Lace | 6 or more with syrup, and none of those over 1.5 cm² | ₹25 |
+| Feast | 20 ml of syrup or more | ₹40 |
+
+The three rules above hold here too. But a lift takes its piece out of the pan for good, leaves
+every other piece as it was, and play goes on. The cone holds 20 seconds, and is refilled when the
+last piece is lifted, or by Fresh pan, which lets the day run on. A sweet is judged as the tongs close:
+
+1. It's **burnt** if any of its batter landed 20 seconds ago or more. Batter darkens from 15.
+2. Otherwise it's **raw** if any of its batter is still soft.
+3. Otherwise it's sold to the best-paying customer whose wish it meets, or is **unwanted**.
+
+Only a sale pays. At closing time, pouring and lifting stop, and a tray shows what was sold. The
+browser remembers the best finished day. Choosing another card or reloading abandons a day. The
+stall never changes stars or the most syrup, and nothing burns anywhere else.
+
+Where the ticket left it open:
+
+- An opening that's too small counts for no wish and against none, as with the orders' goals.
+- Until the day has begun, a press beside the oil pours nothing, unless it's dragged over the oil.
+- Customers who leave at the same moment are replaced one by one, from the first place. So a wish
+  that has just left one place can turn up in a later one.
+- The day runs on while How to play is open.
 
 ## Limits
 
