@@ -66,3 +66,11 @@ pub fn spot_to_lift(stove: Stove) -> Vector? {
   stretches = stove.pan.stretches
   stretches.get(stretches.size / 2)?.segment.to.place()
 }
+
+// The stove once he has piped the strokes, with this many seconds of batter.
+pub fn piped(strokes: [Stroke], seconds: Size) -> Stove {
+  var stove = Stove { batter_left: seconds * 1000 }, cook = Cook(strokes, Spout {})
+  while not cook.is_finished() { cook.work(edit stove) }
+
+  stove
+}

@@ -1,15 +1,8 @@
 import ./goals { Goal, percent_followed, stars_for }
+import ./helpers { cooked }
 import ./openings { Kind }
 import ./orders { Order, goals_of }
 import ./sweet { Sweet, lift }
-
-fn cooked(strokes: [Stroke], seconds: Size) -> Sweet {
-  var stove = Stove { batter_left: seconds * 1000 }, cook = Cook(strokes, Spout {})
-  while not cook.is_finished() { cook.work(edit stove) }
-  expect stove.snaps.is_empty()
-  spot = spot_to_lift(stove) else panic("the cook piped nothing")
-  lift(stove.pan, spot) else panic("the cook missed")
-}
 
 fn stars(order: Order, strokes: [Stroke]) -> Int {
   sweet = cooked(strokes, order.batter)

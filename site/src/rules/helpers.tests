@@ -1,6 +1,9 @@
-// Ways to put batter in a pan without flying a thread.
+// Ways to put batter in a pan, for the rules' tests.
+import ./cook { piped, spot_to_lift }
 import ./geometry { Point }
+import ./openings { Opening }
 import ./pan { Batter, Pan, soft_time }
+import ./pattern { Stroke }
 import ./sweet { Sweet, lift }
 import ./vector { Vector }
 
@@ -50,4 +53,18 @@ pub fn ladder_and_stray() -> Pan {
 
 pub fn ladder() -> Sweet {
   lift(ladder_and_stray(), at(50, 0)) else panic("the ladder is there")
+}
+
+pub fn cooked(strokes: [Stroke], seconds: Size) -> Sweet {
+  stove = piped(strokes, seconds)
+  expect stove.snaps.is_empty()
+  spot = spot_to_lift(stove) else panic("the cook piped nothing")
+  lift(stove.pan, spot) else panic("the cook missed")
+}
+
+// A sweet that has only openings: these, and some that are too small.
+pub fn with_openings(areas: [Int], too_small: [Int] = []) -> Sweet {
+  openings = areas.map(area => Opening { area, across: 8, outlines: [] })
+    + too_small.map(area => Opening { area, across: 7, outlines: [] })
+  Sweet { ..ladder(), openings }
 }

@@ -59,17 +59,17 @@ const kite_tail: List<(Int, Int)> = [(40, -48), (-20, 12), (-55, 75)]
 const kite_curls: List<(Int, Int)> = [(-62, 52), (-20, 85), (45, 90)]
 
 // A ring whose two ends cross at the top.
-fn crossed_ring(radius: F64) -> List<Vector> {
+pub fn crossed_ring(radius: F64) -> List<Vector> {
   end = Vector { x: 26.0, y: -radius - 24.0 }
   [Vector { ..end, x: -end.x }] + spiral(radius, radius, -0.17, 0.67) + [end]
 }
 
 // A low spout puts a line just where it's aimed.
-fn line(path: List<Vector>) -> Stroke { Stroke { path, fall: :line, height: 12.0 } }
+pub fn line(path: List<Vector>) -> Stroke { Stroke { path, fall: :line, height: 12.0 } }
 
 fn waves(path: List<Vector>, height: F64) -> Stroke { Stroke { path, fall: :waves, height } }
 
-fn loops(path: List<Vector>, height: F64) -> Stroke { Stroke { path, fall: :loops, height } }
+pub fn loops(path: List<Vector>, height: F64) -> Stroke { Stroke { path, fall: :loops, height } }
 
 // The free pan has no goals, and earns no stars.
 pub table goals_of(order: Order) -> [Goal; 2]? {

@@ -114,6 +114,11 @@ proof fn batter_is_shared_out(pan: Pan, gripped: Int) {
 
 pub fn Sweet.count(self, kind: Kind) -> Int { @openings.count(opening => opening.kind() == kind) }
 
+// In square millimeters.
+pub fn Sweet.areas(self, kind: Kind) -> List<Int> {
+  @openings.filter(opening => opening.kind() == kind).map(opening => opening.area)
+}
+
 pub proof fn each_opening_is_tallied_once(sweet: Sweet) {
   claim sweet.count(:pinhole) + sweet.count(:pocket) + sweet.count(:window) == sweet.openings.size
 }
