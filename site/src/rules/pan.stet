@@ -1,5 +1,6 @@
 // The batter that's in the oil, and where it has joined.
 import ./geometry { Fraction, Point, Segment, are_all_different, has_tie, keeps_off }
+import ./groups { is_rising }
 import ./ties { tie_is_shared }
 import ./vector { Vector }
 
@@ -280,6 +281,55 @@ fn crossings_by(stretches: [Stretch], segment: Segment) -> List<Crossing> {
   }
 
   crossings
+}
+
+// The pan with only the stretches at these positions, which have to be whole strands.
+pub fn Pan.keeping(self, kept: [Int]) -> Pan {
+  proved require are_whole_strands(@stretches, kept)
+
+  // What's kept has the same place, age and joints as before.
+  claim result.now == @now and identical(result.stretches, kept.map(i => @stretches[i]))
+  claim is_renumbered(result.joints, @joints, kept)
+  claim is_renumbered(result.loose_crossings, @loose_crossings, kept)
+
+  var positions = List<Int?>.filled(@stretches.size, none)
+  for position, i in kept { positions[i] = position }
+
+  Pan {
+    now: @now,
+    stretches: kept.map(i => @stretches[i]),
+    joints: renumbered(@joints, positions),
+    loose_crossings: renumbered(@loose_crossings, positions),
+  }
+}
+
+pub spec fn are_whole_strands(stretches: [Stretch], kept: [Int]) -> Bool {
+  (every i in kept { 0 <= i < stretches.size })
+    and is_rising(kept)
+    and every position, i in kept {
+      if stretches[i].continues { position > 0 and kept[position - 1] == i - 1 }
+    }
+}
+
+// Two of the stretches that were kept cross in one list just when they do in the other.
+pub spec fn is_renumbered(after: [Crossing], before: [Crossing], kept: [Int]) -> Bool {
+  every over in 0..kept.size {
+    every under in 0..kept.size {
+      after.has(Crossing { under, over })
+        == before.has(Crossing { under: kept[under], over: kept[over] })
+    }
+  }
+}
+
+fn renumbered(crossings: [Crossing], positions: [Int?]) -> List<Crossing> {
+  var found = List<Crossing>()
+  for crossing in crossings {
+    under = positions[crossing.under] else continue
+    over = positions[crossing.over] else continue
+    found.push(Crossing { under, over })
+  }
+
+  found
 }
 
 pub fn Pan.place_of(self, crossing: Crossing) -> Vector {

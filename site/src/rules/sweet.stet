@@ -1,6 +1,6 @@
 // A piece that has been lifted out and dipped in syrup.
 import ./openings { Kind, Opening, openings_in }
-import ./pan { Crossing, Pan, Stretch, has_same_batter }
+import ./pan { Crossing, Pan, Stretch, has_same_batter, is_renumbered }
 import ./piece { Piece, begins_a_piece, count_pieces, is_attached, stretch_at }
 import ./vector { Vector }
 
@@ -60,6 +60,29 @@ pub fn batter_at(pan: Pan, spot: Vector) -> List<Stretch> {
 
   gripped = stretch_at(pan, spot) else return []
   Piece(pan, gripped).stretches(pan)
+}
+
+// The pan once the batter at the spot has been taken out of it for good.
+pub fn left_after_lift(pan: Pan, spot: Vector) -> Pan {
+  claim if stretch_at(pan, spot) is some(gripped) {
+    is_left_as_it_was(pan, gripped, result)
+  } else {
+    identical(result, pan)
+  }
+
+  gripped = stretch_at(pan, spot) else return pan
+  piece = Piece(pan, gripped)
+  pan.keeping(List.filled_by(pan.stretches.size, i => i).filter(i => not piece.includes[i]))
+}
+
+// Whether the pan has just the batter that wasn't attached to the gripped stretch, with the same
+// place, age and joints.
+pub spec fn is_left_as_it_was(before: Pan, gripped: Int, after: Pan) -> Bool {
+  left = range_list(0, before.stretches.size).filter(i => is_attached(before, i, gripped) == false)
+  after.now == before.now
+    and identical(after.stretches, batter_of(before, gripped, false))
+    and is_renumbered(after.joints, before.joints, left)
+    and is_renumbered(after.loose_crossings, before.loose_crossings, left)
 }
 
 // Whether the sweet is the batter that's attached to the spot, with that batter's figures.

@@ -74,3 +74,44 @@ test "a loose tail down a ring's middle doesn't narrow it" {
   pipe(edit pan, [(width / 2, -5), (width / 2, 28)])
   expect pan.joints.size == 2 and kinds_and_syrup(pan) == ([:pocket], 4 * 30 * width)
 }
+
+test "a piece that's taken out leaves the others as if it had never been piped" {
+  var pan = Pan(), without = Pan()
+  pipe(edit pan, [(-50, 0), (0, 0), (50, 0)])
+  pipe(edit pan, [(40, -10), (40, 10)])
+  for (pause, corners) in [
+    (5000, [(-20, -30), (-20, 30)]),
+    (1000, [(-30, 20), (30, 20)]),
+    (5000, [(0, 10), (0, 30)]),
+  ] {
+    pan.fry(pause)
+    without.fry(pause)
+    pipe(edit pan, corners)
+    pipe(edit without, corners)
+  }
+
+  expect pan.joints.size == 2 and pan.loose_crossings.size == 2
+  expect left_after_lift(pan, at(50, 0)) == without
+  expect without.joints.size == 1 and without.loose_crossings.size == 1
+  expect left_after_lift(pan, at(100, 100)) == pan
+}
+
+// Where each of the crossings is, and when its upper stretch landed.
+fn described(pan: Pan, crossings: [Crossing]) -> List<(Vector, Int)> {
+  crossings.map(crossing => (pan.place_of(crossing), pan.stretches[crossing.over].laid_at))
+}
+
+test "every other piece comes out just as it would have" (moves: List<Move>, x: Peg, y: Peg) {
+  pan = scribble(moves)
+  first = lift(pan, at(20 * x, 20 * y)) else return
+  left = left_after_lift(pan, at(20 * x, 20 * y))
+  expect left.stretches == first.left_behind and left.now == pan.now
+  expect left.joints.size == pan.joints.size - first.joints.size
+  for index, stretch in left.stretches {
+    was_at = pan.stretches.find(stretch) else panic("it was in the pan")
+    (before, after) = (Piece(pan, was_at), Piece(left, index))
+    expect after.stretches(left) == before.stretches(pan)
+    expect described(left, left.joints.filter(joint => after.has_both(joint)))
+      == described(pan, pan.joints.filter(joint => before.has_both(joint)))
+  }
+}
