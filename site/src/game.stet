@@ -124,7 +124,7 @@ fn move_tongs(spot: Vector) {
   if spot != @round.tongs { @round.move_tongs(spot) }
 }
 
-pub fn set_height(height: F64) { @round.set_height(height) }
+pub fn set_height(height: F64) { @round.make(:set_height(height)) }
 
 pub fn point_at(place: Vector) {
   @hand.aim = place

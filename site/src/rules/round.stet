@@ -15,6 +15,9 @@ pub type Phase = piping | choosing(chosen: List<Stretch>) | lifted(sweet: Sweet)
 // `followed` is how much of the pattern the sweet covers, in percent.
 pub data Score { followed: Int = 0, stars: Stars = 0, syrup: Int = 0 }
 
+// What the player can do that takes no time, and lifts nothing.
+pub type Move = set_height(F64) | cut_thread | take_tongs(Vector) | move_tongs(Vector) | keep_piping
+
 // A round that has a cook is his demonstration, and any other is the player's.
 pub type Round {
   pub readonly order: Order,
@@ -56,6 +59,13 @@ pub fn Round.new(order: Order, spout: Spout, is_cooks: Bool) -> Round {
     stove: Stove { spout, batter_left: order.batter * 1000 },
     cook: if is_cooks { Cook(order.strokes(), spout) } else { none },
   }
+}
+
+// A pan of the player's own that goes on from the stove as it is.
+pub fn Round.at_stove(stove: Stove) -> Round {
+  claim result.phase is :piping and not result.is_cooks() and identical(result.stove, stove)
+
+  Round { order: :free_pan, stove, cook: none }
 }
 
 pub fn Round.is_cooks(self) -> Bool { @cook is not none }
@@ -101,7 +111,15 @@ pub fn Round.let_cook_work(edit self) {
   }
 }
 
-pub fn Round.set_height(edit self, height: F64) { @stove.spout.set_height(height) }
+pub fn Round.make(edit self, move: Move) {
+  match move {
+    :set_height(height) => @stove.spout.set_height(height)
+    :cut_thread => @cut_thread()
+    :take_tongs(spot) => @take_tongs(spot)
+    :move_tongs(spot) => @move_tongs(spot)
+    :keep_piping => @keep_piping()
+  }
+}
 
 pub fn Round.cut_thread(edit self) {
   if @phase is :piping and not @is_cooks() { @stove.cut_thread() }
