@@ -11,6 +11,7 @@ import ./rules/round { Round }
 import ./saved
 import ./sound { SoundButton }
 import ./stage { Stage }
+import ./stall { Stall }
 import ./tally { Tally }
 import ./ticket { Ticket, Verdict }
 
@@ -39,7 +40,9 @@ view Page() {
     <div class="stage"><Stage/></div>
     <Advice/>
     <div class="counter">
-      <tabs.Panel id="orders" class="ticket"><Ticket/></tabs.Panel>
+      <tabs.Panel id="orders" class="ticket">
+        if game.day is some(day) { <Stall day={day}/> } else { <Ticket/> }
+      </tabs.Panel>
       <Verdict/>
       <div class="panel">
         if game.phase is :lifted(sweet) { <Tally sweet={sweet}/> } else { <Gauges/> }

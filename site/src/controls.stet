@@ -40,7 +40,7 @@ fn run(command: Command) {
     :start_over | :take_over => game.start_over()
     :save_picture => photo.save_picture("jalebi")
     :watch_cook => game.watch_cook()
-    :next_order => if game.order.next() is some(next) { game.take_order(next) }
+    :next_order => if game.order.next() is some(next) { game.choose(:order(next)) }
   }
 }
 

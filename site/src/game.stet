@@ -1,8 +1,9 @@
 // The state of play, and all that the player can do to it.
+import ./rules/day { Day }
 import ./rules/goals { Stars }
 import ./rules/orders { Order }
 import ./rules/pattern { Pattern }
-import ./rules/round { Round }
+import ./rules/round { Move, Round }
 import ./rules/spout { Spout }
 import ./rules/stove { Hand, tick }
 import ./rules/vector { Vector }
@@ -15,8 +16,20 @@ const climb_speed = 70.0
 // device can sleep without warning, so no gap counts for more than this many milliseconds.
 const longest_gap = 5000.0
 
-var round = first_round()
+// What the menu offers.
+pub type Card = order(Order) | stall
 
+type Play = order(Round) | stall(Day)
+
+var play = Play.order(first_round())
+
+live round = match @play {
+  :order(round) => round
+  :stall(day) => day.round
+}
+
+pub live day: Day? = if @play is :stall(day) { day } else { none }
+pub live card: Card = if @play is :order(round) { :order(round.order) } else { :stall }
 pub live order = @round.order
 pub live phase = @round.phase
 pub live stove = @round.stove
@@ -81,12 +94,14 @@ fn advance(elapsed: F64, climb: F64) {
     @seconds_lifted += elapsed / 1000.0
 
     // Whatever is still pale finishes frying on its way up.
-    if @seconds_lifted < 1.0 { @round.finish_frying(10 * ticks * tick) }
+    if @seconds_lifted < 1.0 and edit @play is :order(round) {
+      round.finish_frying(10 * ticks * tick)
+    }
   }
 }
 
 fn cover_pattern() {
-  if @stretches_seen == @stove.pan.stretches.size { return }
+  if @card == :stall or @stretches_seen == @stove.pan.stretches.size { return }
   @pattern.cover(@stove.pan.stretches[@stretches_seen..])
   @stretches_seen = @stove.pan.stretches.size
 }
@@ -94,7 +109,11 @@ fn cover_pattern() {
 // The hand is taken to have moved steadily since the last tick.
 fn follow_hand(ticks: Int) {
   for i in 1..=ticks {
-    @round.follow(Hand { ..@hand, aim: @last_aim.toward(@hand.aim, F64(i) / F64(ticks)) })
+    moved = Hand { ..@hand, aim: @last_aim.toward(@hand.aim, F64(i) / F64(ticks)) }
+    match edit @play {
+      :order(round) => round.follow(moved)
+      :stall(day) => day.follow(moved)
+    }
   }
 
   if ticks > 0 { @last_aim = @hand.aim }
@@ -103,13 +122,18 @@ fn follow_hand(ticks: Int) {
 
 fn let_cook_work(ticks: Int) {
   was_piping = @phase is :piping
-  for _ in 0..ticks { @round.let_cook_work() }
+  if edit @play is :order(round) {
+    for _ in 0..ticks { round.let_cook_work() }
+  }
+
   if was_piping and @phase is :lifted(_) { show_lift() }
 }
 
 fn lift_at(spot: Vector) {
   move_tongs(spot)
-  if @round.close_tongs() {
+  if edit @play is :stall(day) { day.close_tongs() }
+  is_judged = if edit @play is :order(round) { round.close_tongs() } else { false }
+  if is_judged {
     saved.record(@round)
     show_lift()
   }
@@ -120,11 +144,18 @@ fn show_lift() {
   @is_inspecting = false
 }
 
-fn move_tongs(spot: Vector) {
-  if spot != @round.tongs { @round.move_tongs(spot) }
+fn make(move: Move) {
+  match edit @play {
+    :order(round) => round.make(move)
+    :stall(day) => day.make(move)
+  }
 }
 
-pub fn set_height(height: F64) { @round.make(:set_height(height)) }
+fn move_tongs(spot: Vector) {
+  if spot != @round.tongs { make(:move_tongs(spot)) }
+}
+
+pub fn set_height(height: F64) { make(:set_height(height)) }
 
 pub fn point_at(place: Vector) {
   @hand.aim = place
@@ -136,6 +167,7 @@ pub fn look_away() { @is_inspecting = false }
 
 pub fn press(place: Vector) {
   if @is_watching { start_over() }
+  if edit @play is :stall(day) { day.press(place) }
   point_at(place)
   @last_aim = place
   @hand.is_pouring = @phase is :piping
@@ -149,7 +181,7 @@ pub fn release(place: Vector) {
 
 // Ends a press without lifting anything.
 pub fn let_go() {
-  if @hand.is_pouring { @round.cut_thread() }
+  if @hand.is_pouring { make(:cut_thread) }
   @hand.is_pouring = false
   @is_gripping = false
   cover_pattern()
@@ -158,27 +190,40 @@ pub fn let_go() {
 pub fn take_tongs() {
   if not @round.can_take_tongs() { return }
   let_go()
-  @round.take_tongs(@hand.aim)
+  make(:take_tongs(@hand.aim))
 }
 
 pub fn keep_piping() {
   if not @round.can_keep_piping() { return }
   let_go()
-  @round.keep_piping()
+  make(:keep_piping)
 }
 
 // The spout stays where it is, and as high.
 fn take_fresh_pan(order: Order, is_cooks: Bool) {
   let_go()
-  @round = Round(order, @stove.spout, is_cooks)
+  @play = :order(Round(order, @stove.spout, is_cooks))
   @pattern = Pattern(order.strokes())
   @stretches_seen = 0
 }
 
-pub fn start_over() { take_fresh_pan(@order, false) }
+pub fn start_over() {
+  let_go()
+  if edit @play is :stall(day) { day.take_fresh_pan() } else { take_fresh_pan(@order, false) }
+}
+
+pub fn start_day() {
+  let_go()
+  @play = :stall(Day(@stove.spout, Random.below(1 << 32)))
+  @pattern = Pattern([])
+}
 
 pub fn watch_cook() { take_fresh_pan(@order, true) }
 
-pub fn take_order(next: Order) {
-  if next != @order { take_fresh_pan(next, false) }
+pub fn choose(next: Card) {
+  match next {
+    _ if next == @card => {}
+    :order(order) => take_fresh_pan(order, false)
+    :stall => start_day()
+  }
 }

@@ -20,6 +20,8 @@ pub fn open_order(title: Str) -> BrowserTab {
 
 pub fn open_free_pan() -> BrowserTab { open_order("Your own pan") }
 
+pub fn open_stall() -> BrowserTab { open_order("The stall") }
+
 pub fn pixel_of(tab: BrowserTab, place: (Int, Int), above: F64 = 0.0) -> Vector {
   seen = camera.seen_at(Vector { x: F64(place.0), y: F64(place.1) }, above)
   seen * (tab.bounding_box(css("canvas")).width / camera.width)
@@ -70,10 +72,35 @@ pub fn tap_oil(tab: BrowserTab, place: (Int, Int)) {
   tab.pointer_up()
 }
 
-// Takes the tongs, lifts from a spot, and waits for the syrup to settle.
-pub fn lift_from(tab: BrowserTab, place: (Int, Int)) {
+// Two sweets for the stall, which take 2.5 and 2.8 seconds. A is a twist, and B a dripper too.
+pub const on_a = (0, -70)
+pub const on_b = (0, 40)
+
+pub fn pipe_a(tab: BrowserTab) {
+  tab.type("Height", "40")
+  pour(tab, [(-50, -70), (50, -70)], 40)
+}
+
+pub fn pipe_b(tab: BrowserTab) {
+  tab.type("Height", "56")
+  pour(tab, [(-70, 40), (70, 40)], 50)
+}
+
+// Lets time pass with few frames, which is much quicker.
+pub fn idle(tab: BrowserTab, time: Duration) {
+  tab.set_frame_rate(1)
+  wait(time)
+  tab.set_frame_rate(usual_frame_rate)
+}
+
+pub fn lift_at_once(tab: BrowserTab, place: (Int, Int)) {
   tab.press("l")
   tap_oil(tab, place)
+}
+
+// Takes the tongs, lifts from a spot, and waits for the syrup to settle.
+pub fn lift_from(tab: BrowserTab, place: (Int, Int)) {
+  lift_at_once(tab, place)
   wait(3s)
 }
 

@@ -1,27 +1,39 @@
-// The row of orders, each with a sketch of its pattern.
+// The row of orders, each with a sketch of its pattern, and then the stall.
 import icons { Icon }
 import math { pi }
 import widgets/tabs
-import ./game
+import ./game { Card }
 import ./pace { pace_for }
 import ./rules/orders { Order }
 import ./rules/pattern { Stroke }
 import ./rules/vector { Vector }
 import ./saved
 
+const cards: List<Card> = Order.all.map(order => Card.order(order)) + [Card.stall]
+
 pub view Menu() {
   <tabs.Tabs
     id="orders"
     aria-label="Orders"
-    items={Order.all}
-    selected={game.order}
-    on.select={game.take_order(value)}
+    items={cards}
+    selected={game.card}
+    on.select={game.choose(value)}
   >
-    view label(order) { <Card order={order}/> }
+    view label(card) {
+      if card is :order(order) { <OrderCard order={order}/> } else { <StallCard/> }
+    }
   </tabs.Tabs>
 }
 
-view Card(order: Order) {
+view StallCard() {
+  <span class="order" data-tip="The stall">
+    <span class="sr-only">"The stall"</span>
+    <Icon name={icons.store}/>
+    <span class="stars" aria-hidden="true">"stall"</span>
+  </span>
+}
+
+view OrderCard(order: Order) {
   live earned = saved.best.stars_for(order)
 
   <span class="order" data-tip={order.title}>

@@ -177,6 +177,19 @@ pub fn Sweet.syrup(self) -> Int {
   pockets.sum(opening => opening.area) * syrup_depth
 }
 
+// The top left and bottom right of the box that its batter fits in.
+pub fn Sweet.corners(self) -> (Vector, Vector) {
+  var low = @grip, high = @grip
+  for stretch in @stretches {
+    for end in [stretch.segment.from.place(), stretch.segment.to.place()] {
+      low = Vector { x: min(low.x, end.x), y: min(low.y, end.y) }
+      high = Vector { x: max(high.x, end.x), y: max(high.y, end.y) }
+    }
+  }
+
+  (low, high)
+}
+
 // How much of the batter came out, by length. It's only 100 if nothing was left behind.
 pub fn Sweet.percent_lifted(self) -> Int {
   claim (result == 100) == @left_behind.is_empty()
