@@ -2,6 +2,8 @@
 import widgets/shortcuts
 import ./game
 import ./photo
+import ./rules/day { Day }
+import ./rules/doneness { Doneness }
 
 table Command  | label: Str       | keys: shortcuts.Keys {
   take_tongs   | "Lift it out"    | "l"
@@ -71,6 +73,7 @@ pub view Buttons() {
 }
 
 live advice: Text = match game.phase {
+  _ if game.day is some(day) => stall_advice(day, game.doneness)
   :lifted(_) if game.is_watching =>
     "That's how it's done. Press and hold over the oil to make your own."
   _ if game.is_watching => "The cook is showing you how. Press and hold over the oil to take over."
@@ -79,6 +82,21 @@ live advice: Text = match game.phase {
   :piping => "Press and hold over the oil to pour."
   :choosing(_) => "Choose a spot for the tongs. Only what's joined to it will come out."
   :lifted(sweet) => how_it_held(sweet.percent_lifted(), sweet.pieces_left, sweet.late_crossings)
+}
+
+// Each of these fits on one line of a phone.
+fn stall_advice(day: Day, doneness: Doneness?) -> Str {
+  stove = day.round.stove
+  match doneness {
+    _ if not day.has_begun => "Press and hold over the oil to begin the day."
+    some(:raw) => "This piece is raw. Wait for all of it to set."
+    some(:ready) => "This piece is ready."
+    some(:burnt) => "This piece is burnt."
+    _ if day.round.phase is :choosing(_) => "Choose a piece for the tongs."
+    _ if stove.batter_left == 0 => "The batter has run out. Take a fresh pan."
+    _ if stove.pan.stretches.is_empty() => "Press and hold over the oil to pour."
+    else => "Lift each sweet once it's orange, before it's black."
+  }
 }
 
 fn how_it_held(percent_lifted: Int, pieces_left: Int, late_crossings: Int) -> Text {

@@ -1,5 +1,6 @@
 // The state of play, and all that the player can do to it.
 import ./rules/day { Day }
+import ./rules/doneness { Doneness, doneness_of }
 import ./rules/goals { Stars }
 import ./rules/orders { Order }
 import ./rules/pattern { Pattern }
@@ -51,6 +52,13 @@ pub var is_inspecting = false
 var is_gripping = false
 
 pub live can_lift = not @stove.pan.stretches.is_empty()
+
+// How well the glowing piece has fried, which only matters at the stall.
+pub live doneness: Doneness? = match @phase {
+  :choosing(chosen) if @card == :stall and not chosen.is_empty() =>
+    doneness_of(chosen, @stove.pan.now)
+  else => none
+}
 
 pub live percent_followed = if @phase is :lifted(_) {
   @round.score.followed

@@ -1,7 +1,7 @@
 import test_tabs { BrowserTab, css, role, wait }
 import ./hands {
-  advice, has_bead, idle, lift_at_once, look_at, on_a, on_b, open_stall, pipe_a, pipe_b, point,
-  pour, tap_oil, text_of,
+  advice, color_at, has_bead, idle, lift_at_once, look_at, on_a, on_b, open_order, open_stall,
+  pipe_a, pipe_b, point, pour, tap_oil, text_of,
 }
 
 with test_tabs
@@ -38,6 +38,50 @@ test "two sweets from one pan are sold one by one" {
   lift_at_once(tab, on_a)
   expect text_of(tab, ".till b") == "2:46 | ₹30" and text_of(tab, "#batter-figure") == "20.0 s"
   expect tab.stored_keys(:local) == []
+}
+
+test "the tongs say whether the glowing piece is raw, ready or burnt" {
+  set_time_limit(2m)
+  tab = open_stall()
+  pipe_a(tab)
+  pipe_b(tab)
+  idle(tab, 2700ms)
+  lift_at_once(tab, on_a)
+  idle(tab, 1500ms)
+  tab.press("l")
+  point(tab, on_b)
+  expect text_of(tab, "#takings") == "₹10" and advice(tab).starts_with("This piece is raw.")
+  idle(tab, 2500ms)
+  expect advice(tab) == "This piece is ready."
+  idle(tab, 10_500ms)
+  expect advice(tab) == "This piece is ready."
+  wait(300ms)
+  expect advice(tab) == "This piece is burnt."
+  point(tab, on_a)
+  expect advice(tab) == "Choose a piece for the tongs."
+}
+
+test "batter darkens from 15 seconds and is black at 20, but only at the stall" {
+  set_time_limit(2m)
+  card = each("The stall", "Your own pan")
+  tab = open_order(card)
+  tab.type("Height", "10")
+  pour(tab, [(-120, 0), (120, 0)], 400)
+  point(tab, (0, -100))
+
+  // The middle landed 0.3 seconds ago.
+  var reds = List<Int>()
+  for pause in [11s, 3500ms, 2s, 2800ms, 500ms] {
+    idle(tab, pause)
+    reds.push(color_at(tab, (0, 1)).r)
+  }
+
+  expect reds[0] > 240 and reds[1] == reds[0]
+  if card == "The stall" {
+    expect reds[1] > reds[2] > reds[3] > 80 and reds[4] < 25
+  } else {
+    expect reds.all(red => red == reds[0])
+  }
 }
 
 test "the cone is back at once after a lift, and its batter can't join what was lifted" {

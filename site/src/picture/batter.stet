@@ -1,25 +1,28 @@
-// Strands of batter, which are pale while they're soft and turn orange as they set.
+// Strands of batter, which are pale while they're soft and turn orange as they set. At the stall,
+// they go on to burn.
 import browser
 import math { tau }
+import ../rules/doneness { burning_time, darkening_time }
 import ../rules/pan { Crossing, Pan, Stretch, soft_time }
 import ../rules/vector { Vector }
 import ./camera { Pen, add_circle, add_line, scatter, stroke, stroke_circle, stroke_line }
 import ./runs { runs_of }
 
 // The stretches are whole strands from the pan, in the order that they fell.
-pub fn draw_strands(pen: Pen, pan: Pan, stretches: [Stretch]) {
+pub fn draw_strands(pen: Pen, pan: Pan, stretches: [Stretch], can_burn: Bool = false) {
   runs = runs_of(pan, stretches)
+  oldest_look = if can_burn { burning_time } else { darkening_time }
 
   // A run's dark edge goes over all earlier batter, except at a joint. There it goes under the
   // batter that was soft when it landed, so that the two melt together.
   var melted = 0
   for run in runs {
     while runs.get(melted) is some(later) and later.laid_at < run.laid_at + soft_time {
-      draw_edge(pen, later.melted, pan.now - later.laid_at, later.width)
+      draw_edge(pen, later.melted, min(pan.now - later.laid_at, oldest_look), later.width)
       melted += 1
     }
 
-    age = pan.now - run.laid_at
+    age = min(pan.now - run.laid_at, oldest_look)
     draw_edge(pen, run.bare, age, run.width)
 
     // Each layer starts further back than the last, and covers its round end, so no seam shows.
@@ -39,15 +42,24 @@ fn draw_edge(pen: Pen, lines: [List<Vector>], age: Int, width: F64) {
   stroke(pen, if age < soft_time { "hsl(36 75% 33%)" } else { color(age, -26.0) }, width + 1.3)
 }
 
-// The color jumps as the batter sets, so that the player can see what will still join.
+// The color jumps as the batter sets, and again as it burns, so that the player can see what will
+// still join, and what will still sell.
 fn color(age: Int, lighter: F64) -> Text {
   share = F64(age) / F64(soft_time)
   if share < 1.0 {
     return hsl(48.0 - 2.0 * share, 70.0 + 30.0 * share, min(88.0 - 14.0 * share + lighter, 99.0))
   }
 
+  // Nothing is darker than burnt batter, so its edge is ashen, like its shine.
+  if age >= burning_time { return hsl(0.0, 0.0, 4.0 + 0.9 * lighter.abs()) }
+
   fried = min(share - 1.0, 1.0)
-  hsl(34.0 - 6.0 * fried + lighter * 0.5, 100.0, 54.0 - 3.0 * fried + lighter)
+  scorched = F64(max(age - darkening_time, 0)) / F64(burning_time - darkening_time)
+  hsl(
+    34.0 - 6.0 * fried - 10.0 * scorched + lighter * 0.5,
+    100.0,
+    (54.0 - 3.0 * fried + lighter) * (1.0 - 0.65 * scorched),
+  )
 }
 
 // A frame has hundreds of these, and whole numbers are much quicker to write and to read back.

@@ -1,5 +1,6 @@
 // The tongs, and a sweet as it rises from the oil and takes its syrup.
 import browser
+import ../rules/doneness { Doneness }
 import ../rules/openings { Opening, narrowest_pocket }
 import ../rules/pan { Pan }
 import ../rules/sweet { Sweet }
@@ -117,6 +118,17 @@ pub fn draw_tongs(pen: Pen, tip: Vector, gap: F64) {
   }
 
   camera.stroke_circle(pen, hinge + Vector { x: 2.0, y: -4.0 }, 4.2, "#dca63c", 1.8)
+}
+
+// This goes well above the tongs' tip, where a finger won't hide it.
+pub fn draw_doneness(pen: Pen, tip: Vector, doneness: Doneness) {
+  (word, color) = match doneness {
+    :raw => ("Raw", "#fff3c9")
+    :ready => ("Ready", "#b9e678")
+    :burnt => ("Burnt", "#ff7a66")
+  }
+
+  draw_label(pen, word, Vector { x: tip.x - 12.0, y: max(tip.y - 36.0, 14.0) }, color)
 }
 
 pub fn draw_measure(pen: Pen, sweet: Sweet, aim: Vector) {

@@ -8,7 +8,7 @@ import ./camera { Pen, on_oil, seen_at }
 import ./cone { draw_cone, draw_late_crossing, draw_snaps }
 import ./guide { draw_captions, draw_guide }
 import ./kadai { draw_kadai, draw_simmer }
-import ./lifting { draw_lift, draw_measure, draw_tongs }
+import ./lifting { draw_doneness, draw_lift, draw_measure, draw_tongs }
 
 // Wipes the canvas, gives it a pixel for each of the screen's, and sets its pen to millimeters.
 pub fn prepare(canvas: HTMLCanvasElement, pen: Pen) {
@@ -42,6 +42,7 @@ pub fn draw(pen: Pen) {
     :choosing(chosen) => {
       on_oil(pen, () => draw_frying(pen, stove.pan, chosen))
       draw_tongs(pen, seen_at(aim), if chosen.is_empty() { 7.0 } else { 4.0 })
+      if game.doneness is some(doneness) { draw_doneness(pen, seen_at(aim), doneness) }
     }
     :lifted(sweet) => {
       draw_lift(pen, stove.pan, sweet, game.seconds_lifted)
@@ -55,6 +56,6 @@ fn draw_frying(pen: Pen, pan: Pan, chosen: [Stretch]) {
   draw_silhouette(pen, pan.stretches, Vector { x: 1.0, y: 2.5 }, "rgb(20 8 0 / 0.4)", 6.0)
   draw_silhouette(pen, chosen, Vector {}, "rgb(255 255 255 / 0.45)", 11.0)
   draw_fizz(pen, pan)
-  draw_strands(pen, pan, pan.stretches)
+  draw_strands(pen, pan, pan.stretches, can_burn: game.card == :stall)
   draw_joints(pen, pan, pan.joints)
 }
