@@ -7,6 +7,7 @@ import ./gauges { Gauges }
 import ./help { Help }
 import ./keys
 import ./menu { Menu }
+import ./report { Report }
 import ./rules/round { Round }
 import ./saved
 import ./sound { SoundButton }
@@ -43,7 +44,7 @@ view Page() {
       <tabs.Panel id="orders" class="ticket">
         if game.day is some(day) { <Stall day={day}/> } else { <Ticket/> }
       </tabs.Panel>
-      <Verdict/>
+      if game.day is some(day) { <Report latest={day.latest}/> } else { <Verdict/> }
       <div class="panel">
         if game.phase is :lifted(sweet) { <Tally sweet={sweet}/> } else { <Gauges/> }
         <Buttons/>

@@ -93,6 +93,16 @@ task chime {
   }
 }
 
+live sale_count = game.day?.sales.size else 0
+
+task ring_till {
+  restart on @sale_count
+
+  if @sale_count == 0 { return }
+  play(587.3, 0.0, 0.5)
+  play(784.0, 0.12, 0.7)
+}
+
 // The times are in seconds.
 fn play(frequency: F64, delay: F64, length: F64) {
   context = @speakers?.context else return

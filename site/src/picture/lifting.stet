@@ -1,10 +1,12 @@
 // The tongs, and a sweet as it rises from the oil and takes its syrup.
 import browser
+import ../rules/day { Lift }
 import ../rules/doneness { Doneness }
 import ../rules/openings { Opening, narrowest_pocket }
 import ../rules/pan { Pan }
 import ../rules/sweet { Sweet }
 import ../rules/vector { Vector }
+import ../tally { exact_area }
 import ./batter { draw_joints, draw_silhouette, draw_strands }
 import ./camera { Pen, add_line, draw_label, fill_circle, on_oil, scatter, seen_at, stroke_line }
 
@@ -44,7 +46,23 @@ pub fn draw_lift(pen: Pen, pan: Pan, sweet: Sweet, seconds: F64) {
   draw_tongs(pen, seen_at(sweet.grip, held_at * risen), 2.6)
 }
 
-fn draw_sweet(pen: Pen, pan: Pan, sweet: Sweet, seconds: F64) {
+// At the stall, a sweet rises at twice the speed, and then dwindles away to the picture's corner.
+pub fn draw_leaving(pen: Pen, lift: Lift, now: Int) {
+  seconds = 2.0 * F64(now - lift.pan.now) / 1000.0
+  gone = ease(seconds - draining_begins, 1.0)
+  if gone == 1.0 { return }
+  pen.save()
+  pen.translate(gone * (camera.width - 20.0), gone * 20.0)
+  pen.scale(1.0 - gone, 1.0 - gone)
+  on_oil(
+    pen,
+    () => draw_sweet(pen, lift.pan, lift.sweet, seconds, can_burn: true),
+    above: held_at * ease(seconds, rise_ends),
+  )
+  pen.restore()
+}
+
+fn draw_sweet(pen: Pen, pan: Pan, sweet: Sweet, seconds: F64, can_burn: Bool = false) {
   for i, opening in sweet.openings {
     corner = opening.outlines[0][0]
 
@@ -53,7 +71,7 @@ fn draw_sweet(pen: Pen, pan: Pan, sweet: Sweet, seconds: F64) {
   }
 
   draw_drips(pen, sweet, seconds)
-  draw_strands(pen, pan, sweet.stretches)
+  draw_strands(pen, pan, sweet.stretches, can_burn)
   draw_joints(pen, pan, sweet.joints)
 }
 
@@ -147,5 +165,5 @@ fn measure(sweet: Sweet, aim: Vector) -> Text? {
     :window => "too wide"
   }
 
-  "{(F64(opening.area) / 100.0).to_fixed(2)} cm², {verdict}"
+  "{exact_area(opening.area)}, {verdict}"
 }

@@ -8,7 +8,7 @@ import ./camera { Pen, on_oil, seen_at }
 import ./cone { draw_cone, draw_late_crossing, draw_snaps }
 import ./guide { draw_captions, draw_guide }
 import ./kadai { draw_kadai, draw_simmer }
-import ./lifting { draw_doneness, draw_lift, draw_measure, draw_tongs }
+import ./lifting { draw_doneness, draw_leaving, draw_lift, draw_measure, draw_tongs }
 
 // Wipes the canvas, gives it a pixel for each of the screen's, and sets its pen to millimeters.
 pub fn prepare(canvas: HTMLCanvasElement, pen: Pen) {
@@ -29,6 +29,12 @@ pub fn draw(pen: Pen) {
   aim = game.hand.aim
   draw_kadai(pen)
   on_oil(pen, () => draw_simmer(pen, F64(stove.pan.now) / 1000.0))
+
+  // This goes under the rest, so that it never hides the next move.
+  if game.day is some(day) and day.latest is some((lift, _)) {
+    draw_leaving(pen, lift, stove.pan.now)
+  }
+
   match game.phase {
     :piping => {
       strokes = game.order.strokes()

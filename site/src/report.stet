@@ -1,0 +1,48 @@
+// What became of the stall's latest sweet, and the figures that the wishes go by.
+import ./rules/day { Fate, Lift }
+import ./rules/doneness { burning_time }
+import ./rules/pan { soft_time }
+import ./rules/sweet { Sweet }
+import ./rules/wishes { smallest_dripper }
+import ./tally { exact_area, milliliters }
+
+pub view Report(latest: (Lift, Fate)?) {
+  <div class="report" role="status">
+    if latest is some((lift, fate)) {
+      <b class.sold={fate is :sold(_)} key={lift.pan.now}>{outcome(lift, fate)}</b>
+      <span>{figures(lift.sweet)}</span>
+    } else {
+      <b>"Nothing has been lifted yet."</b>
+      <span>
+        "Batter sets {soft_time / 1000} seconds after it lands, and burns at {burning_time / 1000}."
+      </span>
+    }
+  </div>
+}
+
+fn outcome(lift: Lift, fate: Fate) -> Text {
+  ages = lift.sweet.stretches.map(stretch => lift.pan.age_of(stretch))
+  match fate {
+    :sold(buyer) => "Sold to {buyer.wish.title} for ₹{buyer.wish.price}."
+    :unwanted => "Unwanted: it meets no wish at the counter."
+    :raw => "Raw: its last batter had fried for only {seconds(ages[ages.size - 1])}."
+    :burnt => "Burnt: its first batter had fried for {seconds(ages[0])}."
+  }
+}
+
+// This rounds down, so that raw batter never seems to have had its time.
+fn seconds(milliseconds: Int) -> Text { "{milliseconds / 1000}.{milliseconds % 1000 / 100} s" }
+
+fn figures(sweet: Sweet) -> Text {
+  (pockets, windows) = (sweet.areas(:pocket), sweet.areas(:window))
+  var text = "{pockets.size} with syrup"
+  if pockets.max() is some(largest) {
+    drippers = pockets.count(area => area >= smallest_dripper)
+    text.add(" ({milliliters(sweet.syrup())}), up to {exact_area(largest)}")
+    text.add(", {drippers} of at least {smallest_dripper / 100} cm²")
+  }
+
+  text.add(". {windows.size} too wide")
+  if windows.max() is some(largest) { text.add(", up to {exact_area(largest)}") }
+  "{text}. {sweet.count(:pinhole)} too small."
+}

@@ -1,0 +1,40 @@
+import test_tabs { wait }
+import ./hands { idle, lift_at_once, look_at, on_a, on_b, open_stall, pipe_a, point, pour, text_of }
+import ./picture/lifting { held_at }
+import ./rules/helpers { with_openings }
+
+test "the figures show which wishes a sweet has just missed" {
+  expect figures(with_openings([400, 400, 399, 601, 2999], [60]))
+    == "3 with syrup (4.7 ml), up to 4.00 cm², 2 of at least 4 cm². 2 too wide, up to 29.99 cm². 1 too small."
+  expect figures(with_openings([])) == "0 with syrup. 0 too wide. 0 too small."
+}
+
+test "the page says what became of each sweet, and only a sale pays" with test_tabs {
+  set_time_limit(3m)
+  (pause, said, takings) = each(
+    (4900ms, "Raw: its last batter had fried for only 4.9 s.", "₹0"),
+    (5100ms, "Sold to Twist for ₹10.", "₹10"),
+    (17_700ms, "Burnt: its first batter had fried for 20.0 s.", "₹0"),
+  )
+  tab = open_stall()
+  pipe_a(tab)
+  idle(tab, pause)
+  lift_at_once(tab, on_a)
+  expect text_of(tab, ".report b") == said and text_of(tab, "#takings") == takings
+  expect text_of(tab, ".report span").starts_with("4 with syrup (")
+}
+
+test "an unwanted sweet rises, and is soon gone" with test_tabs {
+  set_time_limit(2m)
+  tab = open_stall()
+  tab.type("Height", "10")
+  pour(tab, [(-120, 40), (120, 40)], 400)
+  idle(tab, 6s)
+  lift_at_once(tab, on_b)
+  point(tab, (-100, -80))
+  wait(500ms)
+  expect text_of(tab, ".report b") == "Unwanted: it meets no wish at the counter."
+  expect look_at(tab, (40, 40), above: held_at) == :set_batter and look_at(tab, (40, 40)) == :oil
+  wait(1s)
+  expect look_at(tab, (40, 40), above: held_at) == :oil and text_of(tab, "#takings") == "₹0"
+}
