@@ -13,10 +13,14 @@ table Command  | label: Str       | keys: shortcuts.Keys {
   watch_cook   | "Show me"        | "m"
   save_picture | "Save a picture" | "p"
   take_over    | "My turn"        | "r"
+  new_day      | "New day"        | "n"
 }
 
 live offered: List<Command> = match game.phase {
   _ if game.is_watching => [:take_over]
+
+  // A lift that comes a moment too late mustn't land on New day, and clear the tray unseen.
+  _ if game.is_closed => [:save_picture, :new_day]
   :piping if game.order == :free_pan => [:take_tongs, :start_over]
   :piping => [:take_tongs, :start_over, :watch_cook]
   :choosing(_) => [:keep_piping, :start_over]
@@ -41,6 +45,7 @@ fn run(command: Command) {
     :keep_piping => game.keep_piping()
     :start_over | :take_over => game.start_over()
     :save_picture => photo.save_picture("jalebi")
+    :new_day => game.start_day()
     :watch_cook => game.watch_cook()
     :next_order => if game.order.next() is some(next) { game.choose(:order(next)) }
   }
@@ -60,7 +65,7 @@ pub view Buttons() {
   <div class="buttons">
     for i, command in @offered key i {
       <button
-        class.primary={i == 0 and command != :keep_piping}
+        class.primary={if game.is_closed { command == :new_day } else { i == 0 and command != :keep_piping }}
         aria-label={command.label}
         disabled={not is_possible(command)}
         on.click={click(command, event)}
@@ -89,6 +94,7 @@ fn stall_advice(day: Day, doneness: Doneness?) -> Str {
   stove = day.round.stove
   match doneness {
     _ if not day.has_begun => "Press and hold over the oil to begin the day."
+    _ if day.is_closed() => "The stall has closed. Here's what you sold."
     some(:raw) => "This piece is raw. Wait for all of it to set."
     some(:ready) => "This piece is ready."
     some(:burnt) => "This piece is burnt."

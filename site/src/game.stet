@@ -32,6 +32,7 @@ live round = match @play {
 pub live day: Day? = if @play is :stall(day) { day } else { none }
 pub live card: Card = if @play is :order(round) { :order(round.order) } else { :stall }
 pub live order = @round.order
+pub live is_closed = @day is some(day) and day.is_closed()
 pub live phase = @round.phase
 pub live stove = @round.stove
 pub live stars: Stars = @round.score.stars

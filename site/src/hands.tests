@@ -93,6 +93,16 @@ pub fn idle(tab: BrowserTab, time: Duration) {
   tab.set_frame_rate(usual_frame_rate)
 }
 
+// Sells B for ₹20 at 12 seconds, and A for ₹10 at 14.
+pub fn sell_b_and_a(tab: BrowserTab) {
+  pipe_a(tab)
+  pipe_b(tab)
+  idle(tab, 6700ms)
+  lift_at_once(tab, on_b)
+  idle(tab, 2s)
+  lift_at_once(tab, on_a)
+}
+
 pub fn lift_at_once(tab: BrowserTab, place: (Int, Int)) {
   tab.press("l")
   tap_oil(tab, place)

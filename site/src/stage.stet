@@ -9,10 +9,19 @@ import ./rules/vector { Vector }
 // The pointer that's pressed on the pan. Any other is ignored until it lets go.
 var pressed: Int? = none
 
+live description: Text = match game.day {
+  some(day) if day.is_closed() and day.sales.is_empty() => "An empty tray"
+  some(day) if day.is_closed() => {
+    sweets = day.sales.map(sale => "{sale.buyer.wish.title} ₹{sale.buyer.wish.price}")
+    "A tray: {sweets.join(", ")}"
+  }
+  else => "A pan of hot oil"
+}
+
 pub view Stage() {
   <canvas
     role="img"
-    aria-label="A pan of hot oil"
+    aria-label={@description}
     on.mount={await run(element)}
     on.pointerdown={press(event)}
     on.pointermove={if @pressed is none or @pressed == event.id { follow(event) }}

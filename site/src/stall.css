@@ -26,12 +26,37 @@
   text-align: end;
 }
 
-/* This is always as high, so that no customer can move the pan. */
+/* These are always as high, so that neither a customer nor closing time can move the pan. */
+ul, .closing { height: 15rem; }
+
+.closing {
+  display: grid;
+  gap: 0.2rem;
+  align-content: center;
+  padding-inline: 15%;
+  border-radius: 0.5rem;
+  background: #3c1f07;
+  color: #f6dfc0;
+}
+
+.closing h3 { font-size: 1.5rem; }
+
+.closing p {
+  display: flex;
+  align-items: baseline;
+  justify-content: space-between;
+  margin: 0;
+}
+
+.closing b {
+  color: #ffb347;
+  font-size: 1.4rem;
+}
+
 ul {
   display: grid;
   grid-auto-rows: minmax(0, 1fr);
   gap: 0.3rem;
-  height: 15rem;
   margin: 0;
   padding: 0;
 }
@@ -64,8 +89,9 @@ ul {
   height: 3.2rem;
 }
 
+.customer h3 { grid-area: title; }
+
 h3 {
-  grid-area: title;
   margin: 0;
   color: white;
   font: 700 1.05rem / 1.2 var(--font-heading);

@@ -12,11 +12,15 @@ const last_moments = 10_000
 pub view Stall(day: Day) {
   <section class="stall" aria-label="The stall">
     <Till time_left={day_length - day.elapsed} takings={day.takings()}/>
-    <ul aria-label="Customers">
-      for customer in day.counter.customers {
-        <Waiting customer={customer} time_left={customer.time_left(day.elapsed)}/>
-      }
-    </ul>
+    if day.is_closed() {
+      <Closing takings={day.takings()}/>
+    } else {
+      <ul aria-label="Customers">
+        for customer in day.counter.customers {
+          <Waiting customer={customer} time_left={customer.time_left(day.elapsed)}/>
+        }
+      </ul>
+    }
   </section>
 }
 
@@ -32,6 +36,13 @@ view Till(time_left: Int, takings: Int) {
       </b>
     </span>
     <span>"Takings " <b id="takings">"₹{takings}"</b></span>
+  </div>
+}
+
+view Closing(takings: Int) {
+  <div class="closing">
+    <h3>"Closing time"</h3>
+    <p>"Today's takings " <b>"₹{takings}"</b></p>
   </div>
 }
 

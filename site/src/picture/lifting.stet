@@ -62,6 +62,9 @@ pub fn draw_leaving(pen: Pen, lift: Lift, now: Int) {
   pen.restore()
 }
 
+// A sweet that has long since drained.
+pub fn draw_settled(pen: Pen, lift: Lift) { draw_sweet(pen, lift.pan, lift.sweet, 60.0) }
+
 fn draw_sweet(pen: Pen, pan: Pan, sweet: Sweet, seconds: F64, can_burn: Bool = false) {
   for i, opening in sweet.openings {
     corner = opening.outlines[0][0]

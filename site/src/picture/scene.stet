@@ -1,6 +1,7 @@
 // Puts the whole picture together.
 import browser
 import ../game
+import ../rules/day { Day }
 import ../rules/pan { Pan, Stretch }
 import ../rules/vector { Vector }
 import ./batter { draw_fizz, draw_joints, draw_silhouette, draw_strands }
@@ -9,6 +10,10 @@ import ./cone { draw_cone, draw_late_crossing, draw_snaps }
 import ./guide { draw_captions, draw_guide }
 import ./kadai { draw_kadai, draw_simmer }
 import ./lifting { draw_doneness, draw_leaving, draw_lift, draw_measure, draw_tongs }
+import ./tray { draw_tray }
+
+// A tray can hold a whole day's batter, which is too much to draw in every frame.
+var drawn_tray: OffscreenCanvas? = none
 
 // Wipes the canvas, gives it a pixel for each of the screen's, and sets its pen to millimeters.
 pub fn prepare(canvas: HTMLCanvasElement, pen: Pen) {
@@ -25,6 +30,29 @@ pub fn prepare(canvas: HTMLCanvasElement, pen: Pen) {
 }
 
 pub fn draw(pen: Pen) {
+  if game.day is some(day) and day.is_closed() {
+    show_tray(pen, day)
+  } else {
+    if @drawn_tray is not none { @drawn_tray = none }
+    draw_pan(pen)
+  }
+}
+
+fn show_tray(pen: Pen, day: Day) {
+  if @drawn_tray is some(drawn) and drawn.width == pen.canvas.width {
+    pen.reset_transform()
+    pen.draw_image(drawn, 0, 0)
+    return
+  }
+
+  draw_tray(pen, day)
+  drawn = OffscreenCanvas(pen.canvas.width, pen.canvas.height)
+  copier = drawn.get_context("2d") else return
+  copier.draw_image(pen.canvas, 0, 0)
+  @drawn_tray = drawn
+}
+
+fn draw_pan(pen: Pen) {
   stove = game.stove
   aim = game.hand.aim
   draw_kadai(pen)
