@@ -18,7 +18,7 @@ import ./ticket { Ticket, Verdict }
 
 // No handler goes round the code that lifts and records a sweet, or the code that clears the pan.
 claim never uses saved.record except [game.lift_at]
-claim never uses Storage.set except [saved.record, sound.toggle]
+claim never uses Storage.set except [saved.record, saved.record_day, sound.toggle]
 claim never uses Round.close_tongs except [game.lift_at]
 claim never uses Round.new except [game.first_round, game.take_fresh_pan]
 

@@ -97,7 +97,9 @@ fn advance(elapsed: F64, climb: F64) {
   @spare_time += elapsed
   ticks = (@spare_time / F64(tick)).floor().to_int_clamped()
   @spare_time -= F64(ticks * tick)
+  was_closed = @is_closed
   if @is_watching { let_cook_work(ticks) } else { follow_hand(ticks) }
+  if not was_closed and @day is some(day) and day.is_closed() { saved.record_day(day) }
   cover_pattern()
   if @phase is :lifted(_) {
     @seconds_lifted += elapsed / 1000.0

@@ -27,9 +27,13 @@ pub view Menu() {
 
 view StallCard() {
   <span class="order" data-tip="The stall">
-    <span class="sr-only">"The stall"</span>
+    <span class="sr-only">
+      "The stall" if saved.best_day is some(best) { ", best day ₹{best}" }
+    </span>
     <Icon name={icons.store}/>
-    <span class="stars" aria-hidden="true">"stall"</span>
+    <span class="stars" aria-hidden="true">
+      if saved.best_day is some(best) { <b>"₹{best}"</b> } else { "stall" }
+    </span>
   </span>
 }
 

@@ -1,11 +1,17 @@
 // What the browser remembers between visits.
 import storage
-import ./rules/progress { Progress }
+import ./rules/day { Day }
+import ./rules/progress { BestDay, Progress }
 import ./rules/round { Round }
 
 live slot = storage.slot("progress", Progress {})
 
 pub live best = @slot.value
+
+// This has its own slot, so that the stall never writes to the one that has the stars.
+live day_slot = storage.slot("best_day", BestDay {})
+
+pub live best_day = @day_slot.value.takings
 
 pub fn record(round: Round) {
   // Only a sweet that the player has lifted is recorded, and never the cook's.
@@ -13,4 +19,12 @@ pub fn record(round: Round) {
 
   (order, score) = (round.order, round.score)
   @slot.change(it => it.record(order, score.stars, score.syrup))
+}
+
+pub fn record_day(day: Day) {
+  // A day that's abandoned is never recorded.
+  proved require day.is_closed()
+
+  takings = day.takings()
+  @day_slot.change(it => it.record(takings))
 }

@@ -1,5 +1,8 @@
-import test_tabs { css, role, wait }
-import ./hands { advice, lift_from, open_game, open_order, pour, text_of }
+import test_tabs { BrowserTab, css, role, wait }
+import ./hands {
+  advice, idle, lift_at_once, lift_from, on_a, open_game, open_order, open_stall, pipe_a, pour,
+  sell_b_and_a, tap_oil, text_of,
+}
 
 with test_tabs
 
@@ -46,4 +49,67 @@ test "saved stars that make no sense are ignored" {
   tab.store(:local, "progress", `{"stars": {"first_coils": 9}}`)
   tab.reload()
   expect text_of(tab, "article h2") == "First coils" and advice(tab).starts_with("The cook")
+}
+
+const old_progress = `{"stars": {"first_coils": 2, "sugar_stick": 3}, "most_syrup": 1234}`
+
+fn stall_card(tab: BrowserTab) -> Text { text_of(tab, "[role=tab]:last-child .stars") }
+
+test "a finished day is remembered, and leaves the stars and the most syrup as they were" {
+  set_time_limit(4m)
+  tab = open_game()
+  tab.store(:local, "progress", old_progress)
+  tab.reload()
+  tab.click(role(:tab, "The stall"))
+  sell_b_and_a(tab)
+  idle(tab, 165s)
+  expect stall_card(tab) == "stall"
+  idle(tab, 1s)
+  expect text_of(tab, ".closing b") == "₹30 | ₹30"
+  tab.reload()
+  expect stall_card(tab) == "₹30" and tab.count(role(:tab, "The stall, best day ₹30")) == 1
+  tab.click(role(:tab, "Your own pan"))
+  expect text_of(tab, "article b") == "5 of 27 | 1.2 ml"
+  expect tab.stored(:local, "progress") == old_progress
+}
+
+fn open_stall_with_best_of_30() -> BrowserTab {
+  tab = open_stall()
+  tab.store(:local, "best_day", `{"takings": 30}`)
+  tab
+}
+
+test "a worse day doesn't replace the best" {
+  set_time_limit(4m)
+  tab = open_stall_with_best_of_30()
+  pipe_a(tab)
+  idle(tab, 6s)
+  lift_at_once(tab, on_a)
+  idle(tab, 172s)
+  expect text_of(tab, ".closing b") == "₹10 | ₹30"
+  tab.reload()
+  expect stall_card(tab) == "₹30"
+}
+
+test "a better day that's abandoned doesn't replace the best" {
+  set_time_limit(4m)
+  tab = open_stall_with_best_of_30()
+  sell_b_and_a(tab)
+  tab.type("Height", "60")
+  pour(tab, [(-110, 0), (110, 0)], 35)
+  idle(tab, 6s)
+  lift_at_once(tab, (0, 0))
+  expect text_of(tab, "#takings") == "₹70"
+  if each(true, false) { tab.reload() } else { tab.click(role(:tab, "Bangle")) }
+  idle(tab, 160s)
+  expect stall_card(tab) == "₹30"
+}
+
+test "a day with no sales is still a finished day" {
+  set_time_limit(4m)
+  tab = open_stall()
+  tap_oil(tab, (0, 0))
+  idle(tab, 180s)
+  expect text_of(tab, ".closing b") == "₹0 | ₹0" and stall_card(tab) == "₹0"
+  expect tab.attribute(css("canvas"), "aria-label") == "An empty tray"
 }

@@ -4,6 +4,7 @@ import ./pace { pace_for }
 import ./rules/counter { Customer, patience }
 import ./rules/day { Day, day_length }
 import ./rules/pattern { Stroke }
+import ./saved
 import ./sketches { WishSketch }
 
 // From here on, a time is shown as running out.
@@ -43,6 +44,7 @@ view Closing(takings: Int) {
   <div class="closing">
     <h3>"Closing time"</h3>
     <p>"Today's takings " <b>"₹{takings}"</b></p>
+    if saved.best_day is some(best) { <p>"Best day " <b>"₹{best}"</b></p> }
   </div>
 }
 

@@ -37,6 +37,16 @@ pub fn Progress.next_order(self) -> Order {
   Order.all.first_where(order => @stars_for(order) == 0) else :free_pan
 }
 
+// The most rupees that a finished day at the stall has taken, or none before the first.
+pub data BestDay { takings: Size? = none }
+BestDay is Json
+
+pub fn BestDay.record(edit self, takings: Size) {
+  claim @takings == if old @takings is some(best) and best > takings { best } else { takings }
+
+  @takings = max(takings, @takings else 0)
+}
+
 test "only the best is kept" {
   var progress = Progress {}
   progress.record(:first_coils, 2, 900)
