@@ -196,6 +196,29 @@ canvas {
     min-height: 15.5rem;
     padding-top: 0.3rem;
   }
+
+  /* There's no time to scroll at the stall, so the pan has what room the rest leaves. */
+  .at-stall .stage {
+    width: calc(100% + 1.5rem);
+    max-height: clamp(15.4rem, 100svh - 31.4rem, 85svh);
+  }
+
+  .at-stall .ticket { padding-top: 0; }
+
+  .at-stall .panel {
+    gap: 0.4rem;
+    min-height: 0;
+    padding-block: 0.1rem 0.25rem;
+  }
+
+  .at-stall .gauges { gap: 0.25rem; }
+
+  .at-stall .keys { display: none; }
+}
+
+/* From this width, the stall's advice is never more than a line. */
+@media (min-width: 23rem) {
+  .at-stall .advice { min-height: 0; }
 }
 
 /* On a phone that's held sideways, the pan has the whole height. */
@@ -214,4 +237,6 @@ canvas {
     font-size: 0.8rem;
     line-height: 1.2;
   }
+
+  .at-stall .buttons { order: -1; }
 }

@@ -25,6 +25,7 @@ claim never uses Round.new except [game.first_round, game.take_fresh_pan]
 view Page() {
   <main
     class="dark"
+    class.at-stall={game.card == :stall}
     on.keydown={
       keys.hold(event)
       controls.press_key(event)

@@ -101,7 +101,7 @@ fn stall_advice(day: Day, doneness: Doneness?) -> Str {
     _ if day.round.phase is :choosing(_) => "Choose a piece for the tongs."
     _ if stove.batter_left == 0 => "The batter has run out. Take a fresh pan."
     _ if stove.pan.stretches.is_empty() => "Press and hold over the oil to pour."
-    else => "Lift each sweet once it's orange, before it's black."
+    else => "Lift a sweet once it's set, before it's black."
   }
 }
 

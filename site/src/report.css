@@ -12,8 +12,9 @@
   line-height: 1.25;
 }
 
+b, span { display: block; }
+
 b {
-  display: block;
   color: #a3281e;
   font-size: 0.9rem;
   animation: appear 0.4s;
@@ -23,4 +24,12 @@ b {
 
 @keyframes appear {
   from { opacity: 0; }
+}
+
+@media (max-width: 40rem), (max-aspect-ratio: 9 / 10) {
+  .report {
+    height: 3.6rem;
+    margin: 0 0 0.25rem;
+    padding-block: 0.2rem;
+  }
 }

@@ -10,7 +10,8 @@ pub view Report(latest: (Lift, Fate)?) {
   <div class="report" role="status">
     if latest is some((lift, fate)) {
       <b class.sold={fate is :sold(_)} key={lift.pan.now}>{outcome(lift, fate)}</b>
-      <span>{figures(lift.sweet)}</span>
+      <span>{syrup_figures(lift.sweet)}</span>
+      <span>{other_figures(lift.sweet)}</span>
     } else {
       <b>"Nothing has been lifted yet."</b>
       <span>
@@ -33,16 +34,16 @@ fn outcome(lift: Lift, fate: Fate) -> Text {
 // This rounds down, so that raw batter never seems to have had its time.
 fn seconds(milliseconds: Int) -> Text { "{milliseconds / 1000}.{milliseconds % 1000 / 100} s" }
 
-fn figures(sweet: Sweet) -> Text {
-  (pockets, windows) = (sweet.areas(:pocket), sweet.areas(:window))
-  var text = "{pockets.size} with syrup"
-  if pockets.max() is some(largest) {
-    drippers = pockets.count(area => area >= smallest_dripper)
-    text.add(" ({milliliters(sweet.syrup())}), up to {exact_area(largest)}")
-    text.add(", {drippers} of at least {smallest_dripper / 100} cm²")
-  }
+fn syrup_figures(sweet: Sweet) -> Text {
+  pockets = sweet.areas(:pocket)
+  largest = pockets.max() else return "0 with syrup."
+  drippers = pockets.count(area => area >= smallest_dripper)
+  sizes = "up to {exact_area(largest)}, {drippers} of at least {smallest_dripper / 100} cm²"
+  "{pockets.size} with syrup ({milliliters(sweet.syrup())}), {sizes}."
+}
 
-  text.add(". {windows.size} too wide")
-  if windows.max() is some(largest) { text.add(", up to {exact_area(largest)}") }
-  "{text}. {sweet.count(:pinhole)} too small."
+fn other_figures(sweet: Sweet) -> Text {
+  windows = sweet.areas(:window)
+  widest = if windows.max() is some(largest) { ", up to {exact_area(largest)}" } else { "" }
+  "{windows.size} too wide{widest}. {sweet.count(:pinhole)} too small."
 }

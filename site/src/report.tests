@@ -4,9 +4,11 @@ import ./picture/lifting { held_at }
 import ./rules/helpers { with_openings }
 
 test "the figures show which wishes a sweet has just missed" {
-  expect figures(with_openings([400, 400, 399, 601, 2999], [60]))
-    == "3 with syrup (4.7 ml), up to 4.00 cm², 2 of at least 4 cm². 2 too wide, up to 29.99 cm². 1 too small."
-  expect figures(with_openings([])) == "0 with syrup. 0 too wide. 0 too small."
+  (near, bare) = (with_openings([400, 400, 399, 601, 2999], [60]), with_openings([]))
+  expect syrup_figures(near) == "3 with syrup (4.7 ml), up to 4.00 cm², 2 of at least 4 cm²."
+  expect other_figures(near) == "2 too wide, up to 29.99 cm². 1 too small."
+  expect syrup_figures(bare) == "0 with syrup."
+    and other_figures(bare) == "0 too wide. 0 too small."
 }
 
 test "the page says what became of each sweet, and only a sale pays" with test_tabs {

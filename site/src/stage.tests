@@ -1,5 +1,8 @@
 import test_tabs { BoundingBox, BrowserTab, css, open_blank_tab, role, wait }
-import ./hands { advice, lift_from, look_at, open_order, point, pour, tap_oil, text_of, touch }
+import ./hands {
+  advice, idle, lift_from, look_at, on_a, on_b, open_order, pixel_of, point, pour, sell_b_and_a,
+  tap_oil, text_of, touch,
+}
 import ./rules/orders { Order }
 
 with test_tabs
@@ -161,4 +164,77 @@ test "a touch that's interrupted stops pouring, and lifts nothing" {
   touch(tab, (10, 0))
   tab.finger_up()
   expect advice(tab) == "It all came out in one piece."
+}
+
+// Draws a finger along a row, for this many tenths of a second.
+fn swipe(tab: BrowserTab, from: (Int, Int), to: (Int, Int), tenths: Int) {
+  touch(tab, from)
+  for i in 1..=tenths {
+    pixel = pixel_of(tab, from).toward(pixel_of(tab, to), F64(i) / F64(tenths))
+    tab.finger_move(css("canvas"), pixel.x, pixel.y)
+    wait(100ms)
+  }
+
+  tab.finger_up()
+}
+
+fn lift_by_touch(tab: BrowserTab, place: (Int, Int)) {
+  tab.tap("Lift it out")
+  touch(tab, place)
+  tab.finger_up()
+}
+
+// Whether all that a day needs is in the window, with no part over another.
+fn shows_whole_stall(tab: BrowserTab, width: F64, height: F64) -> Bool {
+  parts =
+    "canvas, #clock, #takings, .customer, .closing, .report, .advice, #height, .buttons button"
+  boxes = tab.bounding_boxes(css(parts))
+  boxes.size >= 9 and tab.bounding_box(css("main")).height <= height and boxes.all(box => {
+    0.0 <= box.x <= width - box.width
+      and 0.0 <= box.y <= height - box.height
+      and boxes.count(other => other.overlaps(box)) == 1
+  })
+}
+
+test "a day is played by touch with no scrolling, and the pan never moves" {
+  set_time_limit(4m)
+  (width, height) = each((390, 844), (1280, 800))
+  tab = open_phone()
+  tab.resize(width, height)
+
+  // The row of cards scrolls, so a tap that came at once would count as a double press.
+  wait(1s)
+  tab.tap(role(:tab, "The stall"))
+  pan = tab.bounding_box(css("canvas"))
+  expect pan.width >= 390.0 and shows_whole_stall(tab, F64(width), F64(height))
+  swipe(tab, (-50, -70), (50, -70), 25)
+  tab.type("Height", "56")
+  swipe(tab, (-70, 40), (70, 40), 28)
+  for (pause, place, takings) in [(6700ms, on_b, "₹20"), (2s, on_a, "₹30")] {
+    idle(tab, pause)
+    lift_by_touch(tab, place)
+    expect text_of(tab, "#takings") == takings and tab.bounding_box(css("canvas")) == pan
+    expect shows_whole_stall(tab, F64(width), F64(height))
+  }
+
+  idle(tab, 166s)
+  expect tab.is_visible("New day") and tab.bounding_box(css("canvas")) == pan
+  expect shows_whole_stall(tab, F64(width), F64(height))
+}
+
+test "in any window, the stall's wishes aren't cut off, and a day leaves the pan where it was" {
+  set_time_limit(3m)
+  tab = open_order("The stall")
+  pans = in_every_window(tab, "canvas")
+  cards = in_every_window(tab, ".customer:nth-child(2)")
+  for part in [".hint", ".wording"] {
+    for i, words in in_every_window(tab, ".customer:nth-child(2) {part}") {
+      expect cards[i].y <= words.y <= cards[i].y + cards[i].height - words.height
+    }
+  }
+
+  sell_b_and_a(tab)
+  expect in_every_window(tab, "canvas") == pans
+  idle(tab, 166s)
+  expect tab.is_visible("New day") and in_every_window(tab, "canvas") == pans
 }

@@ -1,6 +1,7 @@
 .stall {
   display: grid;
   gap: 0.4rem;
+  container-type: inline-size;
   font-variant-numeric: tabular-nums;
 }
 
@@ -130,4 +131,40 @@ h3 {
 
 @keyframes arrive {
   from { background: #9a5410; }
+}
+
+@media (max-width: 40rem), (max-aspect-ratio: 9 / 10), (max-height: 30rem) {
+  .stall, ul { gap: 0.2rem; }
+
+  .till { line-height: 1.2; }
+
+  ul, .closing { height: 8.2rem; }
+
+  .customer {
+    grid-template:
+      "sketch title   hint    price"
+      "sketch wording wording time"
+      / 3.8rem auto minmax(0, 1fr) auto;
+    line-height: 1.15;
+  }
+
+  .customer > :global(svg) { height: 2.2rem; }
+
+  .customer h3, .price { font-size: 1rem; }
+
+  .hint {
+    justify-self: end;
+    font-size: 0.75rem;
+  }
+
+  /* On a small phone, the words shrink so that they don't wrap. */
+  @container (width < 22rem) {
+    .customer {
+      grid-template-columns: 2.6rem auto minmax(0, 1fr) auto;
+      column-gap: 0.25rem;
+      padding-inline: 0.25rem;
+    }
+
+    .wording, .hint { font-size: 3.6cqw; }
+  }
 }
