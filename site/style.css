@@ -197,6 +197,21 @@ canvas {
     padding-top: 0.3rem;
   }
 
+  /* After a lift, the buttons go in one row above the tally, so that Next order is in sight. */
+  .panel:has(.tally) { gap: 0.4rem; }
+
+  .tally + .buttons {
+    flex-wrap: nowrap;
+    order: -1;
+  }
+
+  .tally + .buttons button {
+    flex-basis: auto;
+    padding-inline: 0.3rem;
+  }
+
+  .tally + .buttons kbd { display: none; }
+
   /* There's no time to scroll at the stall, so the pan has what room the rest leaves. */
   .at-stall .stage {
     width: calc(100% + 1.5rem);

@@ -30,3 +30,28 @@ small { color: var(--muted-foreground); }
 .pocket { background: linear-gradient(170deg, #a01018, #c4430f); }
 
 .pocket small { color: inherit; }
+
+/* Below the pan, there's less room. */
+@media (max-width: 40rem), (max-aspect-ratio: 9 / 10) {
+  h2 {
+    margin-bottom: 0.2rem;
+    font-size: 1rem;
+    line-height: 1.2;
+  }
+
+  li {
+    display: block;
+    padding-block: 0.2rem;
+  }
+
+  b {
+    margin-inline-end: 0.3rem;
+    font-size: 1.1rem;
+    line-height: 1;
+  }
+
+  small {
+    display: block;
+    font-size: 0.72rem;
+  }
+}

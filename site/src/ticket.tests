@@ -1,5 +1,5 @@
-import test_tabs { css, role, wait }
-import ./hands { color_at, glide, lift_from, open_order, point, pour, text_of }
+import test_tabs { BrowserTab, css, open_blank_tab, role, wait }
+import ./hands { color_at, glide, idle, lift_at_once, lift_from, open_order, point, pour, text_of }
 import ./rules/helpers { ladder }
 
 with test_tabs
@@ -123,4 +123,41 @@ test "judging a sweet doesn't move the pan on an upright phone, for three stars 
   expect tab.count(css(".earned")) == stars and tab.bounding_box(css("canvas")) == before
   verdict = tab.bounding_box(css(".verdict"))
   expect not verdict.overlaps(before) and verdict.y + verdict.height <= 844.0
+}
+
+// A touch screen has bigger buttons, and so less room.
+fn open_on_phone(title: Str) -> BrowserTab {
+  tab = open_blank_tab()
+  tab.add_touch_screen()
+  tab.resize(390, 844)
+  tab.set_frame_rate(10)
+  tab.visit("/")
+  tab.click(role(:tab, title))
+  tab.press("r")
+  tab
+}
+
+fn is_in_window(tab: BrowserTab, target: Str) -> Bool {
+  box = tab.bounding_box(target)
+  0.0 <= box.y <= 844.0 - box.height
+}
+
+test "Next order and the tally are both on a phone's screen after three stars" {
+  set_time_limit(2m)
+  tab = open_on_phone("First coils")
+  pour(tab, [(-110, 0), (110, 0)], 45)
+  lift_from(tab, (0, 0))
+  expect tab.count(css(".earned")) == 3
+  expect is_in_window(tab, "Next order") and is_in_window(tab, css(".tally"))
+}
+
+test "the buttons are on a phone's screen after any order's lift, even under the longest words" {
+  set_time_limit(3m)
+  tab = open_on_phone(Order.all[each(0..9)].title)
+  pour(tab, [(-120, 0), (120, 0)], 400)
+  idle(tab, 6s)
+  pour(tab, [(0, -120), (0, 120)], 400)
+  lift_at_once(tab, (60, 0))
+  expect text_of(tab, ".advice").ends_with("too late to join.")
+    and is_in_window(tab, css(".buttons"))
 }
