@@ -68,8 +68,8 @@ fn draw_pan(pen: Pen) {
       strokes = game.order.strokes()
       draw_guide(pen, strokes, game.pattern)
       on_oil(pen, () => draw_frying(pen, stove.pan, []))
-      if stove.flow is :stopped { draw_captions(pen, strokes) }
       draw_cone(pen, stove)
+      if stove.flow is :stopped { draw_captions(pen, strokes) }
       draw_snaps(pen, stove)
       draw_late_crossing(pen, stove.pan)
     }

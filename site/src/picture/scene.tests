@@ -1,5 +1,7 @@
-import test_tabs { BrowserTab, wait }
-import ../hands { advice, color_at, has_bead, look_at, open_free_pan, point, pour, tap_oil }
+import test_tabs { BrowserTab, css, wait }
+import ../hands {
+  advice, color_at, has_bead, look_at, open_free_pan, open_order, point, pour, tap_oil,
+}
 import ./lifting { held_at }
 
 with test_tabs
@@ -91,4 +93,16 @@ test "batter lands under the pointer in a window that opens 700 pixels wide" {
   tab.reload()
   pour(tab, [(-120, 40), (120, 40)], 300)
   expect look_at(tab, (20, 40)) == :soft_batter
+}
+
+test "the kite's second caption shows in front of the cone" {
+  set_time_limit(2m)
+  tab = open_order("Festival kite")
+  tab.resize(390, 844, pixel_ratio: 2.0)
+  wait(200ms)
+
+  // The cone rests over the middle of the pan, and its cloth is behind all of these pixels.
+  colors = List.filled_by(14, i => tab.color_at(css("canvas"), 197.0 + F64(i), 125.0))
+  expect colors.any(color => color.r < 150 and color.b > 200)
+  expect tab.color_at(css("canvas"), 202.0, 136.0).r > 200
 }
