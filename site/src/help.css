@@ -26,3 +26,12 @@ dt {
 }
 
 dd { margin: 0; }
+
+/* The button takes the focus, and would scroll the instructions to their end if it were down there. */
+footer {
+  position: sticky;
+  bottom: -1.5rem;
+  margin-bottom: -1.5rem;
+  padding-block: 0.75rem;
+  background: inherit;
+}

@@ -2,9 +2,13 @@
 import icons { Icon }
 import widgets/dialog
 import ./menu { Sketch }
+import ./rules/counter { patience }
+import ./rules/day { day_length }
+import ./rules/doneness { burning_time, darkening_time }
 import ./rules/openings { largest_pocket, narrowest_opening, narrowest_pocket }
 import ./rules/pan { Fall, soft_time }
 import ./rules/pattern { Stroke, through }
+import ./rules/wishes { Wish }
 import ./tally { area }
 
 pub view Help() {
@@ -21,6 +25,7 @@ pub view Help() {
   if @is_open {
     <dialog.Dialog aria-label="How to make jalebi" on.close={@is_open = false}>
       <Instructions/>
+      <StallInstructions/>
       <footer><button class="primary" on.click={@is_open = false}>"To the pan"</button></footer>
     </dialog.Dialog>
   }
@@ -69,6 +74,29 @@ view Instructions() {
     <dd>
       "An opening that's under {narrowest_pocket} mm across holds no syrup, and never wins or costs a star. Under {narrowest_opening} mm, the batter fills it, and it's no opening at all."
     </dd>
+  </dl>
+}
+
+view StallInstructions() {
+  <h2>"The stall"</h2>
+  <p>
+    "Fry several sweets in one pan, and sell all that you can. A day lasts {day_length / 60_000} minutes from your first press over the oil, and the browser remembers your best."
+  </p>
+  <dl>
+    <dt>"Customers"</dt>
+    <dd>"Three wait at the counter, each for {patience / 1000} seconds, or until they buy."</dd>
+    <dt>"Lifting"</dt>
+    <dd>
+      "A lift takes its piece out for good, and play goes on. The cone is refilled when you lift the last piece, or take a fresh pan."
+    </dd>
+    <dt>"Selling"</dt>
+    <dd>
+      "A sweet is raw while any of it is pale. Batter darkens from {darkening_time / 1000} seconds, and at {burning_time / 1000} it's black, and the sweet is burnt. In between, it goes to the best-paying customer whose wish it meets. Anything else is thrown away, at no charge."
+    </dd>
+    for wish in Wish.all {
+      <dt>"{wish.title} ₹{wish.price}"</dt>
+      <dd>"{wish.wording}"</dd>
+    }
   </dl>
 }
 
