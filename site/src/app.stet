@@ -8,6 +8,7 @@ import ./help { Help }
 import ./keys
 import ./menu { Menu }
 import ./report { Report }
+import ./rules/day { Day }
 import ./rules/round { Round }
 import ./saved
 import ./sound { SoundButton }
@@ -19,8 +20,11 @@ import ./ticket { Ticket, Verdict }
 // No handler goes round the code that lifts and records a sweet, or the code that clears the pan.
 claim never uses saved.record except [game.lift_at]
 claim never uses Storage.set except [saved.record, saved.record_day, sound.toggle]
+claim never uses saved.record_day except [game.advance]
 claim never uses Round.close_tongs except [game.lift_at]
 claim never uses Round.new except [game.first_round, game.take_fresh_pan]
+claim never uses Round.at_stove except [Day.new, Day.take_fresh_pan, Day.close_tongs]
+claim never uses Day.new except [game.start_day]
 
 view Page() {
   <main

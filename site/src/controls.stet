@@ -65,7 +65,9 @@ pub view Buttons() {
   <div class="buttons">
     for i, command in @offered key i {
       <button
-        class.primary={if game.is_closed { command == :new_day } else { i == 0 and command != :keep_piping }}
+        class.primary={
+          if game.is_closed { command == :new_day } else { i == 0 and command != :keep_piping }
+        }
         aria-label={command.label}
         disabled={not is_possible(command)}
         on.click={click(command, event)}

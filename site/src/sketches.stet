@@ -29,6 +29,7 @@ fn path(points: [Vector]) -> Text {
 pub view WishSketch(wish: Wish) {
   drawing = @drawings[Int(wish)]
   (width, height) = (drawing.size.x, drawing.size.y)
+
   <svg viewBox="{-width / 2.0} {-height / 2.0} {width} {height}" aria-hidden="true">
     <path d={drawing.syrup} fill="#c4201a"/>
     <path class="batter" d={drawing.batter}/>

@@ -1,6 +1,5 @@
 // The batter that's in the oil, and where it has joined.
 import ./geometry { Fraction, Point, Segment, are_all_different, has_tie, keeps_off }
-import ./groups { is_rising }
 import ./ties { tie_is_shared }
 import ./vector { Vector }
 
@@ -292,23 +291,25 @@ pub fn Pan.keeping(self, kept: [Int]) -> Pan {
   claim is_renumbered(result.joints, @joints, kept)
   claim is_renumbered(result.loose_crossings, @loose_crossings, kept)
 
-  var positions = List<Int?>.filled(@stretches.size, none)
-  for position, i in kept { positions[i] = position }
-
   Pan {
     now: @now,
     stretches: kept.map(i => @stretches[i]),
-    joints: renumbered(@joints, positions),
-    loose_crossings: renumbered(@loose_crossings, positions),
+    joints: renumbered(@joints, kept, @stretches.size),
+    loose_crossings: renumbered(@loose_crossings, kept, @stretches.size),
   }
 }
 
 pub spec fn are_whole_strands(stretches: [Stretch], kept: [Int]) -> Bool {
-  (every i in kept { 0 <= i < stretches.size })
-    and is_rising(kept)
-    and every position, i in kept {
-      if stretches[i].continues { position > 0 and kept[position - 1] == i - 1 }
-    }
+  are_positions(kept, stretches.size) and every position, i in kept {
+    if stretches[i].continues { position > 0 and kept[position - 1] == i - 1 }
+  }
+}
+
+// They're in order, and each is less than the count.
+spec fn are_positions(kept: [Int], count: Int) -> Bool {
+  every j, later in kept {
+    0 <= later < count and every i in 0..j { kept[i] < later }
+  }
 }
 
 // Two of the stretches that were kept cross in one list just when they do in the other.
@@ -321,15 +322,53 @@ pub spec fn is_renumbered(after: [Crossing], before: [Crossing], kept: [Int]) ->
   }
 }
 
-fn renumbered(crossings: [Crossing], positions: [Int?]) -> List<Crossing> {
+// Where each of the stretches is among those that are kept.
+fn positions_among(kept: [Int], count: Size) -> List<Int?> {
+  proved require are_positions(kept, count)
+  claim result.size == count and undoes(result, kept)
+
+  var positions = List<Int?>.filled(count, none)
+  for position, i in kept {
+    invariant positions.size == count and undoes(positions, kept[..position])
+
+    positions[i] = position
+  }
+
+  positions
+}
+
+spec fn undoes(positions: [Int?], kept: [Int]) -> Bool {
+  (every position, i in kept { 0 <= i < positions.size and positions[i] == position })
+    and every i, found in positions {
+      if found is some(position) { 0 <= position < kept.size and kept[position] == i }
+    }
+}
+
+// The crossings between stretches that are kept, out of this many, by their new positions.
+fn renumbered(crossings: [Crossing], kept: [Int], count: Size) -> List<Crossing> {
+  proved require are_positions(kept, count) and are_in_order(crossings)
+  claim are_in_order(result) and is_renumbered(result, crossings, kept)
+  claim every it in result { stands_for_one_of(it, crossings, kept) }
+
+  positions = positions_among(kept, count)
   var found = List<Crossing>()
-  for crossing in crossings {
+  for at, crossing in crossings {
+    invariant every it in found { stands_for_one_of(it, crossings[..at], kept) }
+    invariant are_in_order(found) and is_renumbered(found, crossings[..at], kept)
+
     under = positions[crossing.under] else continue
     over = positions[crossing.over] else continue
+    prove every it in found { it.over < over or (it.over == over and it.under < under) }
     found.push(Crossing { under, over })
   }
 
   found
+}
+
+spec fn stands_for_one_of(renamed: Crossing, crossings: [Crossing], kept: [Int]) -> Bool {
+  0 <= renamed.under < kept.size and 0 <= renamed.over < kept.size and any it in crossings {
+    it.under == kept[renamed.under] and it.over == kept[renamed.over]
+  }
 }
 
 pub fn Pan.place_of(self, crossing: Crossing) -> Vector {

@@ -1,6 +1,6 @@
 // What comes out of the oil when the tongs lift one spot.
 import ./groups { Groups, Link }
-import ./pan { Crossing, Pan, Stretch }
+import ./pan { Crossing, Pan, Stretch, are_whole_strands }
 import ./vector { Vector }
 
 // How far from the batter's edge the tongs can be, in millimeters, and still catch it.
@@ -122,6 +122,24 @@ pub fn Piece.has_both(self, crossing: Crossing) -> Bool {
 pub fn Piece.stretches(self, pan: Pan) -> List<Stretch> { @select(pan, true) }
 
 pub fn Piece.left_behind(self, pan: Pan) -> List<Stretch> { @select(pan, false) }
+
+// Where the stretches that are left behind are in the pan.
+pub fn Piece.positions_left(self, pan: Pan) -> List<Int> {
+  proved require @is_whole(pan)
+  claim result == range_list(0, pan.stretches.size).filter(i => not @includes[i])
+  claim are_whole_strands(pan.stretches, result)
+
+  var left = List<Int>()
+  for index in 0..pan.stretches.size {
+    invariant left == range_list(0, index).filter(i => not @includes[i])
+    invariant are_whole_strands(pan.stretches, left) and every i in left { i < index }
+    invariant if index > 0 and not @includes[index - 1] { left.last() == index - 1 }
+
+    if not @includes[index] { left.push(index) }
+  }
+
+  left
+}
 
 fn Piece.select(self, pan: Pan, is_included: Bool) -> List<Stretch> {
   claim @includes.size < pan.stretches.size

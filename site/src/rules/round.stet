@@ -5,7 +5,7 @@ import ./goals { Stars, percent_followed, stars_for }
 import ./orders { Order, goals_of }
 import ./pan { Stretch, has_same_batter }
 import ./spout { Spout }
-import ./stove { Hand, Stove, only_adds_batter, tick }
+import ./stove { Hand, Stove, only_adds_batter, stays_idle, tick }
 import ./sweet { Sweet, batter_at, is_lifted_from, lift, time_moves_no_batter }
 import ./vector { Vector }
 
@@ -84,6 +84,9 @@ fn score_of(order: Order, sweet: Sweet) -> Score {
 // Lets one tick of the player's round pass.
 pub fn Round.follow(edit self, hand: Hand) {
   claim identical(@phase, old @phase)
+  claim @is_cooks()
+    or hand.is_pouring
+    or (@stove.flow is :stopped and stays_idle(old @stove, @stove))
 
   // Batter goes on setting, even while the tongs are out.
   claim @is_cooks() or @stove.pan.now == old @stove.pan.now + tick

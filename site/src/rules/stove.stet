@@ -32,11 +32,16 @@ pub data Stove {
   snaps: List<Snap> = [],
 }
 
-// The batter that had fallen is where it was, and none has gone back into the cone.
+// The batter that had fallen is where it was, any more is fresh, and none has gone back into the
+// cone.
 pub spec fn only_adds_batter(before: Stove, after: Stove) -> Bool {
   after.batter_left <= before.batter_left
     and after.pan.stretches.size >= before.pan.stretches.size
-    and every i, stretch in before.pan.stretches { identical(after.pan.stretches[i], stretch) }
+    and (every i, stretch in before.pan.stretches { identical(after.pan.stretches[i], stretch) })
+    and after.pan.now >= before.pan.now
+    and every i, stretch in after.pan.stretches {
+      i < before.pan.stretches.size or stretch.laid_at >= before.pan.now
+    }
 }
 
 pub spec fn stays_idle(before: Stove, after: Stove) -> Bool {
@@ -51,6 +56,7 @@ pub spec fn stays_idle(before: Stove, after: Stove) -> Bool {
 pub fn Stove.advance(edit self, hand: Hand) {
   claim only_adds_batter(old self, self) and @pan.now == old @pan.now + tick
   claim if not hand.is_pouring or old @batter_left == 0 { stays_idle(old self, self) }
+  claim hand.is_pouring or @flow is :stopped
 
   @pan.fry(tick)
   is_pouring = hand.is_pouring and @batter_left > 0

@@ -71,8 +71,7 @@ pub fn left_after_lift(pan: Pan, spot: Vector) -> Pan {
   }
 
   gripped = stretch_at(pan, spot) else return pan
-  piece = Piece(pan, gripped)
-  pan.keeping(List.filled_by(pan.stretches.size, i => i).filter(i => not piece.includes[i]))
+  pan.keeping(Piece(pan, gripped).positions_left(pan))
 }
 
 // Whether the pan has just the batter that wasn't attached to the gripped stretch, with the same
