@@ -135,3 +135,10 @@ test "choosing the stall again keeps the day, and another card abandons it" {
   tab.click(role(:tab, "The stall"))
   expect text_of(tab, "#clock") == "3:00" and tab.is_disabled("Lift it out")
 }
+
+test "clicking about at random during a day breaks nothing" {
+  set_time_limit(3m)
+  tab = open_stall()
+  pipe_a(tab)
+  tab.run_random_steps(40)
+}
