@@ -203,6 +203,7 @@ spec fn is_among(part: [Stretch], whole: [Stretch]) -> Bool {
   }
 }
 
+// No two stretches in a pan lie in the same place, so none of the sweet's is among those left.
 proof fn lift_takes_its_batter_away(pan: Pan, spot: Vector, sweet: Sweet) {
   require is_lifted_from(pan, spot, sweet)
 

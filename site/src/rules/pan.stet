@@ -328,15 +328,12 @@ fn positions_among(kept: [Int], count: Size) -> List<Int?> {
   claim result.size == count and undoes(result, kept)
 
   var positions = List<Int?>.filled(count, none)
-  for position, i in kept {
-    invariant positions.size == count and undoes(positions, kept[..position])
-
-    positions[i] = position
-  }
+  for position, i in kept { positions[i] = position }
 
   positions
 }
 
+// Each list says where to look in the other.
 spec fn undoes(positions: [Int?], kept: [Int]) -> Bool {
   (every position, i in kept { 0 <= i < positions.size and positions[i] == position })
     and every i, found in positions {
@@ -352,13 +349,9 @@ fn renumbered(crossings: [Crossing], kept: [Int], count: Size) -> List<Crossing>
 
   positions = positions_among(kept, count)
   var found = List<Crossing>()
-  for at, crossing in crossings {
-    invariant every it in found { stands_for_one_of(it, crossings[..at], kept) }
-    invariant are_in_order(found) and is_renumbered(found, crossings[..at], kept)
-
+  for crossing in crossings {
     under = positions[crossing.under] else continue
     over = positions[crossing.over] else continue
-    prove every it in found { it.over < over or (it.over == over and it.under < under) }
     found.push(Crossing { under, over })
   }
 

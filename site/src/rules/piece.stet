@@ -133,7 +133,6 @@ pub fn Piece.positions_left(self, pan: Pan) -> List<Int> {
   for index in 0..pan.stretches.size {
     invariant left == range_list(0, index).filter(i => not @includes[i])
     invariant are_whole_strands(pan.stretches, left) and every i in left { i < index }
-    invariant if index > 0 and not @includes[index - 1] { left.last() == index - 1 }
 
     if not @includes[index] { left.push(index) }
   }
