@@ -88,12 +88,15 @@ Where the ticket left it open:
 
 ## Limits
 
-- A cleared pan has no undo. Fresh pan (R), Show me (M), another order and a reload each clear it at
-  once. Only stars and the most syrup are kept.
-- Pouring and lifting need a pointer, and so does reading one opening's size.
+- A cleared pan has no undo. Fresh pan (R), Show me (M), another card and a reload each clear it at
+  once. Only stars, the most syrup and the best day are kept.
+- Pouring and lifting need a pointer, and so does reading one opening's size. The stall gives a
+  sweet's figures in words instead, until the next lift.
+- The whole stall fits windows of 390 by 844 and 1280 by 800. A shorter phone gets a smaller pan,
+  and below about 750 pixels it has to scroll.
 - A trailing thread falls where it hung, even across its own last wave.
 - Only the pan's latest 600 joints have beads, and where they crowd together in a heap, only the
-  latest of those. Batter that a lift left in the oil has none.
+  latest of those. Batter that an order's lift left in the oil has none.
 - The upper strand at a joint is drawn melted for 5 mm each way, into any soft batter that's there.
 
 ## What's proved
@@ -144,12 +147,32 @@ Where the ticket left it open:
 - Recording a sweet keeps the better of the old and new stars, and of the old and new syrup, and
   changes no other order's stars.
 
+**The stall**
+
+- Given its openings' sizes, a sweet meets a wish just when the table above says so.
+- A sweet is burnt, raw, sold or unwanted just as the three steps above say, and its buyer is the
+  best-paying customer who wants it. The takings change only by a sale, and by its wish's price. The
+  prices themselves are only tested.
+- Over a whole day, no batter is sold twice, no customer pays twice, and nothing raw, burnt or
+  unwanted is paid for.
+- A lift takes out just the piece that glowed. All other batter keeps its place, its age and its
+  joints. The cone is then refilled if the pan is empty, and the tongs stay out if the cone is.
+- A day opens with Twist, Dripper and Feast. The three wishes always differ, and a new one differs
+  from the one that it replaces. Nobody leaves before 45 seconds without buying, or stays longer.
+  That the new wish is random is only tested.
+- Once begun, the day's clock keeps step with the pan's until three minutes. No batter falls before
+  it begins, and none is poured or lifted once it has closed. Which press begins it, and that it
+  keeps real time and waits for a hidden tab, are only tested.
+
 **Whatever a handler does**
 
-- Until there's a fresh pan, batter stays where it fell, none falls while the tongs are out, and a
-  lifted sweet and its stars don't change. Which presses and keys bring a fresh pan is only tested.
-- Only a sweet that the player lifted can be recorded, and never the cook's. Nothing else is saved
-  but the sound's setting. That each lift's score does reach the browser's storage is only tested.
+- Until there's a fresh pan, or a lift at the stall, batter stays where it fell, and none falls while
+  the tongs are out. An order's lifted sweet and its stars don't change. Which presses and keys
+  bring a fresh pan is only tested.
+- Only a sweet that the player lifted can be recorded for stars and syrup, and never the cook's or
+  the stall's. Only a finished day can be recorded, and recording keeps the better takings. Nothing
+  else is saved but the sound's setting. That each score and day does reach the browser's storage
+  is only tested.
 
 These say nothing about a call that panics or never ends. Indexes and sums that aren't proved safe
 are checked as the page runs. The claims about handlers rest on Stet's experimental model of a page.
@@ -161,27 +184,34 @@ are checked as the page runs. The claims about handlers rest on Stet's experimen
   The model tries circles all over each gap, to check how far it is across. Gaps are also compared
   with Euler's formula, with a flood of a lattice's cells, and with the circle in a triangle.
 - How the thread falls at each speed and height, and that the cook can earn three stars on every
-  order with the player's own controls.
+  order with the player's own controls, and make every wish from its hint.
 - All that the page shows, in Chromium: its figures, keys, touch, interrupted gestures, slow frames,
   window sizes, saved stars and syrup, and some of the canvas's pixels, such as the glow, the beads
   on joints, and the edges where batter only touches. In ten windows, a lift leaves the pan where it
   was, and the longest advice fits.
-- That a stroke outlasts a real stall. Run slow/stall.py by hand after changing how time is kept.
+- All that the stall shows: its customers, clock and reports, the colors of burning batter, the tray
+  and the best day. A day is played by touch at 390 by 844 and 1280 by 800, with nothing to scroll
+  to and the pan in one place.
+- That a stroke outlasts a real freeze of the page. Run slow/stall.py by hand after changing how time is kept.
 
 The time to lift and to draw a heap was measured by hand, and no test watches it. The worst heap,
-20 seconds at 1 cm, usually lifts in 0.3 to 0.4 s, but has taken 0.56 s on a busy machine.
+20 seconds at 1 cm, usually lifts in 0.2 to 0.4 s, but has taken 0.56 s on a busy machine.
 
-Nobody has listened to the sound, and the orders' difficulty hasn't been tried on people.
+Nobody has listened to the sound, and neither the orders' difficulty nor the stall's has been tried
+on people.
 
 ## The code
 
 - site/src/rules/ has the rules, with no vars or views. `pan`, `piece` and `openings` keep the three
   above, `across` measures a gap, and `thread` has the physics. Its loops come from a published
   model of falling syrup, and its waves are steered, since that model's take too long to appear in a
-  pan. `round` takes one pan from the first drop to the lift. The longer proofs are in `ties` and
-  proofs/.
+  pan. `round` takes one pan from the first drop to the lift, and `day` strings rounds together at
+  the stall, with `wishes`, `counter` and `doneness`. The longer proofs are in `ties` and proofs/.
 - site/src/picture/ draws the canvas. `runs` finds where batter is melted together.
-- site/src/game.stet holds the round and the pointer's state, and the files beside it are the views.
+- site/src/game.stet holds the round or the day, and the pointer's state. The files beside it are
+  the views.
 
 The page uses Stet's look, icons, tabs, dialog, tooltips and shortcuts. The keys for height don't go
 through widgets/shortcuts, since they act for as long as they're held, and it only reports presses.
+The stall's reports aren't widgets/toasts, which would cover a phone's buttons, and go away before a
+busy player had read the figures.
