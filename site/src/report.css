@@ -31,5 +31,6 @@ b {
     height: 3.6rem;
     margin: 0 0 0.25rem;
     padding-block: 0.2rem;
+    font-size: 0.75rem;
   }
 }

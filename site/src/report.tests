@@ -1,4 +1,4 @@
-import test_tabs { wait }
+import test_tabs { css, wait }
 import ./hands { idle, lift_at_once, look_at, on_a, on_b, open_stall, pipe_a, point, pour, text_of }
 import ./picture/lifting { held_at }
 import ./rules/helpers { with_openings }
@@ -39,4 +39,17 @@ test "an unwanted sweet rises, and is soon gone" with test_tabs {
   expect look_at(tab, (40, 40), above: held_at) == :set_batter and look_at(tab, (40, 40)) == :oil
   wait(1s)
   expect look_at(tab, (40, 40), above: held_at) == :oil and text_of(tab, "#takings") == "₹0"
+}
+
+test "the figures of a feast fit their slip on a phone" with test_tabs {
+  set_time_limit(3m)
+  tab = open_stall()
+  tab.resize(390, 844)
+  tab.type("Height", "60")
+  pour(tab, [(-120, 0), (120, 0)], 35)
+  idle(tab, 6s)
+  lift_at_once(tab, (0, 0))
+  expect text_of(tab, ".report b") == "Sold to Feast for ₹40."
+  slip = tab.bounding_box(css(".report"))
+  expect tab.bounding_boxes(css(".report span")).all(it => it.y + it.height <= slip.y + slip.height)
 }
