@@ -68,7 +68,8 @@ differs from the other two and from the one just gone.
 
 The three rules above hold here too. But a lift takes its piece out of the pan for good, leaves
 every other piece as it was, and play goes on. The cone holds 20 seconds, and is refilled when the
-last piece is lifted, or by Fresh pan, which lets the day run on. A sweet is judged as the tongs close:
+last piece is lifted, or by Fresh pan, which lets the day run on. A sweet is judged as the tongs
+close:
 
 1. It's **burnt** if any of its batter landed 20 seconds ago or more. Batter darkens from 15.
 2. Otherwise it's **raw** if any of its batter is still soft.
@@ -166,9 +167,9 @@ Where the ticket left it open:
 
 **Whatever a handler does**
 
-- Until there's a fresh pan, or a lift at the stall, batter stays where it fell, and none falls while
-  the tongs are out. An order's lifted sweet and its stars don't change. Which presses and keys
-  bring a fresh pan is only tested.
+- Until there's a fresh pan, or a lift at the stall, batter stays where it fell, and none falls
+  while the tongs are out. An order's lifted sweet and its stars don't change. Which presses and
+  keys bring a fresh pan is only tested.
 - Only a sweet that the player lifted can be recorded for stars and syrup, and never the cook's or
   the stall's. Only a finished day can be recorded, and recording keeps the better takings. Nothing
   else is saved but the sound's setting. That each score and day does reach the browser's storage
@@ -192,7 +193,8 @@ are checked as the page runs. The claims about handlers rest on Stet's experimen
 - All that the stall shows: its customers, clock and reports, the colors of burning batter, the tray
   and the best day. A day is played by touch at 390 by 844 and 1280 by 800, with nothing to scroll
   to and the pan in one place.
-- That a stroke outlasts a real freeze of the page. Run slow/stall.py by hand after changing how time is kept.
+- That a stroke outlasts a real freeze of the page. Run slow/stall.py by hand after changing how
+  time is kept.
 
 The time to lift and to draw a heap was measured by hand, and no test watches it. The worst heap,
 20 seconds at 1 cm, usually lifts in 0.2 to 0.4 s, but has taken 0.56 s on a busy machine.
