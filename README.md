@@ -48,6 +48,34 @@ mm², and how far it is **across**, which is the diameter of the biggest circle 
 
 Within 0.1 mm of either limit, either answer will do. The game errs only toward smaller.
 
+## Rings
+
+The thread lands late and trails behind, so a circle's ends would often miss. A flick of the wrist
+closes it for you. When a pour ends, and any trailing thread has fallen, its strand is a **ring** if:
+
+- some of it is 60 mm or more from where its batter begins,
+- it ends within 25 mm of there, and
+- since it first got 60 mm away, it hasn't crossed its own first 60 mm.
+
+Distances are between center lines, and are straight, except for the first 60 mm, which is measured
+along the strand.
+
+A ring closes at once, on every card, whether it fell in loops, waves or a line. Up to 40 mm more
+batter, which costs the cone nothing, curves on from its end and crosses its start. So the ends join
+with a bead, and the opening counts like any other. A strand that snaps is left as it is, and any
+other end of a pour counts as letting go. Only a strand's own start closes it, and never another
+strand. Closing moves no batter that has landed, and a strand that isn't a ring gets none.
+
+**A question for the owner:** should a ring close if its start has already set? The ticket's ring
+has no time limit, but rule 1 and SPEC.md say that only soft batter joins. Rule 1 is kept, so a ring
+that takes over 5 seconds is left open, and gets no more batter. A big ring of loops is that slow.
+
+Where the ticket left it open:
+
+- A ring's start is its first 60 mm, and the flick crosses a part of that which is still soft.
+- A crossing that came too late to join is still a crossing, so that strand isn't a ring.
+- The flick steers clear of other batter where it can. Whatever it does cross, rule 1 applies to.
+
 ## The stall
 
 **The stall** is the last card. A day there lasts three minutes from the first press over the oil,
