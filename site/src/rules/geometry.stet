@@ -2,7 +2,7 @@
 // on rounding.
 import ./vector { Vector }
 
-const steps_per_mm = 32.0
+const steps_per_mm = 32
 const grid_edge = 8000
 
 pub type Coordinate = Int where -grid_edge <= it <= grid_edge
@@ -19,10 +19,23 @@ pub fn Point.nearest(place: Vector) -> Point {
 }
 
 fn nearest_step(mm: F64) -> Coordinate {
-  (mm * steps_per_mm).round().to_int_clamped(-grid_edge, grid_edge)
+  (mm * F64(steps_per_mm)).round().to_int_clamped(-grid_edge, grid_edge)
 }
 
-pub fn Point.place(self) -> Vector { Vector { x: F64(@x), y: F64(@y) } / steps_per_mm }
+pub fn Point.place(self) -> Vector { Vector { x: F64(@x), y: F64(@y) } / F64(steps_per_mm) }
+
+// These two are exact, and both are true at just that distance.
+pub fn Point.is_within(self, mm: u8, other: Point) -> Bool {
+  @steps_squared_to(other) <= (Int(mm) * steps_per_mm).pow(2)
+}
+
+pub fn Point.is_at_least(self, mm: u8, other: Point) -> Bool {
+  @steps_squared_to(other) >= (Int(mm) * steps_per_mm).pow(2)
+}
+
+fn Point.steps_squared_to(self, other: Point) -> Int {
+  (other.x - @x) * (other.x - @x) + (other.y - @y) * (other.y - @y)
+}
 
 // Returns none if that would leave the grid.
 pub fn Point.moved(self, x: Int, y: Int) -> Point? {
