@@ -134,6 +134,8 @@ pub fn Segment.place_at(self, fraction: Fraction) -> Vector {
   @from.place().toward(@to.place(), F64(fraction.part) / F64(fraction.whole))
 }
 
+pub fn Segment.run(self) -> Vector { @to.place() - @from.place() }
+
 pub fn Segment.length(self) -> F64 { @from.place().distance_to(@to.place()) }
 
 pub fn Segment.distance_to(self, place: Vector) -> F64 { place.distance_to(@nearest_to(place)) }

@@ -22,13 +22,24 @@ pub fn is_ring(strand: [Stretch]) -> Bool {
 
   // The stretch that gets away can only cross the start before it has, since the start is no longer
   // than the span.
-  not strand[away + 1..].any(later => crosses_start(later.segment, strand))
+  start = start_of(strand)
+  not strand[away + 1..].any(later => crosses_start(later.segment, start))
 }
 
-pub fn crosses_start(segment: Segment, strand: [Stretch]) -> Bool {
+// The stretches that hold the strand's start. The last of them can go on past it.
+pub fn start_of(strand: [Stretch]) -> [Stretch] {
   var along = 0.0
-  for stretch in strand {
-    if along > start_length { break }
+  for i, stretch in strand {
+    if along > start_length { return strand[..i] }
+    along += stretch.segment.length()
+  }
+
+  strand
+}
+
+fn crosses_start(segment: Segment, start: [Stretch]) -> Bool {
+  var along = 0.0
+  for stretch in start {
     early = stretch.segment
     if early.crosses(segment) {
       past = early.from.place().distance_to(early.place_at(early.meeting(segment)))

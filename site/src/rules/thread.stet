@@ -60,4 +60,4 @@ fn Thread.trailing_bend(self, spout: Spout) -> F64 {
   3.0 * ((turn + pi).floor_mod(tau) - pi)
 }
 
-fn in_the_oil(place: Vector) -> Vector { place.no_longer_than(oil_radius - 3.0) }
+pub fn in_the_oil(place: Vector) -> Vector { place.no_longer_than(oil_radius - 3.0) }
