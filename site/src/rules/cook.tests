@@ -49,3 +49,9 @@ test "the knot where a spiral began doesn't stand in for the stroke that ties it
   sweet = lift(stove.pan, spiral.path[0]) else panic("the spiral is there")
   expect sweet.joints.size >= 2 and not Goal.openings(2).is_met_by(sweet)
 }
+
+test "no flick changes the cook's sweets" {
+  pans = Order.all[..9].map(order => piped(order.strokes(), order.batter).pan)
+  expect pans.map(pan => pan.stretches.size) == [362, 76, 147, 182, 432, 343, 262, 390, 916]
+  expect pans.map(pan => pan.joints.size) == [18, 0, 0, 1, 11, 5, 9, 22, 60]
+}

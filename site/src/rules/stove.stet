@@ -1,4 +1,5 @@
 // A pan, a spout and the batter for one order, as time passes.
+import ./flick { close_ring }
 import ./geometry { Point }
 import ./pan { Batter, Pan, has_same_batter }
 import ./spout { Spout }
@@ -103,16 +104,24 @@ fn Stove.lay(edit self, take thread: Thread, laid_to: Vector, has_begun: Bool) -
   if is_laid { :landed(thread, thread.foot, true) } else { :landed(thread, laid_to, has_begun) }
 }
 
-// A thread that was trailing behind the spout falls where it hung, so a stroke doesn't end short.
-// One that had swung ahead ends where it is, since it would have to double back over its own wave.
+// Every pour ends here. A strand that snapped has ended already, and is left as it is.
 pub fn Stove.cut_thread(edit self) {
   claim only_adds_batter(old self, self) and stays_idle(old self, self) and @flow is :stopped
 
-  if @flow is :landed(thread, _, true) and @spout.fall() != :loops and thread.is_behind(@spout) {
-    _ = @pan.extend_strand(Point.nearest(@spout.place), @batter())
+  if @flow is :landed(thread, _, true) {
+    @let_fall(thread)
+    close_ring(edit @pan)
   }
 
   @flow = :stopped
+}
+
+// A thread that was trailing behind the spout falls where it hung, so a stroke doesn't end short.
+// One that had swung ahead ends where it is, since it would have to double back over its own wave.
+fn Stove.let_fall(edit self, thread: Thread) {
+  if @spout.fall() != :loops and thread.is_behind(@spout) {
+    _ = @pan.extend_strand(Point.nearest(@spout.place), @batter())
+  }
 }
 
 fn Stove.batter(self) -> Batter { Batter { fall: @spout.fall(), width: @spout.thread_width() } }
