@@ -5,6 +5,7 @@ import ./menu { Sketch }
 import ./rules/counter { patience }
 import ./rules/day { day_length }
 import ./rules/doneness { burning_time, darkening_time }
+import ./rules/homing { least_span, widest_gap }
 import ./rules/openings { largest_pocket, narrowest_opening, narrowest_pocket }
 import ./rules/pan { Fall, soft_time }
 import ./rules/pattern { Stroke, through }
@@ -63,6 +64,10 @@ view Instructions() {
     <dt>"Joining"</dt>
     <dd>
       "Batter is pale and soft for {soft_time / 1000} seconds. Strands join only where they cross while both are soft. A strand has to cross right over, since touching isn't enough. A joint has a bead, and a dark edge shows where there's none."
+    </dd>
+    <dt>"Rings"</dt>
+    <dd>
+      "Go {least_span} mm or more from where a strand begins, come back, and let go within {widest_gap} mm of there. If it hasn't crossed its start, and that's still soft, a flick of the wrist joins its ends, at no cost in batter. Only a strand's own start closes it, and one that snaps stays open."
     </dd>
     <dt>"Lifting"</dt>
     <dd>"The tongs take what's joined to the spot that you choose. The rest stays in the oil."</dd>

@@ -15,6 +15,8 @@ test "the instructions give the rules' own figures, and close again" {
   )
   expect tab.has_text(role(:dialog), "Under 4 mm, the batter fills it")
   for words in [
+    "Go 60 mm or more from where a strand begins, come back, and let go within 25 mm",
+    "Only a strand's own start closes it",
     "A day lasts 3 minutes",
     "each for 45 seconds",
     "darkens from 15 seconds, and at 20 it's black",

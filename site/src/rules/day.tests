@@ -1,4 +1,5 @@
 import ./helpers { at }
+import ./pattern { Stroke, through }
 import ./wishes { Wish }
 
 fn new_day() -> Day { Day(Spout {}, 1) }
@@ -154,4 +155,30 @@ test "at closing time the pouring stops, and nothing more can be lifted" {
   expect day.is_closed() and day.round.stove.batter_left / 100 == 165
   expect lift_from(edit day, on_a) == "nothing" and day.takings() == 30
   expect day.sales.map(sale => sale.buyer.wish) == [:dripper, :twist]
+}
+
+// The stroke goes round a square, and is still pouring when it has nearly reached its start.
+fn pour_square(edit day: Day) {
+  day.make(:set_height(10.0))
+  path = through([(0, -40), (40, -40), (40, 40), (-40, 40), (-40, -40), (10, -40)])
+  for aim in Stroke { path, fall: :line, height: 10.0 }.places(1.0) {
+    day.follow(Hand { aim, is_pouring: true })
+  }
+}
+
+test "a ring that's closed by a flick meets the wish for a hoop" {
+  var day = new_day()
+  pour_square(edit day)
+  day.make(:cut_thread)
+  wait(edit day, 6000)
+  expect lift_from(edit day, at(40, 0)) == "unwanted"
+  expect day.latest is some((lift, _)) and Wish.hoop.is_met_by(lift.sweet)
+}
+
+test "closing time ends a pour as letting go does" {
+  var day = new_day()
+  day.press(at(0, 0))
+  wait_until(edit day, day_length - 1320)
+  pour_square(edit day)
+  expect day.is_closed() and day.round.stove.pan.joints.size == 1
 }

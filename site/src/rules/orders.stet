@@ -21,7 +21,7 @@ pub table request(order: Order) -> Str {
   :first_coils => "A row of little loops, please. Go slowly, and the thread will coil by itself."
   :sugar_stick => "One straight stick. Move as you press, fast enough to pull the thread taut."
   :river       => "A ribbon like the river. Somewhere between slow and fast, the thread sways."
-  :bangle      => "A bangle for my sister. Cross your own start before it sets, or it won't close."
+  :bangle      => "A bangle for my sister. Get back to your start before it sets, or it won't close."
   :syrup_lover => "All the syrup you can! Raise the spout for wider loops, but not too wide."
   :classic     => "The way my grandfather made it: a spiral, and then a stroke to tie its turns."
   :jaali       => "A lattice like the palace windows. Be quick, while the first bars are soft."

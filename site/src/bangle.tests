@@ -1,0 +1,81 @@
+// Rings, as the player sees them.
+import math { pi }
+import test_tabs { BrowserTab, css, wait }
+import ./hands { color_at, glide, idle, lift_at_once, lift_from, open_order, point, pour, text_of }
+import ./rules/vector { Vector }
+
+with test_tabs
+
+// At this rate, a frame's travel at 250 mm/s is 10 mm.
+const frame_rate = 25
+const square: List<(Int, Int)> = [(0, -40), (40, -40), (40, 40), (-40, 40), (-40, -40), (10, -40)]
+
+fn open_low(title: Str) -> BrowserTab {
+  tab = open_order(title)
+  tab.type("Height", "10")
+  tab.set_frame_rate(frame_rate)
+  tab
+}
+
+// Whether a bead shows on the square's top side, between these two places.
+fn shows_bead(tab: BrowserTab, from: Int, to: Int) -> Bool {
+  colors = List.filled_by(to - from, i => color_at(tab, (from + i, -40)))
+  colors.any(color => color.r > 3 * color.g and color.r < 130)
+}
+
+test "a ring has its bead before the lift, and its opening is in the tally" {
+  set_time_limit(2m)
+  tab = open_low("Your own pan")
+  pour(tab, square, 250, frame_rate)
+  point(tab, (100, 60))
+  idle(tab, 1s)
+  expect shows_bead(tab, 10, 20) and not shows_bead(tab, -20, 10)
+  expect text_of(tab, "#batter-figure") == "18.7 s"
+  lift_from(tab, (40, 0))
+  expect text_of(tab, ".tally h2") == "1 closed opening" and text_of(tab, ".tally b") == "0 | 0 | 1"
+}
+
+test "taking the tongs or leaving the window closes a ring, as letting go does" {
+  set_time_limit(2m)
+  tab = open_low("Your own pan")
+  point(tab, square[0])
+  tab.pointer_down()
+  for i in 1..square.size { glide(tab, square[i - 1], square[i], 250, frame_rate) }
+  if each(true, false) {
+    tab.press("l")
+  } else {
+    tab.hide()
+    tab.show()
+  }
+
+  tab.pointer_up()
+  tab.set_frame_rate(10)
+  lift_from(tab, (40, 0))
+  expect text_of(tab, ".tally b") == "0 | 0 | 1"
+}
+
+test "a plain circle earns three stars as a bangle" {
+  set_time_limit(2m)
+  tab = open_low("Bangle")
+
+  // Its 50 sides of 10 mm go 10 mm past where they began.
+  circle = List.filled_by(51, i => {
+    place = Vector.polar(78.0, F64(i) * 10.0 / 78.0 - pi / 2.0)
+    (place.x.round().to_int_clamped(), place.y.round().to_int_clamped())
+  })
+
+  pour(tab, circle, 250, frame_rate)
+  tab.set_frame_rate(10)
+  lift_from(tab, (78, 0))
+  expect tab.count(css(".earned")) == 3 and text_of(tab, ".tally b") == "0 | 0 | 1"
+}
+
+test "a ring's opening counts at the stall" {
+  set_time_limit(2m)
+  tab = open_low("The stall")
+  pour(tab, square, 250, frame_rate)
+  idle(tab, 6s)
+  lift_at_once(tab, (40, 0))
+  expect text_of(tab, ".report b").starts_with("Unwanted")
+  expect text_of(tab, ".report span").contains("1 too wide, up to 6")
+}
