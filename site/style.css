@@ -166,7 +166,7 @@ canvas {
 
   h1 { font-size: 1.5rem; }
 
-  [role="tablist"] {
+  #menu {
     order: 1;
     width: 100%;
   }

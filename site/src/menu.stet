@@ -1,6 +1,8 @@
 // The row of orders, each with a sketch of its pattern, and then the stall.
+import browser
 import icons { Icon }
 import math { pi }
+import page
 import widgets/tabs
 import ./game { Card }
 import ./pace { pace_for }
@@ -12,17 +14,56 @@ import ./saved
 const cards: List<Card> = Order.all.map(order => Card.order(order)) + [Card.stall]
 
 pub view Menu() {
-  <tabs.Tabs
-    id="orders"
-    aria-label="Orders"
-    items={cards}
-    selected={game.card}
-    on.select={game.choose(value)}
-  >
-    view label(card) {
-      if card is :order(order) { <OrderCard order={order}/> } else { <StallCard/> }
+  var row: HTMLElement? = none
+  var is_crowded = false
+  var is_at_end = false
+
+  // The row is compared with all of the menu's room, or the button could keep itself needed.
+  fn measure() {
+    shown = @row else return
+    room = page.rect("#menu")?.width else return
+    @is_crowded = F64(shown.scroll_width) > room + 1.0
+    @is_at_end = shown.scroll_left + F64(shown.client_width) >= F64(shown.scroll_width) - 8.0
+  }
+
+  fn turn() {
+    shown = @row else return
+    shown.scroll_by(
+      left: if @is_at_end { -shown.scroll_width } else { shown.client_width },
+      behavior: :smooth,
+    )
+  }
+
+  fn watch(element: HTMLElement) {
+    @row = element
+    await page.watch_rect("#orders", _ => measure())
+  }
+
+  <div id="menu" class="menu" class.has-more={@is_crowded and not @is_at_end}>
+    <tabs.Tabs
+      id="orders"
+      aria-label="Orders"
+      items={cards}
+      selected={game.card}
+      on.select={game.choose(value)}
+      on.mount={await watch(element)}
+      on.scroll={measure()}
+    >
+      view label(card) {
+        if card is :order(order) { <OrderCard order={order}/> } else { <StallCard/> }
+      }
+    </tabs.Tabs>
+    if @is_crowded {
+      <button
+        class="plain turn"
+        aria-label={if @is_at_end { "Back to the first cards" } else { "More cards" }}
+        on.click={turn()}
+      >
+        <Icon name={if @is_at_end { icons.chevrons_left } else { icons.chevrons_right }}/>
+        if @is_at_end { "back" } else { "more" }
+      </button>
     }
-  </tabs.Tabs>
+  </div>
 }
 
 view StallCard() {
