@@ -29,6 +29,16 @@ data Flick { path: List<Point>, cost: F64 }
 
 // Closes the latest strand, if it's a ring whose start is still soft.
 pub fn close_ring(edit pan: Pan) {
+  spec strand_at = latest_strand_at(old pan)
+  spec tip = old pan.stretches.size
+  claim only_goes_on(old pan, pan) and every joint in old pan.joints { pan.joints.has(joint) }
+  claim if not is_ring(old pan.stretches[strand_at..]) { identical(pan, old pan) }
+
+  // It never adds batter for nothing, or too much, or only to join another strand.
+  claim identical(pan, old pan)
+    or (pan.stretches[tip..].sum(stretch => stretch.segment.length()) <= 40.0
+      and any joint in pan.joints { strand_at <= joint.under < tip <= joint.over })
+
   first = latest_strand_at(pan)
   if not is_ring(pan.stretches[first..]) { return }
   for flick in flicks_for(pan, pan.stretches[first..]) {
@@ -40,8 +50,21 @@ pub fn close_ring(edit pan: Pan) {
   }
 }
 
+// The batter that had landed is as it was, and any more is fresh, and on the end of the same
+// strand.
+spec fn only_goes_on(before: Pan, after: Pan) -> Bool {
+  after.now == before.now
+    and after.stretches.size >= before.stretches.size
+    and (every i, stretch in before.stretches { identical(after.stretches[i], stretch) })
+    and every i, stretch in after.stretches {
+      i < before.stretches.size or (stretch.continues and stretch.laid_at == before.now)
+    }
+}
+
 // The batter is like the strand's last, so that no seam shows.
 fn with_path(take pan: Pan, path: [Point]) -> Pan {
+  claim only_goes_on(old pan, result)
+
   batter = pan.stretches[pan.stretches.size - 1].batter
   for point in path { _ = pan.extend_strand(point, batter) }
 

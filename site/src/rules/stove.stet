@@ -1,6 +1,7 @@
 // A pan, a spout and the batter for one order, as time passes.
 import ./flick { close_ring }
 import ./geometry { Point }
+import ./homing { is_ring, latest_strand_at }
 import ./pan { Batter, Pan, has_same_batter }
 import ./spout { Spout }
 import ./thread { Thread }
@@ -107,6 +108,15 @@ fn Stove.lay(edit self, take thread: Thread, laid_to: Vector, has_begun: Bool) -
 // Every pour ends here. A strand that snapped has ended already, and is left as it is.
 pub fn Stove.cut_thread(edit self) {
   claim only_adds_batter(old self, self) and stays_idle(old self, self) and @flow is :stopped
+  claim @batter_left == old @batter_left
+
+  // A strand that has snapped gets no more batter, and any other but a ring gets only its thread.
+  claim if old @flow is :landed(thread, _, true) {
+    fallen = with_thread_fallen(old self, thread)
+    is_ring(fallen.stretches[latest_strand_at(fallen)..]) or identical(@pan, fallen)
+  } else {
+    identical(@pan, old @pan)
+  }
 
   if @flow is :landed(thread, _, true) {
     @let_fall(thread)
@@ -114,6 +124,15 @@ pub fn Stove.cut_thread(edit self) {
   }
 
   @flow = :stopped
+}
+
+spec fn with_thread_fallen(stove: Stove, thread: Thread) -> Pan {
+  var pan = stove.pan
+  if stove.spout.fall() != :loops and thread.is_behind(stove.spout) {
+    _ = pan.extend_strand(Point.nearest(stove.spout.place), stove.batter())
+  }
+
+  pan
 }
 
 // A thread that was trailing behind the spout falls where it hung, so a stroke doesn't end short.
