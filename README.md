@@ -17,9 +17,11 @@ It's a web page written in Stet, whose pages are experimental. It has only been 
   at the speed that their color shows. **Show me** (M) has the cook do it first.
 - **Raise** the spout with W or ↑, and lower it with S or ↓, or use the slider. A higher thread
   makes wider loops, and snaps sooner.
+- **Close a ring** by coming back to where it began, and letting go while that's still soft.
 - **Lift it out** (L), and choose a spot. The tongs also come when the batter runs out.
 - Covering 70% of the pattern earns the first star, and then each of two goals earns another. Only
   what you lift counts. The browser remembers your best.
+- Where the cards don't all fit, their row fades at its edge. Drag it, or press **more** beside it.
 
 ## The rules
 
@@ -74,7 +76,7 @@ Where the ticket left it open:
 
 - A ring's start is its first 60 mm, and the flick crosses a part of that which is still soft.
 - A crossing that came too late to join is still a crossing, so that strand isn't a ring.
-- The flick steers clear of other batter where it can. Whatever it does cross, rule 1 applies to.
+- The flick prefers a way that crosses no other batter. If it does cross some, rule 1 applies.
 
 ## The stall
 
@@ -139,6 +141,17 @@ Where the ticket left it open:
   an end or a crossing. Then it moves the batter by at most ⅛ mm, and refuses it only if none of its
   ten nudges makes room. So strands cross cleanly or don't meet, and no three meet at one place.
   Where the falling thread asks for batter is only tested.
+
+**Rings**
+
+- Closing a ring leaves all the batter that has landed, and its joints, as they were. It only adds
+  to the end of the latest strand, and takes nothing from the cone.
+- When a pour ends, a strand that isn't a ring gets its trailing thread and nothing else. Nothing is
+  added if no strand is being laid. That none is after a snap is only tested.
+- A ring gets 60 mm away and ends within 25 mm, and any strand that does so without crossing itself
+  is a ring. Which of its own crossings rule a strand out is only tested.
+- That a flick is at most 40 mm long, and joins its own strand, is checked on every call. That a
+  ring with a soft start always gets one, and then has its opening, is only tested.
 
 **Lifting**
 
@@ -214,6 +227,9 @@ are checked as the page runs. The claims about handlers rest on Stet's experimen
   with Euler's formula, with a flood of a lattice's cells, and with the circle in a triangle.
 - How the thread falls at each speed and height, and that the cook can earn three stars on every
   order with the player's own controls, and make every wish from its hint.
+- Rings are compared with a slow model of the ticket's words, and closed from all round their start,
+  at any heading and at the pan's rim. Of 300 circles by simulated hands, every ring gets its
+  opening. That a flick looks like one flowing strand was judged from pictures.
 - All that the page shows, in Chromium: its figures, keys, touch, interrupted gestures, slow frames,
   window sizes, saved stars and syrup, and some of the canvas's pixels, such as the glow, the beads
   on joints, and the edges where batter only touches. In ten windows, a lift leaves the pan where it
@@ -226,6 +242,7 @@ are checked as the page runs. The claims about handlers rest on Stet's experimen
 
 The time to lift and to draw a heap was measured by hand, and no test watches it. The worst heap,
 20 seconds at 1 cm, usually lifts in 0.2 to 0.4 s, but has taken 0.56 s on a busy machine.
+Closing a ring takes about 5 ms, or 25 ms on top of such a heap.
 
 Nobody has listened to the sound, and neither the orders' difficulty nor the stall's has been tried
 on people.
@@ -235,8 +252,9 @@ on people.
 - site/src/rules/ has the rules, with no vars or views. `pan`, `piece` and `openings` keep the three
   above, `across` measures a gap, and `thread` has the physics. Its loops come from a published
   model of falling syrup, and its waves are steered, since that model's take too long to appear in a
-  pan. `round` takes one pan from the first drop to the lift, and `day` strings rounds together at
-  the stall, with `wishes`, `counter` and `doneness`. The longer proofs are in `ties` and proofs/.
+  pan. `homing` tells whether a strand is a ring, and `flick` closes it. `round` takes one pan from
+  the first drop to the lift, and `day` strings rounds together at the stall, with `wishes`,
+  `counter` and `doneness`. The longer proofs are in `ties` and proofs/.
 - site/src/picture/ draws the canvas. `runs` finds where batter is melted together.
 - site/src/game.stet holds the round or the day, and the pointer's state. The files beside it are
   the views.
