@@ -53,7 +53,8 @@ Within 0.1 mm of either limit, either answer will do. The game errs only toward 
 ## Rings
 
 The thread lands late and trails behind, so a circle's ends would often miss. A flick of the wrist
-closes it for you. When a pour ends, and any trailing thread has fallen, its strand is a **ring** if:
+closes it for you. When a pour ends, and any trailing thread has fallen, its strand is a **ring** if
+all of these are true:
 
 - some of it is 60 mm or more from where its batter begins,
 - it ends within 25 mm of there, and
