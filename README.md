@@ -133,48 +133,48 @@ Where the ticket left it open:
 
 ## What's proved
 
+The proofs are about the rules. What the page shows, and how the pointer, keys and real time reach
+those rules, are only tested.
+
 **Joining**
 
 - The pan has one joint at every place where two bits of batter crossed while both were soft, and
-  none anywhere else. Its tests for crossing and touching agree with the textbook's, in exact
-  arithmetic. That the pan's clock keeps real time is only tested.
-- The pan lays batter just where it's asked to, unless that would end on other batter, or run over
-  an end or a crossing. Then it moves the batter by at most ⅛ mm, and refuses it only if none of its
-  ten nudges makes room. So strands cross cleanly or don't meet, and no three meet at one place.
-  Where the falling thread asks for batter is only tested.
+  none anywhere else. Whether two bits cross is worked out exactly, with no rounding.
+- Center lines cross cleanly or don't meet, and no three meet at one place. Batter is moved aside
+  only to keep that so, by at most ⅛ mm, and is left out only if none of ten such moves makes room.
+  Where the thread falls is only tested.
 
 **Rings**
 
 - Closing a ring leaves all the batter that has landed, and its joints, as they were. It only adds
   to the end of the latest strand, and takes nothing from the cone.
-- When a pour ends, a strand that isn't a ring gets its trailing thread and nothing else. Nothing is
-  added if no strand is being laid. That none is after a snap is only tested.
-- A ring gets 60 mm away and ends within 25 mm, and any strand that does so without crossing itself
-  is a ring. Which of its own crossings rule a strand out is only tested.
-- That a flick is at most 40 mm long, and joins its own strand, is checked on every call. That a
-  ring with a soft start always gets one, and then has its opening, is only tested.
+- A strand that never gets 60 mm away, or ends over 25 mm from where it began, gets its trailing
+  thread and nothing else. That there's no flick after a snap, or after a strand has crossed its
+  start, is only tested.
+- A strand that meets both distances and never crosses itself is a ring. That a ring then closes,
+  and has its opening, is only tested. If part of its start has set, it can stay open, though the
+  rest is still soft.
+- That a flick is at most 40 mm long, and joins its own strand, is checked on every call. It can
+  join other batter on its way.
 
 **Lifting**
 
-- The tongs take the nearest batter within 14 mm, the latest if there's a tie, and nothing if none
-  is that near. Measuring the distance to a bit of batter is only tested.
+- The tongs take the nearest batter whose edge is within 14 mm, the latest if there's a tie, and
+  nothing if none is that near. Measuring that distance is only tested.
 - The sweet is exactly what can't be parted from that batter without tearing a strand or a joint,
-  and the rest stays in the oil. The sweet has just that piece's joints, counts the other pieces,
-  and counts just the late crossings that are over or under its own batter.
+  and the rest stays in the oil. It has just that piece's joints and late crossings, and the pieces
+  left behind are counted exactly.
 - The batter that's chosen to glow is the batter that the tongs then lift.
 
 **Openings**
 
-- The piece is cut at each of its crossings, in order along each strand, and a bit of it counts as
-  a wall just when it's on a ring of joined batter.
-- Each side of each bit is on just one closed walk, which never jumps, and turns left at every
-  crossing. Sides face the same gap just when a chain of walks and loose batter links them. Every
-  gap but one is listed, and none twice. Each of those that measures 4 mm or more across is an
-  opening, just once, and no other is.
-- The proof stops there. That those gaps are the regions that a person sees, that the one left out
-  is the outside, and each one's area, outline and walls, are only tested.
-- That a circle as wide as a gap measures does fit between its walls is checked on every call. That
-  no bigger one was missed, and the sums for distance and for being inside, are only tested.
+- Gaps are found by following the batter's edges. Only batter that's part of a joined loop divides
+  one gap from another, and each edge faces just one gap.
+- One gap is left out, as the outside. Each of the others is counted once if it measures 4 mm or
+  more across, and otherwise isn't counted.
+- That these gaps are the ones that a person sees, and that the one left out is the outside, are
+  only tested. So are each gap's shape, area and size across, though every call checks that a circle
+  of that size fits.
 - Given its size, an opening holds syrup just when it's at least 8 mm across and at most 6 cm², and
   it's in just one of the three tallies. A sweet's syrup is the area of those openings, 4 mm deep.
 
@@ -185,8 +185,7 @@ Where the ticket left it open:
 - It gets no stars under 70%, and otherwise one, and another for each goal that it meets. Each goal
   is judged on the sweet's openings, its syrup, or what stayed in the oil.
 - Given its size, no opening under 8 mm across holds syrup, or wins or costs a star: two sweets that
-  differ only in those hold the same syrup, and meet the same goals. The figure that's shown beside
-  a goal is only tested.
+  differ only in those hold the same syrup, and meet the same goals.
 - Recording a sweet keeps the better of the old and new stars, and of the old and new syrup, and
   changes no other order's stars.
 
@@ -204,21 +203,19 @@ Where the ticket left it open:
   from the one that it replaces. Nobody leaves before 45 seconds without buying, or stays longer.
   That the new wish is random is only tested.
 - Once begun, the day's clock keeps step with the pan's until three minutes. No batter falls before
-  it begins, and none is poured or lifted once it has closed. Which press begins it, and that it
-  keeps real time and waits for a hidden tab, are only tested.
+  it begins, and none is poured or lifted once it has closed.
 
-**Whatever a handler does**
+**Whatever the player does**
 
 - Until there's a fresh pan, or a lift at the stall, batter stays where it fell, and none falls
-  while the tongs are out. An order's lifted sweet and its stars don't change. Which presses and
-  keys bring a fresh pan is only tested.
+  while the tongs are out. An order's lifted sweet and its stars don't change.
 - Only a sweet that the player lifted can be recorded for stars and syrup, and never the cook's or
   the stall's. Only a finished day can be recorded, and recording keeps the better takings. Nothing
   else is saved but the sound's setting. That each score and day does reach the browser's storage
   is only tested.
 
 These say nothing about a call that panics or never ends. Indexes and sums that aren't proved safe
-are checked as the page runs. The claims about handlers rest on Stet's experimental model of a page.
+are checked as the page runs. The last two rules rest on Stet's experimental model of a page.
 
 ## What's only tested
 
