@@ -48,3 +48,50 @@ Each of these follows README.md, but can cost a player a star or a sale.
    (3, -100) to (3, -10). Straight after, pipe the ticket's square, and go on to (2, -40). The ring
    stops short of the line, but its flick crosses it, and they're lifted as one. At the stall, they
    are then judged as one sweet.
+
+## 2027-01-09, a second review, at 8fc624a
+
+One bug was found: a whole pour can vanish. No lost score, wrong tally, wrong takings, panic or long
+wait was seen. Places are in mm from the pan's middle. The first review's findings weren't retried.
+
+### What was tried
+
+The built page was played in Chromium, mostly with its real clock:
+
+- Pressing again and again on one spot, and full cones against the rim and round it. The slowest
+  lift took 0.55 s.
+- Show me on all nine orders, each after a wild stroke. The cook earned three stars and saved none.
+- Going back to the page after another tab had earned stars, and blocked or cut-off storage.
+- A tab that was really hidden, during a day and in mid-pour. Keys after a click on a card or the
+  slider, capitals, a key held through a click, both mouse buttons, and saving a picture twice.
+- A sale and closing time in seven more windows, from 320 by 568 up, some of them sideways.
+- On a stepped clock, a random player made 620 pans and 44 whole days, often changing height in
+  mid-pour. The tongs' word always matched the report, and the takings matched the sales and the
+  tray. Of some 260 lifted passes in waves, none was given an opening of 8 mm or more by its
+  trailing thread.
+
+### Bugs
+
+1. **After eleven dabs on one spot, a pour that starts there lays nothing, wherever it goes, and
+   still uses up the cone.**
+   - Input: at 1280 by 800, choose Your own pan, at 4 cm. Without moving the mouse from (-100, 0),
+     press for 0.3 s eleven times. Press there again, rest for 0.3 s, and drag to (100, 0) at
+     40 mm/s. Then lift at (50, 0).
+   - Right answer: a row of coils across the pan. After ten dabs, the same stroke gives one piece
+     with 10 openings that hold syrup. README.md lets batter be left out only where ten small moves
+     can't make room for it, and all of this row but its start is over open oil.
+   - What it did: the cone went from 16.7 s to 11.3 s, the pan had only the dabs, and the tongs
+     found nothing at (50, 0). Nothing said why. It's the same at 1 cm and 10 cm, at the stall, and
+     once the dabs have set. A pour that starts 1 mm to the side lands as it should.
+
+### For the owner to decide
+
+1. **A late Fresh pan clears the tray unseen.** At closing time, New day takes Fresh pan's place, in
+   all eight windows that were tried. A click there 0.1 s after closing starts a new day, and the
+   tray and its picture are gone for good. The best day is kept.
+2. **A slow double click with the tongs leaves a dab that stops the cone's refill.** At the stall, at
+   4 cm, lift the only sweet with two clicks of 0.16 s each. The second pours a speck of batter. Pipe
+   another sweet and lift it, and the cone stays at 15.5 s, since the speck is still in the pan.
+3. **On a phone that's held sideways, the stall's Height and Batter are out of sight.** At 667 by
+   375, the player has to scroll to them while the clock runs, though the wishes' hints ask for
+   different heights. README.md does say that a short phone has to scroll.
