@@ -1,5 +1,7 @@
 import test_tabs { css, wait }
-import ./hands { advice, glide, lift_from, look_at, open_free_pan, point, pour, text_of }
+import ./hands {
+  advice, glide, lift_from, look_at, open_free_pan, open_order, point, pour, press_for, text_of,
+}
 
 with test_tabs
 
@@ -66,6 +68,33 @@ test "a jerk snaps the thread, and the two ends come out apart" {
   tab.pointer_up()
   lift_from(tab, (-90, 0))
   expect advice(tab).contains("1 loose piece stayed in the oil")
+}
+
+test "a pour that starts where there have been many dabs still gives a row of coils" {
+  set_time_limit(3m)
+  tab = open_free_pan()
+  for _ in 0..11 { press_for(tab, (-100, 0), 300ms) }
+  pour(tab, [(-100, 0), (100, 0)], 40, rest: 300ms)
+  expect text_of(tab, "#batter-figure") == "11.4 s"
+  lift_from(tab, (50, 0))
+  expect tab.texts(css(".pocket b")) is ["9" | "10" | "11"]
+}
+
+test "that pour lands after forty dabs too, from any height, and at the stall" {
+  set_time_limit(3m)
+  (card, height, dabs) = each(
+    ("Your own pan", "40", 40),
+    ("Your own pan", "10", 11),
+    ("Your own pan", "100", 11),
+    ("The stall", "40", 11),
+  )
+  tab = open_order(card)
+  tab.type("Height", height)
+  for _ in 0..dabs { press_for(tab, (-100, 0), 300ms) }
+  pour(tab, [(-100, 0), (100, 0)], 40, rest: 300ms)
+  lift_from(tab, (50, 0))
+  expect not advice(tab).starts_with("Choose a")
+  if dabs == 40 { expect tab.texts(css(".pocket b")) is ["9" | "10" | "11"] }
 }
 
 test "leaving the window lets go of the spout and the keys" {

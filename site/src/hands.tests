@@ -51,18 +51,28 @@ pub fn glide(
   }
 }
 
+// The pointer keeps still at the first corner for as long as `rest`.
 pub fn pour(
   tab: BrowserTab,
   corners: [(Int, Int)],
   speed: Int,
   frames_a_second: Int = usual_frame_rate,
+  rest: Duration = 0s,
 ) {
   point(tab, corners[0])
   tab.pointer_down()
+  if rest > 0s { wait(rest) }
   for i in 1..corners.size {
     glide(tab, corners[i - 1], corners[i], speed, frames_a_second)
   }
 
+  tab.pointer_up()
+}
+
+pub fn press_for(tab: BrowserTab, place: (Int, Int), time: Duration) {
+  point(tab, place)
+  tab.pointer_down()
+  wait(time)
   tab.pointer_up()
 }
 
