@@ -34,6 +34,10 @@ It's a web page written in Stet, whose pages are experimental. It has only been 
    batter within 14 mm, or the upper strand where one lies on another.
 3. **Every closed opening is counted once, and its size alone decides whether it holds syrup.**
 
+A pour that isn't too fast lays batter on the open oil that it passes over, whatever is in the pan.
+Batter is left out only at a spot that has no room for it, as when eleven strands have begun there.
+A strand that would begin or end on such a spot does so a hair away.
+
 A gap is walled in by joined rings of the lifted batter. So a loop whose ends didn't join is open,
 and a loose tail neither divides a gap nor narrows it. Where two joined rings of one piece overlap,
 each gap between them counts, even if they didn't join each other there. So a garland's middle
@@ -225,6 +229,8 @@ are checked as the page runs. The last two rules rest on Stet's experimental mod
   with Euler's formula, with a flood of a lattice's cells, and with the circle in a triangle.
 - How the thread falls at each speed and height, and that the cook can earn three stars on every
   order with the player's own controls, and make every wish from its hint.
+- That a pour lands on open oil, and begins where its thread came down if there's room, in pans that
+  are crowded with dabs and full spots along its way.
 - Rings are compared with a slow model of the ticket's words, and closed from all round their start,
   at any heading and at the pan's rim. Of 300 circles by simulated hands, every ring gets its
   opening. That a flick looks like one flowing strand was judged from pictures.

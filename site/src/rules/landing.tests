@@ -113,3 +113,16 @@ test "a line lands though all of the room at its start is in line with other bat
 
   expect covers_open_oil(List.filled_by(99, x => Vector { x: F64(x) }), before, stove.pan)
 }
+
+test "a strand begins just where its thread came down, if it has any room there" (
+  pour: Pour,
+  crowd: Crowd,
+) {
+  set_time_limit(2m)
+  before = crowded_for(pour, crowd)
+  var after = copy before
+  landing = pour.run(edit after)[0]
+  if before.room_at(Point.nearest(landing)) != :full {
+    expect after.stretches[before.stretches.size].segment.from.place().distance_to(landing) < 0.15
+  }
+}

@@ -204,6 +204,15 @@ const nudges: List<(Int, Int)> = [
   (0, 0), (1, 0), (0, 1), (-1, 1), (1, -2), (-2, -1), (2, 1), (-1, 3), (3, -1), (-3, -2), (2, 3),
 ]
 
+// Whether batter lies on all, some or none of the places that a point can be nudged to.
+pub type Room = full | crowded | open
+
+pub fn Pan.room_at(self, point: Point) -> Room {
+  places = nudges.filter_map(((x, y)) => point.moved(x, y))
+  taken = places.count(place => @is_on_batter(place))
+  if taken == places.size { :full } else if taken > 0 { :crowded } else { :open }
+}
+
 fn Pan.is_on_batter(self, point: Point) -> Bool {
   @stretches.any(stretch => stretch.segment.touches(point))
 }

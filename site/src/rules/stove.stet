@@ -11,8 +11,9 @@ import ./vector { Vector }
 pub const tick = 4
 const tick_seconds = F64(tick) / 1000.0
 
-// In millimeters.
+// In millimeters. A strand that has got `longest_wait` away and still hasn't begun may be stuck.
 const stretch_length = 2.5
+const longest_wait = 7.5
 
 // What the cook is doing with the spout.
 pub data Hand { aim: Vector = Vector {}, is_pouring: Bool = false }
@@ -102,7 +103,23 @@ fn Stove.lay(edit self, take thread: Thread, laid_to: Vector, has_begun: Bool) -
     @pan.begin_strand(Point.nearest(laid_to), to, batter)
   }
 
-  if is_laid { :landed(thread, thread.foot, true) } else { :landed(thread, laid_to, has_begun) }
+  if is_laid { return :landed(thread, thread.foot, true) }
+  if has_begun or not @is_stuck(laid_to, thread.foot) { return :landed(thread, laid_to, has_begun) }
+  :landed(thread, @first_room(laid_to.toward(thread.foot, 0.1), thread.foot), false)
+}
+
+// A stretch that's refused is mostly laid a tick later, once the foot has moved on. But no wait
+// helps a strand that has no room at its beginning, or only room that's in line with other batter's
+// ends.
+fn Stove.is_stuck(self, beginning: Vector, foot: Vector) -> Bool {
+  @pan.room_at(Point.nearest(beginning)) == :full
+    or (@pan.room_at(Point.nearest(foot)) == :open and beginning.distance_to(foot) > longest_wait)
+}
+
+// The first place on the way from one to the other that isn't full, or else the other.
+fn Stove.first_room(self, from: Vector, to: Vector) -> Vector {
+  places = List.filled_by(100, i => from.toward(to, F64(i) / 100.0))
+  places.first_where(place => @pan.room_at(Point.nearest(place)) != :full) else to
 }
 
 // Every pour ends here. A strand that snapped has ended already, and is left as it is.
@@ -129,7 +146,10 @@ pub fn Stove.cut_thread(edit self) {
 spec fn with_thread_fallen(stove: Stove, thread: Thread) -> Pan {
   var pan = stove.pan
   if stove.spout.fall() != :loops and thread.is_behind(stove.spout) {
-    _ = pan.extend_strand(Point.nearest(stove.spout.place), stove.batter())
+    _ = pan.extend_strand(
+      Point.nearest(stove.first_room(stove.spout.place, thread.foot)),
+      stove.batter(),
+    )
   }
 
   pan
@@ -139,7 +159,7 @@ spec fn with_thread_fallen(stove: Stove, thread: Thread) -> Pan {
 // One that had swung ahead ends where it is, since it would have to double back over its own wave.
 fn Stove.let_fall(edit self, thread: Thread) {
   if @spout.fall() != :loops and thread.is_behind(@spout) {
-    _ = @pan.extend_strand(Point.nearest(@spout.place), @batter())
+    _ = @pan.extend_strand(Point.nearest(@first_room(@spout.place, thread.foot)), @batter())
   }
 }
 
