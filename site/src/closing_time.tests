@@ -61,3 +61,27 @@ test "a Fresh pan that comes just after closing time leaves the tray, and New da
   if device == :phone { press_at(tab, device, x, y) } else { tab.press("n") }
   expect text_of(tab, ".till b") == "3:00 | ₹0"
 }
+
+test "for 2 seconds, no key and no press among the buttons clears the tray or saves it" {
+  set_time_limit(4m)
+  device = each(Device.desktop, :phone)
+  tab = nearly_close(device)
+
+  // This leaves the focus on a button, where Enter and Space would press it.
+  tab.click("Fresh pan")
+  wait(1s)
+  row = tab.bounding_box(css(".buttons"))
+  for pause in [0ms, 900ms, 1s] {
+    wait(pause)
+    for key in ["enter", "space", "escape"] { tab.press(key) }
+    for letter in "abcdefghijklmnopqrstuvwxyz".chars { tab.press("{letter}") }
+    for i in 0..6 {
+      press_at(tab, device, (F64(i) + 0.5) * row.width / 6.0, row.height / 2.0)
+    }
+
+    expect shows_tray(tab) and tab.count(css(".buttons button:enabled")) == 0
+  }
+
+  wait(100ms)
+  expect tab.downloads().is_empty() and tab.count(css(".buttons button:enabled")) == 2
+}
