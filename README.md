@@ -111,8 +111,10 @@ close:
 3. Otherwise it's sold to the best-paying customer whose wish it meets, or is **unwanted**.
 
 Only a sale pays. At closing time, pouring and lifting stop, and a tray shows what was sold. The
-browser remembers the best finished day. Choosing another card or reloading abandons a day. The
-stall never changes stars or the most syrup, and nothing burns anywhere else.
+browser remembers the best finished day. For the first 2 seconds, New day and Save a picture are
+disabled, and so are their keys, so that a late Fresh pan can't clear the tray. Choosing another
+card or reloading abandons a day. The stall never changes stars or the most syrup, and nothing burns
+anywhere else.
 
 Where the ticket left it open:
 
@@ -240,7 +242,7 @@ are checked as the page runs. The last two rules rest on Stet's experimental mod
   was, and the longest advice fits.
 - All that the stall shows: its customers, clock and reports, the colors of burning batter, the tray
   and the best day. A day is played by touch at 390 by 844 and 1280 by 800, with nothing to scroll
-  to and the pan in one place.
+  to and the pan in one place. No key, click or touch on the buttons works just after closing time.
 - That a stroke outlasts a real freeze of the page. Run slow/stall.py by hand after changing how
   time is kept.
 

@@ -35,11 +35,15 @@ fn is_possible(command: Command) -> Bool {
   match command {
     :take_tongs => game.can_lift
     :keep_piping => game.stove.batter_left > 0
+
+    // These take the place of the pan's buttons, which the player may be about to press.
+    :new_day | :save_picture => not game.has_just_closed
     else => true
   }
 }
 
 fn run(command: Command) {
+  if not is_possible(command) { return }
   match command {
     :take_tongs => game.take_tongs()
     :keep_piping => game.keep_piping()

@@ -33,6 +33,7 @@ pub live day: Day? = if @play is :stall(day) { day } else { none }
 pub live card: Card = if @play is :order(round) { :order(round.order) } else { :stall }
 pub live order = @round.order
 pub live is_closed = @day is some(day) and day.is_closed()
+pub live has_just_closed = @day is some(day) and day.has_just_closed()
 pub live phase = @round.phase
 pub live stove = @round.stove
 pub live stars: Stars = @round.score.stars

@@ -40,6 +40,7 @@ test "at closing time, pouring and lifting stop, and the tray shows what was sol
   expect tab.attribute(css("canvas"), "aria-label") == "A tray: Dripper ₹20, Twist ₹10"
   expect pockets_along(tab, 105.0) == 4 and pockets_along(tab, 255.0) == 4
 
+  wait(1s)
   tab.click("Save a picture")
   expect test_tabs.becomes_true(5s, () => tab.downloads().size == 1)
   expect tab.downloads()[0].body[1..4] == "PNG".bytes

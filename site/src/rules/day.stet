@@ -12,6 +12,7 @@ import ./vector { Vector }
 // In milliseconds.
 pub const day_length = 180_000
 const full_cone = 20_000
+const closing_pause = 2000
 
 // `pan` is as it was when the tongs closed, with the sweet still in it.
 pub data Lift { pan: Pan, sweet: Sweet }
@@ -19,12 +20,14 @@ pub data Lift { pan: Pan, sweet: Sweet }
 pub type Fate = burnt | raw | unwanted | sold(buyer: Customer)
 pub data Sale { buyer: Customer, lift: Lift }
 
-// `elapsed` is the day's own clock. The pan's starts sooner, and runs on after closing time.
+// `elapsed` is the day's own clock, and `closed_for` takes over when it stops. The pan's starts
+// sooner, and runs on after closing time.
 pub type Day {
   pub readonly round: Round,
   pub readonly counter: Counter,
   pub readonly has_begun: Bool = false,
   pub readonly elapsed: Int = 0,
+  closed_for: Int = 0,
   pub readonly sales: List<Sale> = [],
   pub readonly latest: (Lift, Fate)? = none,
 }
@@ -32,6 +35,7 @@ pub type Day {
   claim not @round.is_cooks() and @round.phase is not :lifted(_)
   claim 0 <= @elapsed <= 180_000 and @elapsed % tick == 0 and (@has_begun or @elapsed == 0)
   claim if not @has_begun or @elapsed == 180_000 { @round.stove.flow is :stopped }
+  claim @closed_for == 0 or @elapsed == 180_000
   // Nobody stays for more than 45 seconds.
   claim every customer in @counter.customers { 0 <= @elapsed - customer.came_at < 45_000 }
   // Nothing raw, burnt or unwanted is paid for.
@@ -55,7 +59,7 @@ pub type Day {
   }
   // Only the tongs make a sale, and only a tick moves the clock.
   claim every method except [close_tongs] { identical(@sales, old @sales) }
-  claim every method except [follow] { @elapsed == old @elapsed }
+  claim every method except [follow] { @elapsed == old @elapsed and @closed_for == old @closed_for }
   claim every method except [close_tongs, follow] { identical(@counter, old @counter) }
   // Only the tongs and a fresh pan take batter out, or refill the cone.
   claim every method except [close_tongs, take_fresh_pan] {
@@ -92,6 +96,9 @@ spec fn has_fresh_pan(round: Round) -> Bool {
 
 pub fn Day.is_closed(self) -> Bool { @elapsed >= day_length }
 
+// Whether a press could still have been meant for the pan.
+pub fn Day.has_just_closed(self) -> Bool { @is_closed() and @closed_for < closing_pause }
+
 // In rupees.
 pub fn Day.takings(self) -> Int { @sales.sum(sale => sale.buyer.wish.price) }
 
@@ -104,6 +111,7 @@ pub fn Day.press(edit self, place: Vector) {
 pub fn Day.follow(edit self, hand: Hand) {
   claim @round.stove.pan.now == old @round.stove.pan.now + tick
   claim @elapsed == if @has_begun { min(old @elapsed + tick, 180_000) } else { 0 }
+  claim @closed_for == if old @elapsed == 180_000 { old @closed_for + tick } else { 0 }
 
   // Nobody leaves early without buying.
   claim every place, was in old @counter.customers {
@@ -111,6 +119,7 @@ pub fn Day.follow(edit self, hand: Hand) {
   }
 
   if hand.is_pouring { @press(hand.aim) }
+  if @is_closed() { @closed_for += tick }
   if @has_begun and not @is_closed() {
     @elapsed += tick
     @counter.wait_until(@elapsed)

@@ -157,6 +157,16 @@ test "at closing time the pouring stops, and nothing more can be lifted" {
   expect day.sales.map(sale => sale.buyer.wish) == [:dripper, :twist]
 }
 
+test "a day has just closed for 2 seconds from closing time" {
+  var day = new_day()
+  day.press(at(0, 0))
+  wait_until(edit day, day_length - tick)
+  for (pause, expected) in [(0, false), (tick, true), (2000 - tick, true), (tick, false)] {
+    wait(edit day, pause)
+    expect day.has_just_closed() == expected
+  }
+}
+
 // The stroke goes round a square, and is still pouring when it has nearly reached its start.
 fn pour_square(edit day: Day) {
   day.make(:set_height(10.0))
