@@ -1,6 +1,9 @@
 // Presses that come just after a lift at the stall.
+import math { tau }
+import random
 import test_tabs { BrowserTab, wait }
-import ./hands { advice, idle, on_a, open_stall, pipe_a, pour, press_for, text_of }
+import ./hands { advice, idle, on_a, open_stall, pipe_a, point, pour, press_for, text_of, touch }
+import ./rules/vector { Vector }
 
 with test_tabs
 
@@ -54,4 +57,38 @@ test "with an empty cone, a double click lifts one piece, and a later click lift
   wait(1s)
   press_for(tab, (0, 0), 80ms)
   expect advice(tab) == "Choose a piece for the tongs."
+}
+
+fn click(tab: BrowserTab, is_finger: Bool, place: (Int, Int), time: Duration) {
+  if not is_finger { return press_for(tab, place, time) }
+  touch(tab, place)
+  wait(time)
+  tab.finger_up()
+}
+
+test "any double click with the tongs lifts one piece, and pours nothing" {
+  set_time_limit(3m)
+  (is_finger, is_cone_empty) = (each(false, true), each(false, true))
+  var rng = random.new(each(0..3))
+  tab = open_stall()
+  tab.type("Height", "10")
+
+  // All five of these are in reach of the pan's middle. The heap keeps the cone from being
+  // refilled.
+  for y in -12..=12 by 6 { pour(tab, [(-50, y), (50, y)], 250) }
+  tab.set_frame_rate(1)
+  press_for(tab, (0, 100), if is_cone_empty { 19s } else { 1s })
+  tab.set_frame_rate(10)
+  batter = cone(tab)
+  tab.press("l")
+  for lines_left in reverse 0..5 {
+    slip = Vector.polar(9.0 * rng.float(), tau * rng.float())
+    click(tab, is_finger, (0, 0), Duration.from_ms(1 + rng.below(600)))
+    wait(Duration.from_ms(1 + rng.below(395)))
+    place = (slip.x.round().to_int_clamped(), slip.y.round().to_int_clamped())
+    click(tab, is_finger, place, Duration.from_ms(1 + rng.below(395)))
+    tab.press("l")
+    point(tab, (0, 0))
+    expect cone(tab) == batter and advice(tab).starts_with("This piece is") == (lines_left > 0)
+  }
 }
