@@ -110,6 +110,14 @@ close:
 2. Otherwise it's **raw** if any of its batter is still soft.
 3. Otherwise it's sold to the best-paying customer whose wish it meets, or is **unwanted**.
 
+A double click with the tongs lifts one piece at most, and pours nothing, by mouse or by finger:
+
+- The next press after a lift is a **second click** if it begins within 0.4 s of the lift, and
+  within 10 mm of its spot. A press that follows Lift it out or Fresh pan never is.
+- A second click pours nothing, costs no batter, and lifts nothing.
+- Once it has been held for 0.4 s, or dragged out of those 10 mm, it's an ordinary press from then
+  on.
+
 Only a sale pays. At closing time, pouring and lifting stop, and a tray shows what was sold. The
 browser remembers the best finished day. For the first 2 seconds, New day and Save a picture are
 disabled, and so are their keys, so that a late Fresh pan can't clear the tray. Choosing another
@@ -243,6 +251,7 @@ are checked as the page runs. The last two rules rest on Stet's experimental mod
 - All that the stall shows: its customers, clock and reports, the colors of burning batter, the tray
   and the best day. A day is played by touch at 390 by 844 and 1280 by 800, with nothing to scroll
   to and the pan in one place. No key, click or touch on the buttons works just after closing time.
+- Second clicks, with drawn lengths, gaps and slips, by mouse and by finger.
 - That a stroke outlasts a real freeze of the page. Run slow/stall.py by hand after changing how
   time is kept.
 
@@ -260,7 +269,8 @@ on people.
   model of falling syrup, and its waves are steered, since that model's take too long to appear in a
   pan. `homing` tells whether a strand is a ring, and `flick` closes it. `round` takes one pan from
   the first drop to the lift, and `day` strings rounds together at the stall, with `wishes`,
-  `counter` and `doneness`. The longer proofs are in `ties` and proofs/.
+  `counter` and `doneness`. `clicks` tells a second click. The longer proofs are in `ties` and
+  proofs/.
 - site/src/picture/ draws the canvas. `runs` finds where batter is melted together.
 - site/src/game.stet holds the round or the day, and the pointer's state. The files beside it are
   the views.

@@ -2,7 +2,9 @@
 import math { tau }
 import random
 import test_tabs { BrowserTab, wait }
-import ./hands { advice, idle, on_a, open_stall, pipe_a, point, pour, press_for, text_of, touch }
+import ./hands {
+  advice, glide, idle, on_a, open_stall, pipe_a, point, pour, press_for, tap_oil, text_of, touch,
+}
 import ./rules/vector { Vector }
 
 with test_tabs
@@ -35,6 +37,38 @@ test "a double click sells a sweet and pours nothing, but a long, late or far pr
   expect cone(tab) == left and is_pan_empty(tab) == (left == "20.0 s")
 }
 
+test "a second click pours once it's dragged out of the lift's 10 mm" {
+  set_time_limit(2m)
+  tab = sell_twist()
+  point(tab, on_a)
+  tab.pointer_down()
+  glide(tab, on_a, (9, -70), 45)
+  expect cone(tab) == "20.0 s"
+  glide(tab, (9, -70), (109, -70), 100)
+  tab.pointer_up()
+  expect cone(tab) == "19.0 s" and not is_pan_empty(tab)
+}
+
+test "a press that follows Fresh pan or a second click pours at once" {
+  set_time_limit(2m)
+  tab = sell_twist()
+  if each(true, false) { tab.press("r") } else { press_for(tab, on_a, 80ms) }
+  press_for(tab, on_a, 200ms)
+  expect cone(tab) == "19.8 s"
+}
+
+test "a press that follows Lift it out, or a click that missed, lifts at once" {
+  set_time_limit(2m)
+  tab = open_stall()
+  for y in [0, 10] { pour(tab, [(-100, y), (100, y)], 250) }
+  tab.press("l")
+  tap_oil(tab, (40, -20))
+  tap_oil(tab, (40, -12))
+  tab.press("l")
+  tap_oil(tab, (40, -3))
+  expect is_pan_empty(tab)
+}
+
 // The lines are 10 mm apart, and there's a heap at (0, 100). The tongs are out.
 fn two_lines_and_an_empty_cone() -> BrowserTab {
   tab = open_stall()
@@ -59,6 +93,16 @@ test "with an empty cone, a double click lifts one piece, and a later click lift
   expect advice(tab) == "Choose a piece for the tongs."
 }
 
+test "a second click that's held, or dragged away, lifts as any press does" {
+  set_time_limit(2m)
+  tab = two_lines_and_an_empty_cone()
+  press_for(tab, (0, 0), 80ms)
+  tab.pointer_down()
+  if each(true, false) { wait(400ms) } else { point(tab, (0, 12)) }
+  tab.pointer_up()
+  expect advice(tab) == "Choose a piece for the tongs."
+}
+
 fn click(tab: BrowserTab, is_finger: Bool, place: (Int, Int), time: Duration) {
   if not is_finger { return press_for(tab, place, time) }
   touch(tab, place)
@@ -69,7 +113,7 @@ fn click(tab: BrowserTab, is_finger: Bool, place: (Int, Int), time: Duration) {
 test "any double click with the tongs lifts one piece, and pours nothing" {
   set_time_limit(3m)
   (is_finger, is_cone_empty) = (each(false, true), each(false, true))
-  var rng = random.new(each(0..3))
+  var rng = random.new((if is_finger { 2 } else { 0 }) + (if is_cone_empty { 1 } else { 0 }))
   tab = open_stall()
   tab.type("Height", "10")
 

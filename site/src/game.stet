@@ -1,4 +1,5 @@
 // The state of play, and all that the player can do to it.
+import ./rules/clicks { Click }
 import ./rules/day { Day }
 import ./rules/doneness { Doneness, doneness_of }
 import ./rules/goals { Stars }
@@ -52,6 +53,9 @@ pub var is_inspecting = false
 // Whether the tongs will close when the pointer is released. A press that began as a pour can't
 // lift anything, even if the batter runs out before it ends.
 var is_gripping = false
+
+// A second click neither pours nor grips, unless it turns into an ordinary press.
+var click = Click.ordinary
 
 pub live can_lift = not @stove.pan.stretches.is_empty()
 
@@ -126,10 +130,20 @@ fn follow_hand(ticks: Int) {
       :order(round) => round.follow(moved)
       :stall(day) => day.follow(moved)
     }
+
+    hold_click(moved.aim, tick)
   }
 
+  // The pointer can move in less than a tick.
+  hold_click(@hand.aim, 0)
   if ticks > 0 { @last_aim = @hand.aim }
   if @stove.batter_left == 0 { take_tongs() }
+}
+
+fn hold_click(place: Vector, milliseconds: Size) {
+  if @click is not :second(..) { return }
+  @click.hold(place, milliseconds)
+  if @click is :ordinary { pour_or_grip() }
 }
 
 fn let_cook_work(ticks: Int) {
@@ -141,9 +155,10 @@ fn let_cook_work(ticks: Int) {
   if was_piping and @phase is :lifted(_) { show_lift() }
 }
 
-fn lift_at(spot: Vector) {
+fn lift_at(spot: Vector, now: F64) {
   move_tongs(spot)
-  if edit @play is :stall(day) { day.close_tongs() }
+  is_taken = if edit @play is :stall(day) { day.close_tongs() } else { false }
+  if is_taken { @click = :lifted(spot, now) }
   is_judged = if edit @play is :order(round) { round.close_tongs() } else { false }
   if is_judged {
     saved.record(@round)
@@ -177,25 +192,33 @@ pub fn point_at(place: Vector) {
 
 pub fn look_away() { @is_inspecting = false }
 
-pub fn press(place: Vector) {
+// `now` is the event's own time, since a big lift can hold up the events that follow it.
+pub fn press(place: Vector, now: F64) {
   if @is_watching { start_over() }
   if edit @play is :stall(day) { day.press(place) }
   point_at(place)
   @last_aim = place
+  @click = @click.next(place, now)
+  if @click is :ordinary { pour_or_grip() }
+}
+
+fn pour_or_grip() {
   @hand.is_pouring = @phase is :piping
   @is_gripping = @phase is :choosing(_)
 }
 
-pub fn release(place: Vector) {
-  if @is_gripping { lift_at(place) }
+pub fn release(place: Vector, now: F64) {
+  was_gripping = @is_gripping
   let_go()
+  if was_gripping { lift_at(place, now) }
 }
 
-// Ends a press without lifting anything.
+// Ends a press without lifting anything. The next one is an ordinary press.
 pub fn let_go() {
   if @hand.is_pouring { make(:cut_thread) }
   @hand.is_pouring = false
   @is_gripping = false
+  @click = :ordinary
   cover_pattern()
 }
 

@@ -57,14 +57,14 @@ fn press(event: PointerEvent) {
   if event.button != 0 or (@pressed is some(id) and id != event.id) { return }
   @pressed = event.id
   follow(event)
-  game.press(place_of(event))
+  game.press(place_of(event), event.time_stamp)
 }
 
 fn release(event: PointerEvent) {
   if @pressed != event.id { return }
   @pressed = none
   follow(event)
-  game.release(place_of(event))
+  game.release(place_of(event), event.time_stamp)
 }
 
 fn interrupt() {

@@ -140,12 +140,14 @@ pub fn Day.take_fresh_pan(edit self) {
   @round = Round.at_stove(Stove { pan, spout: @round.stove.spout, batter_left: full_cone })
 }
 
-// Lifts the batter that glows, if there's any, and sells it or throws it away.
-pub fn Day.close_tongs(edit self) {
+// Lifts the batter that glows, if there's any, and sells it or throws it away. Returns false if
+// nothing was lifted.
+pub fn Day.close_tongs(edit self) -> Bool {
   spec pan = old @round.stove.pan
   spec spot = old @round.tongs
   spec lifts =
     old @elapsed < 180_000 and old @round.phase is :choosing(chosen) and not chosen.is_empty()
+  claim result == lifts
   claim if not lifts { identical(self, old self) }
 
   // What glowed comes out, and every other piece is just as it was.
@@ -174,7 +176,7 @@ pub fn Day.close_tongs(edit self) {
 
   claim if lifts { is_ready_to_go_on(@round, old @round.stove.batter_left) }
 
-  if @is_closed() or not @round.close_tongs() { return }
+  if @is_closed() or not @round.close_tongs() { return false }
   :lifted(sweet) = @round.phase else panic("the tongs have closed")
   lift = Lift { pan: @round.stove.pan, sweet }
   proof lift_takes_its_batter_away(lift.pan, @round.tongs, sweet)
@@ -187,6 +189,7 @@ pub fn Day.close_tongs(edit self) {
   if fate is :sold(buyer) { @sales.push(Sale { buyer, lift }) }
   @latest = (lift, fate)
   @round = after_lift(@round.stove, @round.tongs)
+  true
 }
 
 spec fn is_deserved(fate: Fate, lift: Lift, customers: [Customer]) -> Bool {

@@ -33,8 +33,9 @@ fn lift_from(edit day: Day, spot: Vector) -> Text {
   before = day.round.stove.pan.stretches.size
   day.make(:take_tongs(spot))
   day.make(:move_tongs(spot))
-  day.close_tongs()
-  if day.round.stove.pan.stretches.size == before { return "nothing" }
+  is_lifted = day.close_tongs()
+  expect is_lifted == (day.round.stove.pan.stretches.size < before)
+  if not is_lifted { return "nothing" }
   (_, fate) = day.latest else panic("something was lifted")
   match fate {
     :burnt => "burnt"
