@@ -1,7 +1,10 @@
 // Rings, as the player sees them.
 import math { pi }
 import test_tabs { BrowserTab, css, wait }
-import ./hands { color_at, glide, idle, lift_at_once, lift_from, open_order, point, pour, text_of }
+import ./hands {
+  color_at, glide, idle, lift_at_once, lift_from, open_order, pixel_of, point, pour, tap_oil,
+  text_of,
+}
 import ./rules/vector { Vector }
 
 with test_tabs
@@ -54,17 +57,20 @@ test "taking the tongs or leaving the window closes a ring, as letting go does" 
   expect text_of(tab, ".tally b") == "0 | 0 | 1"
 }
 
+// It begins at the top, and goes round the pan's middle in sides of this many millimeters.
+fn circle(radius: F64, sides: Int, side: F64) -> List<(Int, Int)> {
+  List.filled_by(sides + 1, i => {
+    place = Vector.polar(radius, F64(i) * side / radius - pi / 2.0)
+    (place.x.round().to_int_clamped(), place.y.round().to_int_clamped())
+  })
+}
+
 test "a plain circle earns three stars as a bangle" {
   set_time_limit(2m)
   tab = open_low("Bangle")
 
-  // Its 50 sides of 10 mm go 10 mm past where they began.
-  circle = List.filled_by(51, i => {
-    place = Vector.polar(78.0, F64(i) * 10.0 / 78.0 - pi / 2.0)
-    (place.x.round().to_int_clamped(), place.y.round().to_int_clamped())
-  })
-
-  pour(tab, circle, 250, frame_rate)
+  // It goes 10 mm past where it began.
+  pour(tab, circle(78.0, 50, 10.0), 250, frame_rate)
   tab.set_frame_rate(10)
   lift_from(tab, (78, 0))
   expect tab.count(css(".earned")) == 3 and text_of(tab, ".tally b") == "0 | 0 | 1"
@@ -78,4 +84,36 @@ test "a ring's opening counts at the stall" {
   lift_at_once(tab, (40, 0))
   expect text_of(tab, ".report b").starts_with("Unwanted")
   expect text_of(tab, ".report span").contains("1 too wide, up to 6")
+}
+
+const slow_square = square[..5] + [(0, -40)]
+
+// Whether there's writing across the place. Nothing else over the oil is pure white.
+fn has_words(tab: BrowserTab, place: (Int, Int)) -> Bool {
+  middle = pixel_of(tab, place)
+  row = List.filled_by(24, i => tab.color_at(css("canvas"), middle.x + F64(3 * i - 36), middle.y))
+  row.count(color => color.b == 255) >= 3
+}
+
+// The notice is just below the start of a square that began with a rest.
+fn is_told(tab: BrowserTab) -> Bool { has_words(tab, (0, -26)) }
+
+test "a ring whose start has set says so for 2 seconds, on any card, even with the tongs out" {
+  set_time_limit(3m)
+  (card, has_tongs) = each(("Your own pan", false), ("Bangle", true), ("The stall", false))
+  tab = open_low(card)
+  point(tab, slow_square[0])
+  tab.pointer_down()
+  wait(5s)
+  for i in 1..slow_square.size {
+    glide(tab, slow_square[i - 1], slow_square[i], 250, frame_rate)
+  }
+
+  expect not is_told(tab)
+  if has_tongs { tab.press("l") }
+  tab.pointer_up()
+  for (pause, expected) in [(100ms, true), (1400ms, true), (400ms, true), (200ms, false)] {
+    wait(pause)
+    expect is_told(tab) == expected
+  }
 }
