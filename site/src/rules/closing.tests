@@ -9,7 +9,7 @@ import ./pan { Batter, Fall, Pan }
 import ./pattern { Stroke, spiral, through }
 import ./piece { count_pieces }
 import ./spout { Spout }
-import ./stove { Hand, Stove, tick }
+import ./stove { Hand, LateRing, Stove, tick }
 import ./sweet { Sweet, lift }
 import ./vector { Vector }
 
@@ -168,4 +168,59 @@ test "every ring that a hand draws gets its opening, and any other strand is lef
   }
 
   expect rings >= 150
+}
+
+// The hand may rest first, and goes round at any pace. It can drift across its own early batter.
+fn draw_slowly(seed: Int) -> Stove {
+  var rng = random.new(seed)
+  var stove = new_stove(10.0 + 40.0 * rng.float())
+  radius = 25.0 + 45.0 * rng.float()
+  path = spiral(radius, radius + 30.0 * rng.float() - 15.0, 0.0, 0.92 + 0.2 * rng.float())
+  for _ in 0..rng.below(1500) { stove.advance(Hand { aim: path[0], is_pouring: true }) }
+  trace_path(edit stove, path, 45.0 + 200.0 * rng.float().pow(2.0))
+  stove
+}
+
+// The ticket's words, for a pan with one strand. A joint is known by how far along each of its two
+// bits of batter is, in stretches.
+fn is_closed_by_the_player(pan: Pan) -> Bool {
+  beginning = pan.stretches[0].segment.from.place()
+  var far = List<F64>()
+  for i, stretch in pan.stretches {
+    for step in 0..=20 {
+      place = stretch.segment.from.place().toward(stretch.segment.to.place(), F64(step) / 20.0)
+      if place.distance_to(beginning) >= 60.0 { far.push(F64(i) + F64(step) / 20.0) }
+    }
+  }
+
+  pan.joints.any(joint => {
+    along = [joint.under, joint.over].map(i => {
+      segment = pan.stretches[i].segment
+      F64(i) + segment.from.place().distance_to(pan.place_of(joint)) / segment.length()
+    })
+
+    along[0] < far[0] and along[1] > far[far.size - 1]
+  })
+}
+
+test "a ring is closed by a flick, or was closed by the player, or else is said to be late" {
+  set_time_limit(2m)
+  var flicked = 0, by_player = 0, late = 0
+  for seed in 0..400 {
+    stove = draw_slowly(seed)
+    (open, after) = (without_flick(stove), let_go(stove))
+    var expected: LateRing? = none
+    if after.pan != open {
+      flicked += 1
+    } else if is_ring(open.stretches) and is_closed_by_the_player(open) {
+      by_player += 1
+    } else if is_ring(open.stretches) {
+      late += 1
+      expected = LateRing { beginning: open.stretches[0].segment.from.place(), at: open.now }
+    }
+
+    expect after.late_ring == expected
+  }
+
+  expect flicked >= 20 and by_player >= 20 and late >= 20
 }

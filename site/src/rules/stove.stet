@@ -26,6 +26,9 @@ pub type Flow =
 
 pub data Snap { place: Vector, at: Int }
 
+// A ring that was let go `at` a time when its start had set, and so stayed open.
+pub data LateRing { beginning: Vector, at: Int }
+
 // Batter is measured by how many milliseconds it pours for.
 pub data Stove {
   pan: Pan = Pan(),
@@ -33,6 +36,7 @@ pub data Stove {
   flow: Flow = :stopped,
   batter_left: Size,
   snaps: List<Snap> = [],
+  late_ring: LateRing? = none,
 }
 
 // The batter that had fallen is where it was, any more is fresh, and none has gone back into the
