@@ -132,6 +132,39 @@ test "a ring that took so long that its start has set is left open" {
   expect is_ring(without_flick(stove).stretches) and let_go(stove).pan == without_flick(stove)
 }
 
+fn rested_and_poured(milliseconds: Int, corners: [(Int, Int)]) -> Stove {
+  var stove = new_stove()
+  for _ in 0..milliseconds / tick { stove.advance(Hand { aim: at(0, -40), is_pouring: true }) }
+  trace_path(edit stove, through(corners))
+  stove
+}
+
+test "a ring that gets no flick since its start has set is noted as late" {
+  stove = rested_and_poured(5000, square + [(0, -40)])
+  after = let_go(stove)
+  expect after.pan == without_flick(stove) and not kinds(after.pan).has(:window)
+  expect after.late_ring is some(late)
+    and late.at == stove.pan.now
+    and late.beginning.distance_to(at(0, -40)) < 3.0
+}
+
+test "a circle of loops that takes 7 seconds is noted as late, either way round" {
+  var stove = new_stove(40.0)
+  path = spiral(50.0, 50.0, -0.25, 0.75)
+  trace_path(edit stove, if each(true, false) { path } else { path.reversed() }, tau * 50.0 / 7.0)
+  expect let_go(stove).late_ring is not none
+}
+
+test "a ring isn't late if it gets its flick, or isn't a ring, or crossed its own soft batter" {
+  flicked = rested_and_poured(1000, square + [(-5, -40)])
+  expect let_go(flicked).pan != without_flick(flicked) and let_go(flicked).late_ring is none
+  short = let_go(rested_and_poured(5000, square + [(-30, -40)]))
+  expect not is_ring(short.pan.stretches) and short.late_ring is none
+  crossed = let_go(rested_and_poured(5000, square[..4] + [(-40, -20), (18, -20), (18, -58)]))
+  expect is_ring(crossed.pan.stretches) and crossed.late_ring is none
+  expect 4900 <= sweet_in(crossed.pan).widest_opening() <= 5300
+}
+
 // A hand gathers speed, wobbles round a circle, slows down, and stops near where it began.
 fn draw_by_hand(seed: Int) -> Stove {
   var rng = random.new(seed)
@@ -206,7 +239,7 @@ fn is_closed_by_the_player(pan: Pan) -> Bool {
 test "a ring is closed by a flick, or was closed by the player, or else is said to be late" {
   set_time_limit(2m)
   var flicked = 0, by_player = 0, late = 0
-  for seed in 0..400 {
+  for seed in 0..600 {
     stove = draw_slowly(seed)
     (open, after) = (without_flick(stove), let_go(stove))
     var expected: LateRing? = none

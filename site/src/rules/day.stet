@@ -248,7 +248,7 @@ fn after_lift(take stove: Stove, spot: Vector) -> Round {
 
   pan = left_after_lift(stove.pan, spot)
   batter_left = if pan.stretches.is_empty() { full_cone } else { stove.batter_left }
-  var round = Round.at_stove(Stove { ..stove, pan, batter_left })
+  var round = Round.at_stove(Stove { ..stove, pan, batter_left, late_ring: none })
   if batter_left == 0 { round.take_tongs(spot) }
   round
 }

@@ -169,9 +169,9 @@ test "a day has just closed for 2 seconds from closing time" {
 }
 
 // The stroke goes round a square, and is still pouring when it has nearly reached its start.
-fn pour_square(edit day: Day) {
+fn pour_square(edit day: Day, end: (Int, Int) = (10, -40)) {
   day.make(:set_height(10.0))
-  path = through([(0, -40), (40, -40), (40, 40), (-40, 40), (-40, -40), (10, -40)])
+  path = through([(0, -40), (40, -40), (40, 40), (-40, 40), (-40, -40), end])
   for aim in Stroke { path, fall: :line, height: 10.0 }.places(1.0) {
     day.follow(Hand { aim, is_pouring: true })
   }
@@ -184,6 +184,18 @@ test "a ring that's closed by a flick meets the wish for a hoop" {
   wait(edit day, 6000)
   expect lift_from(edit day, at(40, 0)) == "unwanted"
   expect day.latest is some((lift, _)) and Wish.hoop.is_met_by(lift.sweet)
+}
+
+test "a lift or a fresh pan ends the notice of a late ring, and taking the tongs doesn't" {
+  var day = new_day()
+  pipe_b(edit day)
+  day.make(:set_height(10.0))
+  for _ in 0..1250 { day.follow(Hand { aim: at(0, -40), is_pouring: true }) }
+  pour_square(edit day, end: (0, -40))
+  day.make(:take_tongs(at(0, -140)))
+  expect not day.close_tongs() and day.round.stove.late_ring is not none
+  if each(true, false) { _ = lift_from(edit day, at(-65, 40)) } else { day.take_fresh_pan() }
+  expect day.round.stove.late_ring is none
 }
 
 test "closing time ends a pour as letting go does" {

@@ -56,6 +56,33 @@ spec fn never_crosses_itself(strand: [Stretch]) -> Bool {
   }
 }
 
+// Whether the latest strand is a ring whose start has begun to set, and that the player didn't
+// close.
+pub fn is_late_ring(pan: Pan) -> Bool {
+  first = latest_strand_at(pan)
+  is_ring(pan.stretches[first..])
+    and not pan.is_soft(pan.stretches[first])
+    and not is_closed_by_hand(pan, first)
+}
+
+// Whether the ring's batter from before it first got away has a joint with its batter from after it
+// was last that far away. The ring begins at `first` among the pan's stretches.
+fn is_closed_by_hand(pan: Pan, first: Int) -> Bool {
+  ring = pan.stretches[first..]
+  beginning = ring[0].segment.from
+  out = ring.find_where(it => it.segment.to.is_at_least(least_span, beginning))
+    else panic("a ring gets away")
+  home = ring.find_last_where(it => it.segment.from.is_at_least(least_span, beginning))
+    else panic("a ring comes back")
+
+  // Those two stretches are each partly away, so a joint's own place matters too.
+  pan.joints.any(joint => {
+    first <= joint.under <= first + out
+      and joint.over >= first + home
+      and pan.place_of(joint).distance_to(beginning.place()) < F64(least_span)
+  })
+}
+
 // The stretches that hold the strand's start. The last of them can go on past it.
 pub fn start_of(strand: [Stretch]) -> [Stretch] {
   claim result.size <= strand.size and identical(result, strand[..result.size])

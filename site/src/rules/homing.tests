@@ -1,5 +1,5 @@
 import ./geometry { Point }
-import ./helpers { Move, pipe, scribble }
+import ./helpers { Move, at, pipe, scribble }
 import ./pan { Batter, soft_time }
 import ./vector { Vector }
 
@@ -58,6 +58,20 @@ test "only the latest strand is looked at" {
   expect not ends_in_ring(pan)
   pipe(edit pan, [(10, -10), (10, 70), (20, -10)])
   expect ends_in_ring(pan)
+}
+
+test "a late ring is closed by hand only by a joint within 60 mm, between its way out and home" {
+  // The way home crosses the third stretch, which is the one that gets away, at this distance.
+  (x, expected) = each((55, false), (65, true))
+  var pan = Pan()
+  pipe(edit pan, [(-5, -60), (-5, 60)])
+  pipe(edit pan, [(0, 0), (0, 30), (10, 0)])
+  pan.fry(soft_time)
+  for (to_x, to_y) in [(90, 0), (x + 30, 40), (x - 15, -20), (10, -10)] {
+    expect pan.extend_strand(Point.nearest(at(to_x, to_y)), Batter {})
+  }
+
+  expect ends_in_ring(pan) and pan.joints.size == 1 and is_late_ring(pan) == expected
 }
 
 // The ticket's words, with every place on the strand known by how far along it is.

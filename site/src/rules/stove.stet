@@ -1,7 +1,7 @@
 // A pan, a spout and the batter for one order, as time passes.
 import ./flick { close_ring }
 import ./geometry { Point }
-import ./homing { is_ring, latest_strand_at }
+import ./homing { is_late_ring, is_ring, latest_strand_at }
 import ./pan { Batter, Pan, has_same_batter }
 import ./spout { Spout }
 import ./thread { Thread }
@@ -141,7 +141,12 @@ pub fn Stove.cut_thread(edit self) {
 
   if @flow is :landed(thread, _, true) {
     @let_fall(thread)
+    laid = @pan.stretches.size
     close_ring(edit @pan)
+    if @pan.stretches.size == laid and is_late_ring(@pan) {
+      beginning = @pan.stretches[latest_strand_at(@pan)].segment.from.place()
+      @late_ring = LateRing { beginning, at: @pan.now }
+    }
   }
 
   @flow = :stopped
