@@ -73,9 +73,11 @@ with a bead, and the opening counts like any other. A strand that snaps is left 
 other end of a pour counts as letting go. Only a strand's own start closes it, and never another
 strand. Closing moves no batter that has landed, and a strand that isn't a ring gets none.
 
-**A question for the owner:** should a ring close if its start has already set? The ticket's ring
-has no time limit, but rule 1 and SPEC.md say that only soft batter joins. Rule 1 is kept, so a ring
-that takes over 5 seconds is left open, and gets no more batter. A big ring of loops is that slow.
+Only soft batter joins, so a ring whose start has set stays open, and gets no more batter. A big ring
+of loops is that slow. **Too late to close** then shows beside its start, clear of the cone, for 2
+seconds, even if the tongs come out. A lift or a fresh pan ends it sooner. It doesn't show if the
+player closed the ring, which is when batter from before the strand first got 60 mm away has a joint
+with its batter from after it was last that far away.
 
 Where the ticket left it open:
 
@@ -167,7 +169,7 @@ those rules, are only tested.
   start, is only tested.
 - A strand that meets both distances and never crosses itself is a ring. That a ring then closes,
   and has its opening, is only tested. If part of its start has set, it can stay open, though the
-  rest is still soft.
+  rest is still soft, and it's then too late to close.
 - That a flick is at most 40 mm long, and joins its own strand, is checked on every call. It can
   join other batter on its way.
 
@@ -244,6 +246,9 @@ are checked as the page runs. The last two rules rest on Stet's experimental mod
 - Rings are compared with a slow model of the ticket's words, and closed from all round their start,
   at any heading and at the pan's rim. Of 300 circles by simulated hands, every ring gets its
   opening. That a flick looks like one flowing strand was judged from pictures.
+- Of 600 slower circles, every ring gets a flick, or was closed by the player, or else is said to be
+  too late. The page's pixels show when those words come and go, and their place is tried against
+  the cone's outline.
 - All that the page shows, in Chromium: its figures, keys, touch, interrupted gestures, slow frames,
   window sizes, saved stars and syrup, and some of the canvas's pixels, such as the glow, the beads
   on joints, and the edges where batter only touches. In ten windows, a lift leaves the pan where it
@@ -271,7 +276,8 @@ on people.
   the first drop to the lift, and `day` strings rounds together at the stall, with `wishes`,
   `counter` and `doneness`. `clicks` tells a second click. The longer proofs are in `ties` and
   proofs/.
-- site/src/picture/ draws the canvas. `runs` finds where batter is melted together.
+- site/src/picture/ draws the canvas. `runs` finds where batter is melted together, and `late_ring`
+  finds room for Too late to close.
 - site/src/game.stet holds the round or the day, and the pointer's state. The files beside it are
   the views.
 

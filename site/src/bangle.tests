@@ -117,3 +117,17 @@ test "a ring whose start has set says so for 2 seconds, on any card, even with t
     expect is_told(tab) == expected
   }
 }
+
+test "a lift or a fresh pan ends that notice sooner" {
+  set_time_limit(3m)
+  (card, key) = each(("Your own pan", "l"), ("The stall", "l"), ("Your own pan", "r"))
+  tab = open_low(card)
+  pour(tab, [(-60, 100), (60, 100)], 250, frame_rate)
+  pour(tab, slow_square, 250, frame_rate, rest: 5s)
+  wait(100ms)
+  expect is_told(tab)
+  tab.press(key)
+  if key == "l" { tap_oil(tab, (0, 100)) }
+  wait(100ms)
+  expect not is_told(tab)
+}

@@ -75,15 +75,23 @@ pub fn stroke(pen: Pen, color: Str, thickness: F64) {
   pen.stroke()
 }
 
-pub fn draw_label(pen: Pen, text: Str, center: Vector, color: Str) {
+// Sets the pen's font, and gives the text's width, with its margins, and its height.
+pub fn label_size(pen: Pen, text: Str) -> Vector {
   // However small the canvas is, its words are at least 11 pixels high.
   size = max(7.5, 11.0 * width / F64(max(pen.canvas.client_width, 1)))
   pen.font = "700 {size}px system-ui, sans-serif"
+  Vector { x: pen.measure_text(text).width + 4.0, y: size }
+}
+
+// A label is moved sideways to stay in the picture.
+pub fn label_middle(x: F64, size: Vector) -> F64 { min(max(x, size.x / 2.0), width - size.x / 2.0) }
+
+pub fn draw_label(pen: Pen, text: Str, center: Vector, color: Str) {
+  size = label_size(pen, text)
   pen.text_align = :center
   pen.stroke_style = "rgb(25 12 4 / 0.8)"
-  pen.line_width = 0.3 * size
-  margin = pen.measure_text(text).width / 2.0 + 2.0
-  x = min(max(center.x, margin), width - margin)
+  pen.line_width = 0.3 * size.y
+  x = label_middle(center.x, size)
   pen.stroke_text(text, x, center.y)
   pen.fill_style = color
   pen.fill_text(text, x, center.y)

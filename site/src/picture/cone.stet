@@ -15,6 +15,9 @@ const raw_batter = "#f9f0d2"
 // How long a snap or a late crossing is shown for, in milliseconds.
 const notice_time = 800.0
 
+// How far below a late crossing its words go.
+const label_drop = Vector { y: 16.0 }
+
 pub fn draw_cone(pen: Pen, stove: Stove) {
   spout = stove.spout
   tip = seen_at(spout.place, spout.height)
@@ -90,11 +93,16 @@ fn draw_cloth(pen: Pen) {
 
 // Says so when the thread has just landed on batter that's too set to join.
 pub fn draw_late_crossing(pen: Pen, pan: Pan) {
-  crossing = pan.loose_crossings.last() else return
-  if F64(pan.age_of(pan.stretches[crossing.over])) >= notice_time { return }
-  center = seen_at(pan.place_of(crossing))
-  stroke_circle(pen, center, 5.0, "white", 0.8)
-  draw_label(pen, "Too late to join", center + Vector { y: 16.0 }, "white")
+  label = late_crossing_label(pan, pan.now) else return
+  stroke_circle(pen, label - label_drop, 5.0, "white", 0.8)
+  draw_label(pen, "Too late to join", label, "white")
+}
+
+// Where those words are in the picture, if they've shown since this time.
+pub fn late_crossing_label(pan: Pan, since: Int) -> Vector? {
+  crossing = try pan.loose_crossings.last()
+  if F64(since - pan.stretches[crossing.over].laid_at) >= notice_time { return none }
+  seen_at(pan.place_of(crossing)) + label_drop
 }
 
 pub fn draw_snaps(pen: Pen, stove: Stove) {

@@ -35,11 +35,10 @@ pub fn draw_captions(pen: Pen, strokes: [Stroke]) {
     pace = pace_for(stroke.fall)
     number = if strokes.size > 1 { "{i + 1}. " } else { "" }
     caption = "{number}{pace.label}, {(stroke.height / 10.0).to_fixed(0)} cm up"
-    draw_label(
-      pen,
-      caption,
-      seen_at(stroke.path[0]) - Vector { y: 5.0 + 0.6 * leeway(stroke.fall) },
-      pace.color,
-    )
+    draw_label(pen, caption, caption_place(stroke), pace.color)
   }
+}
+
+pub fn caption_place(stroke: Stroke) -> Vector {
+  seen_at(stroke.path[0]) - Vector { y: 5.0 + 0.6 * leeway(stroke.fall) }
 }

@@ -7,8 +7,9 @@ import ../rules/vector { Vector }
 import ./batter { draw_fizz, draw_joints, draw_silhouette, draw_strands }
 import ./camera { Pen, on_oil, seen_at }
 import ./cone { draw_cone, draw_late_crossing, draw_snaps }
-import ./guide { draw_captions, draw_guide }
+import ./guide { caption_place, draw_captions, draw_guide }
 import ./kadai { draw_kadai, draw_simmer }
+import ./late_ring { draw_late_ring }
 import ./lifting { draw_doneness, draw_leaving, draw_lift, draw_measure, draw_tongs }
 import ./tray { draw_tray }
 
@@ -72,11 +73,14 @@ fn draw_pan(pen: Pen) {
       if stove.flow is :stopped { draw_captions(pen, strokes) }
       draw_snaps(pen, stove)
       draw_late_crossing(pen, stove.pan)
+      tip = seen_at(stove.spout.place, stove.spout.height)
+      draw_late_ring(pen, stove, tip, strokes.map(caption_place))
     }
     :choosing(chosen) => {
       on_oil(pen, () => draw_frying(pen, stove.pan, chosen))
       draw_tongs(pen, seen_at(aim), if chosen.is_empty() { 7.0 } else { 4.0 })
       if game.doneness is some(doneness) { draw_doneness(pen, seen_at(aim), doneness) }
+      draw_late_ring(pen, stove, seen_at(aim), [])
     }
     :lifted(sweet) => {
       draw_lift(pen, stove.pan, sweet, game.seconds_lifted)

@@ -1,0 +1,47 @@
+import math { tau }
+
+type Offset = Int where -90 <= it <= 90
+type Turn = Int where 0 <= it < 16
+type Radius = Int where 0 <= it <= 147
+
+// The words' size in a wide window, on a phone, and on the smallest pan.
+const sizes: List<Vector> = [
+  Vector { x: 72.0, y: 7.5 },
+  Vector { x: 106.0, y: 11.3 },
+  Vector { x: 146.0, y: 15.7 },
+]
+
+// The corners of the cloth and the nozzle, before the cone leans.
+const outline: List<(Int, Int)> = [
+  (0, 1), (-4, -8), (-14, -30), (-8, -53), (0, -55), (9, -52), (14, -30), (4, -8),
+]
+
+test "the words are near the start, in the picture, and clear of the cone however it leans" (
+  radius: Radius,
+  turn: Turn,
+  x: Offset,
+  y: Offset,
+) {
+  start = seen_at(Vector.polar(F64(radius), tau * F64(turn) / 16.0))
+  tip = start + Vector { x: F64(x), y: F64(y) }
+  for size in sizes {
+    patch = label_patch(place_beside(start, size, tip, []), size)
+    expect 0.0 <= patch.low.x and patch.high.x <= camera.width
+    expect 0.0 <= patch.low.y and patch.high.y <= camera.height
+    expect max(patch.low.y - start.y, start.y - patch.high.y) <= 80.0
+    for lean in [0.0, 0.3, 0.6] {
+      for (across, up) in outline {
+        corner = Vector { x: F64(across), y: F64(up) }
+        seen = tip + Vector.polar(corner.length(), corner.angle() + lean)
+        expect not patch.overlaps(Patch { low: seen, high: seen })
+      }
+    }
+  }
+}
+
+test "the words make way for another label" {
+  (start, tip, size) = (camera.middle, camera.middle - Vector { y: 70.0 }, sizes[0])
+  usual = place_beside(start, size, tip, [])
+  expect usual == start + Vector { y: 15.5 }
+  expect place_beside(start, size, tip, [usual]) == start - Vector { y: 9.0 }
+}
