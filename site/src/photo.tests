@@ -1,5 +1,6 @@
-import test_tabs { wait }
-import ./hands { lift_from, open_free_pan, pour }
+import test_tabs { BrowserTab, TestColor, wait }
+import ./hands { idle, lift_at_once, lift_from, on_a, open_free_pan, open_stall, pipe_a, pour }
+import ./png { Picture, read_png }
 
 with test_tabs
 
@@ -13,4 +14,42 @@ test "a lifted sweet can be saved as a picture" {
   expect test_tabs.becomes_true(5s, () => tab.downloads().size == 1)
   picture = tab.downloads()[0]
   expect picture.name == "jalebi.png" and picture.body[1..4] == "PNG".bytes
+}
+
+fn saved_picture(tab: BrowserTab) -> Picture {
+  count = tab.downloads().size
+  tab.press("p")
+  expect test_tabs.becomes_true(5s, () => tab.downloads().size == count + 1)
+  read_png(tab.downloads()[count].body)
+}
+
+// How many pixels are clear, or partly clear.
+fn count_clear(picture: Picture) -> Int {
+  List
+    .filled_by(picture.width * picture.height, i => picture.bytes[4 * i + 3])
+    .count(it => it < 255)
+}
+
+fn has_even_corners(picture: Picture) -> Bool {
+  (right, bottom) = (picture.width - 1, picture.height - 1)
+  [(0, 0), (right, 0), (0, bottom), (right, bottom)].all(((x, y)) => {
+    picture.color_at(x, y) == TestColor { r: 0x24, g: 0x12, b: 0x18, a: 255 }
+  })
+}
+
+// Sells the twist, and waits until 3 seconds after closing time.
+fn close_stall() -> BrowserTab {
+  tab = open_stall()
+  pipe_a(tab)
+  idle(tab, 5500ms)
+  lift_at_once(tab, on_a)
+  idle(tab, 175s)
+  tab
+}
+
+test "the tray's picture has one background, out to all four corners" {
+  set_time_limit(4m)
+  picture = saved_picture(close_stall())
+  expect (picture.width, picture.height) == (769, 673)
+  expect count_clear(picture) == 0 and has_even_corners(picture)
 }
