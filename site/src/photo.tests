@@ -53,3 +53,25 @@ test "the tray's picture has one background, out to all four corners" {
   expect (picture.width, picture.height) == (769, 673)
   expect count_clear(picture) == 0 and has_even_corners(picture)
 }
+
+fn lift_a_line() -> BrowserTab {
+  tab = open_free_pan()
+  pour(tab, [(-120, 0), (120, 0)], 400)
+  lift_from(tab, (20, 0))
+  tab
+}
+
+test "any picture has one even background, in any window, and when it's saved again" {
+  set_time_limit(4m)
+  tab = if each(false, true) { close_stall() } else { lift_a_line() }
+  for (width, height, pixel_ratio) in [
+    (1280, 800, 1.0), (390, 844, 2.0), (300, 600, 1.0), (667, 375, 3.0), (900, 700, 1.25),
+  ] {
+    tab.resize(width, height, pixel_ratio)
+    for _ in 0..2 {
+      wait(100ms)
+      picture = saved_picture(tab)
+      expect count_clear(picture) == 0 and has_even_corners(picture)
+    }
+  }
+}
