@@ -256,6 +256,7 @@ are checked as the page runs. The last two rules rest on Stet's experimental mod
 - All that the stall shows: its customers, clock and reports, the colors of burning batter, the tray
   and the best day. A day is played by touch at 390 by 844 and 1280 by 800, with nothing to scroll
   to and the pan in one place. No key, click or touch on the buttons works just after closing time.
+- That a saved picture has no clear pixel and one color at its corners, in five windows.
 - Second clicks, with drawn lengths, gaps and slips, by mouse and by finger.
 - That a stroke outlasts a real freeze of the page. Run slow/stall.py by hand after changing how
   time is kept.
