@@ -73,11 +73,12 @@ with a bead, and the opening counts like any other. A strand that snaps is left 
 other end of a pour counts as letting go. Only a strand's own start closes it, and never another
 strand. Closing moves no batter that has landed, and a strand that isn't a ring gets none.
 
-Only soft batter joins, so a ring whose start has set stays open, and gets no more batter. A big ring
-of loops is that slow. **Too late to close** then shows beside its start, clear of the cone, for 2
-seconds, even if the tongs come out. A lift or a fresh pan ends it sooner. It doesn't show if the
-player closed the ring, which is when batter from before the strand first got 60 mm away has a joint
-with its batter from after it was last that far away.
+Only soft batter joins, so a ring whose start has set stays open, and gets no more batter. A big
+ring of loops is that slow. The same goes if part of the start has set, and no flick can reach the
+rest. **Too late to close** then shows beside its start, clear of the cone, for 2 seconds, even if
+the tongs come out. A lift or a fresh pan ends it sooner. It doesn't show if the player closed the
+ring, which is when batter from before the strand first got 60 mm away has a joint with its batter
+from after it was last that far away.
 
 Where the ticket left it open:
 
@@ -169,7 +170,7 @@ those rules, are only tested.
   start, is only tested.
 - A strand that meets both distances and never crosses itself is a ring. That a ring then closes,
   and has its opening, is only tested. If part of its start has set, it can stay open, though the
-  rest is still soft, and it's then too late to close.
+  rest is still soft.
 - That a flick is at most 40 mm long, and joins its own strand, is checked on every call. It can
   join other batter on its way.
 
