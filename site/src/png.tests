@@ -1,5 +1,5 @@
-// Reads the pictures that the page saves, for its tests. It knows only the kind of PNG that a canvas
-// writes, with 8 bits each of red, green, blue and opacity.
+// Reads the pictures that the page saves, for its tests. It knows only the kind of PNG that a
+// canvas writes, with 8 bits each of red, green, blue and opacity.
 import test_tabs { TestColor }
 
 pub data Picture { width: Int, height: Int, bytes: List<u8> }
