@@ -2,7 +2,7 @@
 import math { pi }
 import test_tabs { BrowserTab, css, wait }
 import ./hands {
-  color_at, glide, idle, lift_at_once, lift_from, open_order, pixel_of, point, pour, tap_oil,
+  color_at, glide, has_words, idle, lift_at_once, lift_from, open_order, point, pour, tap_oil,
   text_of,
 }
 import ./rules/vector { Vector }
@@ -87,13 +87,6 @@ test "a ring's opening counts at the stall" {
 }
 
 const slow_square = square[..5] + [(0, -40)]
-
-// Whether there's writing across the place. Nothing else over the oil is pure white.
-fn has_words(tab: BrowserTab, place: (Int, Int)) -> Bool {
-  middle = pixel_of(tab, place)
-  row = List.filled_by(24, i => tab.color_at(css("canvas"), middle.x + F64(3 * i - 36), middle.y))
-  row.count(color => color.b == 255) >= 3
-}
 
 // The notice is just below the start of a square that began with a rest.
 fn is_told(tab: BrowserTab) -> Bool { has_words(tab, (0, -26)) }

@@ -85,3 +85,16 @@ test "for 2 seconds, no key and no press among the buttons clears the tray or sa
   wait(100ms)
   expect tab.downloads().is_empty() and tab.count(css(".buttons button:enabled")) == 2
 }
+
+test "those 2 seconds wait while the tab is hidden" {
+  set_time_limit(4m)
+  tab = nearly_close(:desktop)
+  wait(1500ms)
+  tab.hide()
+  wait(1m)
+  tab.show()
+  wait(1s)
+  expect tab.is_disabled("New day")
+  wait(1s)
+  expect tab.is_enabled("New day")
+}

@@ -1,5 +1,8 @@
-import test_tabs { css, wait }
-import ./hands { advice, lift_from, open_free_pan, open_game, open_order, pour, text_of }
+import test_tabs { BrowserTab, css, wait }
+import ./hands {
+  advice, lift_from, open_free_pan, open_game, open_order, open_stall, pipe_a, pour, press_for,
+  text_of,
+}
 
 with test_tabs
 
@@ -46,6 +49,40 @@ test "a key does nothing while its button isn't offered" {
   tab.press("l")
   tab.press("n")
   expect advice(tab).starts_with("The cook") and text_of(tab, "article h2") == "First coils"
+}
+
+fn buttons(tab: BrowserTab) -> List<Text> {
+  List.filled_by(tab.count(css(".buttons button")), i => {
+    tab.name_of(css(".buttons button:nth-child({i + 1})"))
+  })
+}
+
+test "the stall offers no cook, next order or picture while it's open" {
+  set_time_limit(2m)
+  tab = open_stall()
+  pipe_a(tab)
+  for key in ["m", "n", "p"] { tab.press(key) }
+  wait(1s)
+  expect text_of(tab, "#batter-figure") == "17.5 s" and tab.downloads().is_empty()
+  expect buttons(tab) == ["Lift it out", "Fresh pan"]
+  tab.press("l")
+  expect buttons(tab) == ["Keep piping", "Fresh pan"]
+  tab.press("escape")
+  press_for(tab, (0, 60), 1s)
+  expect text_of(tab, "#batter-figure") == "16.5 s"
+}
+
+test "a cone that runs out with nothing landed leaves only a fresh pan to take" {
+  set_time_limit(3m)
+  (card, sides, refilled, clock) =
+    each(("Sugar stick", 44, "4.0 s", ""), ("The stall", 204, "20.0 s", "2:40"))
+  tab = open_order(card)
+  corners = [(-100, -100), (100, -100), (100, 100), (-100, 100)]
+  pour(tab, List.filled_by(sides + 1, i => corners[i % 4]), 2000)
+  expect advice(tab) == "The batter has run out. Take a fresh pan."
+  expect tab.is_disabled("Lift it out")
+  tab.click("Fresh pan")
+  expect text_of(tab, "#batter-figure") == refilled and text_of(tab, "#clock") == clock
 }
 
 test "a double click takes the tongs, and doesn't put them down again" {

@@ -49,6 +49,26 @@ test "a second click pours once it's dragged out of the lift's 10 mm" {
   expect cone(tab) == "19.0 s" and not is_pan_empty(tab)
 }
 
+test "a second click that's cut short by leaving the tab never pours" {
+  set_time_limit(2m)
+  tab = sell_twist()
+  tab.pointer_down()
+  wait(100ms)
+  tab.hide()
+  tab.show()
+  wait(1s)
+  expect is_pan_empty(tab) and cone(tab) == "20.0 s"
+}
+
+test "a press that follows leaving the tab pours at once" {
+  set_time_limit(2m)
+  tab = sell_twist()
+  tab.hide()
+  tab.show()
+  press_for(tab, on_a, 200ms)
+  expect cone(tab) == "19.8 s"
+}
+
 test "a press that follows Fresh pan or a second click pours at once" {
   set_time_limit(2m)
   tab = sell_twist()

@@ -151,6 +151,13 @@ pub fn has_bead(tab: BrowserTab, place: (Int, Int), above: F64 = 0.0) -> Bool {
   is_bead
 }
 
+// Whether there's writing across the place. Nothing else over the oil is pure white.
+pub fn has_words(tab: BrowserTab, place: (Int, Int)) -> Bool {
+  middle = pixel_of(tab, place)
+  row = List.filled_by(24, i => tab.color_at(css("canvas"), middle.x + F64(3 * i - 36), middle.y))
+  row.count(color => color.b == 255) >= 3
+}
+
 pub type Look = oil | soft_batter | set_batter
 
 pub fn look_at(tab: BrowserTab, place: (Int, Int), above: F64 = 0.0) -> Look {

@@ -55,6 +55,23 @@ const old_progress = `{"stars": {"first_coils": 2, "sugar_stick": 3}, "most_syru
 
 fn stall_card(tab: BrowserTab) -> Text { text_of(tab, "[role=tab]:last-child .stars") }
 
+test "all that a browser can have saved still opens" {
+  set_time_limit(2m)
+  tab = open_game()
+  stars = [
+    `"first_coils":1,"sugar_stick":2,"river":3`,
+    `"bangle":1,"syrup_lover":2,"classic":3`,
+    `"jaali":1,"kite":2,"imarti":3`,
+  ]
+  tab.store(:local, "progress", `{"stars":{` + stars.join(",") + `},"most_syrup":38336}`)
+  tab.store(:local, "best_day", `{"takings":450}`)
+  tab.store(:local, "muted", "true")
+  tab.reload()
+  expect text_of(tab, "article h2") == "Your own pan" and advice(tab).starts_with("Press and hold")
+  expect text_of(tab, "article b") == "18 of 27 | 38.3 ml" and stall_card(tab) == "₹450"
+  expect tab.is_visible("Turn the sound on")
+}
+
 test "a finished day is remembered, and leaves the stars and the most syrup as they were" {
   set_time_limit(4m)
   tab = open_game()

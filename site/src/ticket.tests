@@ -100,6 +100,20 @@ test "choosing the same order keeps the pan, and another order clears it" {
   expect color_at(tab, (-50, 0)).b > 150 and color_at(tab, (-45, 0)).b < 80
 }
 
+test "a pattern's figure starts afresh after a visit to the stall" {
+  set_time_limit(2m)
+  stick: List<(Int, Int)> = [(-150, 75), (130, -65)]
+  tab = open_order("Sugar stick")
+  pour(tab, stick, 300)
+  expect text_of(tab, "article b") == "100% |  | "
+  tab.click(role(:tab, "The stall"))
+  pour(tab, stick, 300)
+  tab.click(role(:tab, "Sugar stick"))
+  expect text_of(tab, "article b") == "0% |  | "
+  pour(tab, stick, 300)
+  expect text_of(tab, "article b") == "100% |  | "
+}
+
 test "judging a sweet doesn't move the pan, even in a short window" {
   set_time_limit(2m)
   tab = open_order("Bangle")
