@@ -8,6 +8,7 @@ import ./help { Help }
 import ./keys
 import ./menu { Menu }
 import ./report { Report }
+import ./rules/attempt { Attempt }
 import ./rules/day { Day }
 import ./rules/round { Round }
 import ./saved
@@ -22,14 +23,14 @@ claim never uses saved.record except [game.lift_at]
 claim never uses Storage.set except [saved.record, saved.record_day, sound.toggle]
 claim never uses saved.record_day except [game.advance]
 claim never uses Round.close_tongs except [game.lift_at]
-claim never uses Round.new except [game.first_round, game.take_fresh_pan]
-claim never uses Round.at_stove except [Day.new, Day.take_fresh_pan, Day.close_tongs]
+claim never uses Attempt.new except [game.first_attempt, game.start_attempt]
+claim never uses Round.new except [Attempt.new, Day.new, Day.take_fresh_pan, Day.close_tongs]
 claim never uses Day.new except [game.start_day]
 
 view Page() {
   <main
     class="dark"
-    class.at-stall={game.card == :stall}
+    class.at-stall={game.play is :stall(_)}
     on.keydown={
       keys.hold(event)
       controls.press_key(event)
@@ -47,9 +48,15 @@ view Page() {
     <Advice/>
     <div class="counter">
       <tabs.Panel id="orders" class="ticket">
-        if game.day is some(day) { <Stall day={day}/> } else { <Ticket/> }
+        match game.play {
+          :order(attempt) => <Ticket order={attempt.order} followed={attempt.percent_followed()}/>
+          :stall(day) => <Stall day={day}/>
+        }
       </tabs.Panel>
-      if game.day is some(day) { <Report latest={day.latest}/> } else { <Verdict/> }
+      match game.play {
+        :order(attempt) => <Verdict order={attempt.order} stars={attempt.score.stars}/>
+        :stall(day) => <Report latest={day.latest}/>
+      }
       <div class="panel">
         if game.phase is :lifted(sweet) { <Tally sweet={sweet}/> } else { <Gauges/> }
         <Buttons/>

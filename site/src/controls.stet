@@ -2,6 +2,7 @@
 import widgets/shortcuts
 import ./game
 import ./photo
+import ./rules/attempt { Attempt }
 import ./rules/day { Day }
 import ./rules/doneness { Doneness }
 
@@ -16,18 +17,35 @@ table Command  | label: Str       | keys: shortcuts.Keys {
   new_day      | "New day"        | "n"
 }
 
-live offered: List<Command> = match game.phase {
-  _ if game.is_watching => [:take_over]
-
-  // A lift that comes a moment too late mustn't land on New day, and clear the tray unseen.
-  _ if game.is_closed => [:save_picture, :new_day]
-  :piping if game.order == :free_pan => [:take_tongs, :start_over]
-  :piping => [:take_tongs, :start_over, :watch_cook]
-  :choosing(_) => [:keep_piping, :start_over]
-  :lifted(_) if game.stars > 0 => [:next_order, :start_over, :save_picture]
-  :lifted(_) if game.order == :free_pan => [:start_over, :save_picture]
-  :lifted(_) => [:start_over, :watch_cook, :save_picture]
+live offered: List<Command> = match game.play {
+  :order(attempt) => offered_for(attempt)
+  :stall(day) => offered_at_stall(day)
 }
+
+// Your own pan has no pattern for the cook to show.
+fn offered_for(attempt: Attempt) -> List<Command> {
+  match attempt.round.phase {
+    _ if attempt.round.is_cooks() => [:take_over]
+    :piping if attempt.order == :free_pan => [:take_tongs, :start_over]
+    :piping => [:take_tongs, :start_over, :watch_cook]
+    :choosing(_) => [:keep_piping, :start_over]
+    :lifted(_) if attempt.score.stars > 0 => [:next_order, :start_over, :save_picture]
+    :lifted(_) if attempt.order == :free_pan => [:start_over, :save_picture]
+    :lifted(_) => [:start_over, :watch_cook, :save_picture]
+  }
+}
+
+fn offered_at_stall(day: Day) -> List<Command> {
+  match day.round.phase {
+    // A lift that comes a moment too late mustn't land on New day, and clear the tray unseen.
+    _ if day.is_closed() => [:save_picture, :new_day]
+    :choosing(_) => [:keep_piping, :start_over]
+    else => [:take_tongs, :start_over]
+  }
+}
+
+live is_closed = game.play is :stall(day) and day.is_closed()
+live has_just_closed = game.play is :stall(day) and day.has_just_closed()
 
 var listener = shortcuts.Listener()
 
@@ -37,7 +55,7 @@ fn is_possible(command: Command) -> Bool {
     :keep_piping => game.stove.batter_left > 0
 
     // These take the place of the pan's buttons, which the player may be about to press.
-    :new_day | :save_picture => not game.has_just_closed
+    :new_day | :save_picture => not @has_just_closed
     else => true
   }
 }
@@ -51,7 +69,7 @@ fn run(command: Command) {
     :save_picture => photo.save_picture("jalebi")
     :new_day => game.start_day()
     :watch_cook => game.watch_cook()
-    :next_order => if game.order.next() is some(next) { game.choose(:order(next)) }
+    :next_order => game.start_next_order()
   }
 }
 
@@ -70,7 +88,7 @@ pub view Buttons() {
     for i, command in @offered key i {
       <button
         class.primary={
-          if game.is_closed { command == :new_day } else { i == 0 and command != :keep_piping }
+          if @is_closed { command == :new_day } else { i == 0 and command != :keep_piping }
         }
         aria-label={command.label}
         disabled={not is_possible(command)}
@@ -84,7 +102,7 @@ pub view Buttons() {
 }
 
 live advice: Text = match game.phase {
-  _ if game.day is some(day) => stall_advice(day, game.doneness)
+  _ if game.play is :stall(day) => stall_advice(day, game.doneness)
   :lifted(_) if game.is_watching =>
     "That's how it's done. Press and hold over the oil to make your own."
   _ if game.is_watching => "The cook is showing you how. Press and hold over the oil to take over."

@@ -1,11 +1,10 @@
 // The state of play, and all that the player can do to it.
+import ./rules/attempt { Attempt }
 import ./rules/clicks { Click }
-import ./rules/day { Day }
+import ./rules/day { Day, full_cone }
 import ./rules/doneness { Doneness, doneness_of }
-import ./rules/goals { Stars }
 import ./rules/orders { Order }
-import ./rules/pattern { Pattern }
-import ./rules/round { Move, Round }
+import ./rules/round { Move }
 import ./rules/spout { Spout }
 import ./rules/stove { Hand, tick }
 import ./rules/vector { Vector }
@@ -21,28 +20,30 @@ const longest_gap = 5000.0
 // What the menu offers.
 pub type Card = order(Order) | stall
 
-type Play = order(Round) | stall(Day)
+// What's being played. All that differs between an order and the stall follows from this.
+pub type Play = order(Attempt) | stall(Day)
 
-var play = Play.order(first_round())
+pub var play = Play.order(first_attempt())
 
 live round = match @play {
-  :order(round) => round
+  :order(attempt) => attempt.round
   :stall(day) => day.round
 }
 
-pub live day: Day? = if @play is :stall(day) { day } else { none }
-pub live card: Card = if @play is :order(round) { :order(round.order) } else { :stall }
-pub live order = @round.order
-pub live is_closed = @day is some(day) and day.is_closed()
-pub live has_just_closed = @day is some(day) and day.has_just_closed()
+pub live card: Card = match @play {
+  :order(attempt) => :order(attempt.order)
+  :stall(_) => :stall
+}
+
+// In milliseconds of pouring.
+pub live cone_size = match @play {
+  :order(attempt) => attempt.order.full_cone()
+  :stall(_) => full_cone
+}
+
 pub live phase = @round.phase
 pub live stove = @round.stove
-pub live stars: Stars = @round.score.stars
 pub live is_watching = @round.is_cooks()
-
-// What all of the batter in the pan covers, whether or not it would come out together.
-pub var pattern = Pattern(@order.strokes())
-var stretches_seen = 0
 
 pub var hand = Hand {}
 pub var seconds_lifted = 0.0
@@ -61,15 +62,9 @@ pub live can_lift = not @stove.pan.stretches.is_empty()
 
 // How well the glowing piece has fried, which only matters at the stall.
 pub live doneness: Doneness? = match @phase {
-  :choosing(chosen) if @card == :stall and not chosen.is_empty() =>
+  :choosing(chosen) if @play is :stall(_) and not chosen.is_empty() =>
     doneness_of(chosen, @stove.pan.now)
   else => none
-}
-
-pub live percent_followed = if @phase is :lifted(_) {
-  @round.score.followed
-} else {
-  @pattern.percent_covered()
 }
 
 // Where the hand was at the last tick.
@@ -82,8 +77,8 @@ var played_to: F64? = none
 var spare_time = 0.0
 
 // For a new player, the page opens with the cook making the first order.
-fn first_round() -> Round {
-  Round(saved.best.next_order(), Spout {}, saved.best.total() == 0)
+fn first_attempt() -> Attempt {
+  Attempt(saved.best.next_order(), Spout {}, saved.best.total() == 0)
 }
 
 // Plays up to `now`, with the controls as they are. Events call this as well as frames, so that
@@ -102,24 +97,17 @@ fn advance(elapsed: F64, climb: F64) {
   @spare_time += elapsed
   ticks = (@spare_time / F64(tick)).floor().to_int_clamped()
   @spare_time -= F64(ticks * tick)
-  was_closed = @is_closed
+  was_open = @play is :stall(day) and not day.is_closed()
   if @is_watching { let_cook_work(ticks) } else { follow_hand(ticks) }
-  if not was_closed and @day is some(day) and day.is_closed() { saved.record_day(day) }
-  cover_pattern()
+  if was_open and @play is :stall(day) and day.is_closed() { saved.record_day(day) }
   if @phase is :lifted(_) {
     @seconds_lifted += elapsed / 1000.0
 
     // Whatever is still pale finishes frying on its way up.
-    if @seconds_lifted < 1.0 and edit @play is :order(round) {
-      round.finish_frying(10 * ticks * tick)
+    if @seconds_lifted < 1.0 and edit @play is :order(attempt) {
+      attempt.finish_frying(10 * ticks * tick)
     }
   }
-}
-
-fn cover_pattern() {
-  if @card == :stall or @stretches_seen == @stove.pan.stretches.size { return }
-  @pattern.cover(@stove.pan.stretches[@stretches_seen..])
-  @stretches_seen = @stove.pan.stretches.size
 }
 
 // The hand is taken to have moved steadily since the last tick.
@@ -127,7 +115,7 @@ fn follow_hand(ticks: Int) {
   for i in 1..=ticks {
     moved = Hand { ..@hand, aim: @last_aim.toward(@hand.aim, F64(i) / F64(ticks)) }
     match edit @play {
-      :order(round) => round.follow(moved)
+      :order(attempt) => attempt.follow(moved)
       :stall(day) => day.follow(moved)
     }
 
@@ -148,8 +136,8 @@ fn hold_click(place: Vector, milliseconds: Size) {
 
 fn let_cook_work(ticks: Int) {
   was_piping = @phase is :piping
-  if edit @play is :order(round) {
-    for _ in 0..ticks { round.let_cook_work() }
+  if edit @play is :order(attempt) {
+    for _ in 0..ticks { attempt.let_cook_work() }
   }
 
   if was_piping and @phase is :lifted(_) { show_lift() }
@@ -157,12 +145,18 @@ fn let_cook_work(ticks: Int) {
 
 fn lift_at(spot: Vector, now: F64) {
   move_tongs(spot)
-  is_taken = if edit @play is :stall(day) { day.close_tongs() } else { false }
-  if is_taken { @click = :lifted(spot, now) }
-  is_judged = if edit @play is :order(round) { round.close_tongs() } else { false }
-  if is_judged {
-    saved.record(@round)
-    show_lift()
+  is_lifted = match edit @play {
+    :order(attempt) => attempt.close_tongs()
+    :stall(day) => day.close_tongs()
+  }
+
+  if not is_lifted { return }
+  match @play {
+    :order(attempt) => {
+      saved.record(attempt)
+      show_lift()
+    }
+    :stall(_) => @click = :lifted(spot, now)
   }
 }
 
@@ -173,7 +167,7 @@ fn show_lift() {
 
 fn make(move: Move) {
   match edit @play {
-    :order(round) => round.make(move)
+    :order(attempt) => attempt.make(move)
     :stall(day) => day.make(move)
   }
 }
@@ -219,7 +213,6 @@ pub fn let_go() {
   @hand.is_pouring = false
   @is_gripping = false
   @click = :ordinary
-  cover_pattern()
 }
 
 pub fn take_tongs() {
@@ -235,30 +228,36 @@ pub fn keep_piping() {
 }
 
 // The spout stays where it is, and as high.
-fn take_fresh_pan(order: Order, is_cooks: Bool) {
+fn start_attempt(order: Order, is_cooks: Bool) {
   let_go()
-  @play = :order(Round(order, @stove.spout, is_cooks))
-  @pattern = Pattern(order.strokes())
-  @stretches_seen = 0
-}
-
-pub fn start_over() {
-  let_go()
-  if edit @play is :stall(day) { day.take_fresh_pan() } else { take_fresh_pan(@order, false) }
+  @play = :order(Attempt(order, @stove.spout, is_cooks))
 }
 
 pub fn start_day() {
   let_go()
   @play = :stall(Day(@stove.spout, Random.below(1 << 32)))
-  @pattern = Pattern([])
 }
 
-pub fn watch_cook() { take_fresh_pan(@order, true) }
+pub fn start_over() {
+  let_go()
+  match edit @play {
+    :order(attempt) => start_attempt(attempt.order, false)
+    :stall(day) => day.take_fresh_pan()
+  }
+}
+
+pub fn watch_cook() {
+  if @play is :order(attempt) { start_attempt(attempt.order, true) }
+}
+
+pub fn start_next_order() {
+  if @play is :order(attempt) and attempt.order.next() is some(next) { start_attempt(next, false) }
+}
 
 pub fn choose(next: Card) {
   match next {
     _ if next == @card => {}
-    :order(order) => take_fresh_pan(order, false)
+    :order(order) => start_attempt(order, false)
     :stall => start_day()
   }
 }

@@ -33,11 +33,7 @@ pub view Gauges() {
     <p class="keys">"Hold " <kbd>"W"</kbd> " to raise the spout, " <kbd>"S"</kbd> " to lower it"</p>
     <div class="gauge">
       <label for="batter">"Batter"</label>
-      <progress
-        id="batter"
-        max={game.order.batter * 1000}
-        value={game.stove.batter_left}
-      ></progress>
+      <progress id="batter" max={game.cone_size} value={game.stove.batter_left}></progress>
       <span id="batter-figure">"{@seconds_left.to_fixed(1)} s"</span>
     </div>
   </section>

@@ -1,8 +1,8 @@
 // What the browser remembers between visits.
 import storage
+import ./rules/attempt { Attempt }
 import ./rules/day { Day }
 import ./rules/progress { BestDay, Progress }
-import ./rules/round { Round }
 
 live slot = storage.slot("progress", Progress {})
 
@@ -13,11 +13,11 @@ live day_slot = storage.slot("best_day", BestDay {})
 
 pub live best_day = @day_slot.value.takings
 
-pub fn record(round: Round) {
+pub fn record(attempt: Attempt) {
   // Only a sweet that the player has lifted is recorded, and never the cook's.
-  proved require round.phase is :lifted(_) and not round.is_cooks()
+  proved require attempt.round.phase is :lifted(_) and not attempt.round.is_cooks()
 
-  (order, score) = (round.order, round.score)
+  (order, score) = (attempt.order, attempt.score)
   @slot.change(it => it.record(order, score.stars, score.syrup))
 }
 

@@ -88,12 +88,13 @@ live is_lifted = game.phase is :lifted(_)
 task chime {
   run while @is_lifted
 
-  for i, frequency in [392.0, 493.9, 587.3, 784.0][..game.stars + 1] {
+  :order(attempt) = game.play else return
+  for i, frequency in [392.0, 493.9, 587.3, 784.0][..attempt.score.stars + 1] {
     play(frequency, 0.8 + 0.16 * F64(i), 0.9)
   }
 }
 
-live sale_count = game.day?.sales.size else 0
+live sale_count = if game.play is :stall(day) { day.sales.size } else { 0 }
 
 task ring_till {
   restart on @sale_count

@@ -9,9 +9,9 @@ import ./rules/vector { Vector }
 // The pointer that's pressed on the pan. Any other is ignored until it lets go.
 var pressed: Int? = none
 
-live description: Text = match game.day {
-  some(day) if day.is_closed() and day.sales.is_empty() => "An empty tray"
-  some(day) if day.is_closed() => {
+live description: Text = match game.play {
+  :stall(day) if day.is_closed() and day.sales.is_empty() => "An empty tray"
+  :stall(day) if day.is_closed() => {
     sweets = day.sales.map(sale => "{sale.buyer.wish.title} ₹{sale.buyer.wish.price}")
     "A tray: {sweets.join(", ")}"
   }

@@ -8,15 +8,16 @@ import ./rules/sweet { Sweet }
 import ./saved
 import ./tally { milliliters }
 
-pub view Ticket() {
+// `followed` is how much of the pattern is covered, in percent.
+pub view Ticket(order: Order, followed: Int) {
   <article>
     <small>
-      if game.order == :free_pan { "No order" } else { "Order {Int(game.order) + 1}" }
+      if order == :free_pan { "No order" } else { "Order {Int(order) + 1}" }
     </small>
-    <h2>{game.order.title}</h2>
-    <p>{request(game.order)}</p>
-    if goals_of(game.order) is some(goals) {
-      <Goals goals={goals}/>
+    <h2>{order.title}</h2>
+    <p>{request(order)}</p>
+    if goals_of(order) is some(goals) {
+      <Goals goals={goals} followed={followed}/>
     } else {
       <ul>
         <li>
@@ -34,13 +35,13 @@ pub view Ticket() {
   </article>
 }
 
-view Goals(goals: [Goal]) {
-  live is_followed = game.percent_followed >= passing_cover
+view Goals(goals: [Goal], followed: Int) {
+  live is_followed = followed >= passing_cover
 
   <ul>
     <Row
       wording="Follow {passing_cover}% of the pattern"
-      figure="{game.percent_followed}%"
+      figure="{followed}%"
       is_earned={@is_followed}
     />
     for i, goal in goals key i {
@@ -58,9 +59,9 @@ view Goals(goals: [Goal]) {
 }
 
 // This is apart from the ticket, so that it can go below the pan when the ticket is above it.
-pub view Verdict() {
-  if game.phase is :lifted(_) and goals_of(game.order) is not none and not game.is_watching {
-    <p class="verdict" role="status">{verdict(game.stars)}</p>
+pub view Verdict(order: Order, stars: Int) {
+  if game.phase is :lifted(_) and goals_of(order) is not none and not game.is_watching {
+    <p class="verdict" role="status">{verdict(stars)}</p>
   }
 }
 

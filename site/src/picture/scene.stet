@@ -3,6 +3,7 @@ import browser
 import ../game
 import ../rules/day { Day }
 import ../rules/pan { Pan, Stretch }
+import ../rules/pattern { Stroke }
 import ../rules/vector { Vector }
 import ./batter { draw_fizz, draw_joints, draw_silhouette, draw_strands }
 import ./camera { Pen, on_oil, seen_at }
@@ -31,7 +32,7 @@ pub fn prepare(canvas: HTMLCanvasElement, pen: Pen) {
 }
 
 pub fn draw(pen: Pen) {
-  if game.day is some(day) and day.is_closed() {
+  if game.play is :stall(day) and day.is_closed() {
     show_tray(pen, day)
   } else {
     if @drawn_tray is not none { @drawn_tray = none }
@@ -60,14 +61,18 @@ fn draw_pan(pen: Pen) {
   on_oil(pen, () => draw_simmer(pen, F64(stove.pan.now) / 1000.0))
 
   // This goes under the rest, so that it never hides the next move.
-  if game.day is some(day) and day.latest is some((lift, _)) {
+  if game.play is :stall(day) and day.latest is some((lift, _)) {
     draw_leaving(pen, lift, stove.pan.now)
   }
 
   match game.phase {
     :piping => {
-      strokes = game.order.strokes()
-      draw_guide(pen, strokes, game.pattern)
+      var strokes = List<Stroke>()
+      if game.play is :order(attempt) {
+        strokes = attempt.order.strokes()
+        draw_guide(pen, strokes, attempt.pattern)
+      }
+
       on_oil(pen, () => draw_frying(pen, stove.pan, []))
       draw_cone(pen, stove)
       if stove.flow is :stopped { draw_captions(pen, strokes) }
@@ -94,6 +99,6 @@ fn draw_frying(pen: Pen, pan: Pan, chosen: [Stretch]) {
   draw_silhouette(pen, pan.stretches, Vector { x: 1.0, y: 2.5 }, "rgb(20 8 0 / 0.4)", 6.0)
   draw_silhouette(pen, chosen, Vector {}, "rgb(255 255 255 / 0.45)", 11.0)
   draw_fizz(pen, pan)
-  draw_strands(pen, pan, pan.stretches, can_burn: game.card == :stall)
+  draw_strands(pen, pan, pan.stretches, can_burn: game.play is :stall(_))
   draw_joints(pen, pan, pan.joints)
 }

@@ -11,7 +11,7 @@ import ./vector { Vector }
 
 // In milliseconds.
 pub const day_length = 180_000
-const full_cone = 20_000
+pub const full_cone = 20_000
 const closing_pause = 2000
 
 // `pan` is as it was when the tongs closed, with the sweet still in it.
@@ -85,7 +85,7 @@ spec fn share_no_batter(these: [Stretch], those: [Stretch]) -> Bool {
 pub fn Day.new(spout: Spout, seed: Int) -> Day {
   claim not result.has_begun and result.sales.is_empty() and has_fresh_pan(result.round)
 
-  Day { round: Round.at_stove(Stove { spout, batter_left: full_cone }), counter: Counter(seed) }
+  Day { round: Round(Stove { spout, batter_left: full_cone }), counter: Counter(seed) }
 }
 
 spec fn has_fresh_pan(round: Round) -> Bool {
@@ -137,7 +137,7 @@ pub fn Day.take_fresh_pan(edit self) {
 
   var pan = Pan()
   pan.fry(@round.stove.pan.now)
-  @round = Round.at_stove(Stove { pan, spout: @round.stove.spout, batter_left: full_cone })
+  @round = Round(Stove { pan, spout: @round.stove.spout, batter_left: full_cone })
 }
 
 // Lifts the batter that glows, if there's any, and sells it or throws it away. Returns false if
@@ -248,7 +248,7 @@ fn after_lift(take stove: Stove, spot: Vector) -> Round {
 
   pan = left_after_lift(stove.pan, spot)
   batter_left = if pan.stretches.is_empty() { full_cone } else { stove.batter_left }
-  var round = Round.at_stove(Stove { ..stove, pan, batter_left, late_ring: none })
+  var round = Round(Stove { ..stove, pan, batter_left, late_ring: none })
   if batter_left == 0 { round.take_tongs(spot) }
   round
 }

@@ -30,6 +30,9 @@ pub table request(order: Order) -> Str {
   :free_pan    => "No one's waiting. Pipe your name, a creature, or the most syrup that you can catch."
 }
 
+// In milliseconds.
+pub fn Order.full_cone(self) -> Size { 1000 * @batter }
+
 pub fn Order.strokes(self) -> List<Stroke> {
   match self {
     :first_coils => [loops(through([(-110, 0), (110, 0)]), 40.0)]

@@ -1,10 +1,7 @@
 // One pan, from the first drop to the lift. A fresh pan is a new round, so the claims here hold
 // whatever a handler does with one.
 import ./cook { Cook, spot_to_lift }
-import ./goals { Stars, percent_followed, stars_for }
-import ./orders { Order, goals_of }
 import ./pan { Stretch, has_same_batter }
-import ./spout { Spout }
 import ./stove { Hand, Stove, only_adds_batter, stays_idle, tick }
 import ./sweet { Sweet, batter_at, is_lifted_from, lift, time_moves_no_batter }
 import ./vector { Vector }
@@ -12,74 +9,43 @@ import ./vector { Vector }
 // While choosing, `chosen` is the batter that the tongs would lift from where they are.
 pub type Phase = piping | choosing(chosen: List<Stretch>) | lifted(sweet: Sweet)
 
-// `followed` is how much of the pattern the sweet covers, in percent.
-pub data Score { followed: Int = 0, stars: Stars = 0, syrup: Int = 0 }
-
 // What the player can do that takes no time, and lifts nothing.
 pub type Move = set_height(F64) | cut_thread | take_tongs(Vector) | move_tongs(Vector) | keep_piping
 
 // A round that has a cook is his demonstration, and any other is the player's.
 pub type Round {
-  pub readonly order: Order,
   pub readonly stove: Stove,
   pub readonly phase: Phase = :piping,
-  pub readonly score: Score = Score {},
   pub readonly tongs: Vector = Vector {},
   cook: Cook?,
 }
   // What glows is the batter that's attached to the spot.
   claim if @phase is :choosing(chosen) { identical(chosen, batter_at(@stove.pan, @tongs)) }
-  // Only a lifted sweet scores.
-  claim @score == if @phase is :lifted(sweet) { score_of(@order, sweet) } else { Score {} }
   claim @phase is :piping or @stove.flow is :stopped
   claim if @cook is some(cook) {
     @phase is :piping or (@phase is :lifted(_) and cook.is_finished())
   }
-  // A round stays whose it was, and for the same order.
-  claim every method {
-    @is_cooks() == (old self).is_cooks() and @order == old @order
-  }
+  // A round stays whose it was.
+  claim every method { @is_cooks() == (old self).is_cooks() }
   // Batter stays where it fell, and none falls once the tongs are out.
   claim every method { only_adds_batter(old @stove, @stove) }
   claim every method {
     old @phase is :piping or has_same_batter(old @stove.pan, @stove.pan)
   }
-  // A lifted sweet and its score never change.
+  // A lifted sweet never changes.
   claim every method {
-    if old @phase is :lifted(_) { identical(@phase, old @phase) and @score == old @score }
+    if old @phase is :lifted(_) { identical(@phase, old @phase) }
   }
 
-pub fn Round.new(order: Order, spout: Spout, is_cooks: Bool) -> Round {
-  claim result.phase is :piping and result.stove.pan.stretches.is_empty()
-  claim result.order == order and result.is_cooks() == is_cooks
-  claim result.stove.batter_left == 1000 * order.batter
+// It goes on from the stove as it is.
+pub fn Round.new(take stove: Stove, take cook: Cook? = none) -> Round {
+  claim result.phase is :piping and identical(result.stove, old stove)
+  claim result.is_cooks() == (old cook is not none)
 
-  Round {
-    order,
-    stove: Stove { spout, batter_left: order.batter * 1000 },
-    cook: if is_cooks { Cook(order.strokes(), spout) } else { none },
-  }
-}
-
-// A pan of the player's own that goes on from the stove as it is.
-pub fn Round.at_stove(stove: Stove) -> Round {
-  claim result.phase is :piping and not result.is_cooks() and identical(result.stove, stove)
-
-  Round { order: :free_pan, stove, cook: none }
+  Round { stove, cook }
 }
 
 pub fn Round.is_cooks(self) -> Bool { @cook is not none }
-
-fn score_of(order: Order, sweet: Sweet) -> Score {
-  claim result.syrup == sweet.syrup()
-  claim result.followed == percent_followed(order.strokes(), sweet)
-  claim result.stars
-    == if goals_of(order) is some(goals) { stars_for(result.followed, goals, sweet) } else { 0 }
-
-  followed = percent_followed(order.strokes(), sweet)
-  stars = if goals_of(order) is some(goals) { stars_for(followed, goals, sweet) } else { 0 }
-  Score { followed, stars, syrup: sweet.syrup() }
-}
 
 // Lets one tick of the player's round pass.
 pub fn Round.follow(edit self, hand: Hand) {
@@ -109,7 +75,6 @@ pub fn Round.let_cook_work(edit self) {
     @stove.cut_thread()
     spot = spot_to_lift(@stove) else return
     sweet = lift(@stove.pan, spot) else return
-    @score = score_of(@order, sweet)
     @phase = :lifted(sweet)
   }
 }
@@ -188,7 +153,6 @@ pub fn Round.close_tongs(edit self) -> Bool {
 
   if @phase is not :choosing(_) { return false }
   sweet = lift(@stove.pan, @tongs) else return false
-  @score = score_of(@order, sweet)
   @phase = :lifted(sweet)
   true
 }

@@ -1,4 +1,5 @@
 import ./helpers { at }
+import ./spout { Spout }
 
 // Pours a fast, straight line from left to right.
 fn pour_row(edit round: Round, y: Int) {
@@ -7,7 +8,7 @@ fn pour_row(edit round: Round, y: Int) {
 }
 
 fn two_rows() -> Round {
-  var round = Round(:free_pan, Spout { height: 10.0 }, false)
+  var round = Round(Stove { spout: Spout { height: 10.0 }, batter_left: 20_000 })
   for y in [-40, 40] { pour_row(edit round, y) }
   round
 }
@@ -31,16 +32,4 @@ test "the tongs lift the row that they're over, just once" {
   round.move_tongs(at(0, -40))
   expect not round.close_tongs()
   expect round.phase is :lifted(sweet) and sweet.stretches.all(it => it.segment.to.y > 0)
-}
-
-test "the player's hand can't touch the cook's round, which he finishes himself" {
-  var round = Round(:sugar_stick, Spout {}, true)
-  for _ in 0..200 { round.let_cook_work() }
-  pour_row(edit round, 90)
-  round.take_tongs(at(0, 0))
-  expect round.phase is :piping and not round.close_tongs()
-  for _ in 0..600 { round.let_cook_work() }
-  var alone = Round(:sugar_stick, Spout {}, true)
-  for _ in 0..800 { alone.let_cook_work() }
-  expect round.phase == alone.phase and round.score.stars == 3
 }
