@@ -1,9 +1,9 @@
 // The state of play, and all that the player can do to it.
 import ./rules/attempt { Attempt }
-import ./rules/clicks { Click }
 import ./rules/day { Day, full_cone }
 import ./rules/doneness { Doneness, doneness_of }
 import ./rules/orders { Order }
+import ./rules/press { LastLift, Press }
 import ./rules/round { Move }
 import ./rules/spout { Spout }
 import ./rules/stove { Hand, tick }
@@ -45,18 +45,17 @@ pub live phase = @round.phase
 pub live stove = @round.stove
 pub live is_watching = @round.is_cooks()
 
-pub var hand = Hand {}
+// Where the pointer is on the oil, and where it was at the last tick.
+pub var aim = Vector {}
+var last_aim = Vector {}
+
+var press = Press.idle
+var last_lift: LastLift? = none
+
 pub var seconds_lifted = 0.0
 
 // Whether the pointer has moved over the sweet since it was lifted, and is still there.
 pub var is_inspecting = false
-
-// Whether the tongs will close when the pointer is released. A press that began as a pour can't
-// lift anything, even if the batter runs out before it ends.
-var is_gripping = false
-
-// A second click neither pours nor grips, unless it turns into an ordinary press.
-var click = Click.ordinary
 
 pub live can_lift = not @stove.pan.stretches.is_empty()
 
@@ -66,9 +65,6 @@ pub live doneness: Doneness? = match @phase {
     doneness_of(chosen, @stove.pan.now)
   else => none
 }
-
-// Where the hand was at the last tick.
-var last_aim = Vector {}
 
 // How far the game has been played, on the clock of frames and events. It's none after a pause.
 var played_to: F64? = none
@@ -113,25 +109,24 @@ fn advance(elapsed: F64, climb: F64) {
 // The hand is taken to have moved steadily since the last tick.
 fn follow_hand(ticks: Int) {
   for i in 1..=ticks {
-    moved = Hand { ..@hand, aim: @last_aim.toward(@hand.aim, F64(i) / F64(ticks)) }
+    hand = Hand { aim: @last_aim.toward(@aim, F64(i) / F64(ticks)), is_pouring: @press is :pouring }
     match edit @play {
-      :order(attempt) => attempt.follow(moved)
-      :stall(day) => day.follow(moved)
+      :order(attempt) => attempt.follow(hand)
+      :stall(day) => day.follow(hand)
     }
 
-    hold_click(moved.aim, tick)
+    hold_press(hand.aim, tick)
   }
 
   // The pointer can move in less than a tick.
-  hold_click(@hand.aim, 0)
-  if ticks > 0 { @last_aim = @hand.aim }
+  hold_press(@aim, 0)
+  if ticks > 0 { @last_aim = @aim }
   if @stove.batter_left == 0 { take_tongs() }
 }
 
-fn hold_click(place: Vector, milliseconds: Size) {
-  if @click is not :second(..) { return }
-  @click.hold(place, milliseconds)
-  if @click is :ordinary { pour_or_grip() }
+// Only a second click changes as it's held.
+fn hold_press(place: Vector, milliseconds: Size) {
+  if @press is :second_click(..) { @press.hold(@phase, place, milliseconds) }
 }
 
 fn let_cook_work(ticks: Int) {
@@ -156,7 +151,7 @@ fn lift_at(spot: Vector, now: F64) {
       saved.record(attempt)
       show_lift()
     }
-    :stall(_) => @click = :lifted(spot, now)
+    :stall(_) => @last_lift = LastLift { spot, at: now }
   }
 }
 
@@ -179,7 +174,7 @@ fn move_tongs(spot: Vector) {
 pub fn set_height(height: F64) { make(:set_height(height)) }
 
 pub fn point_at(place: Vector) {
-  @hand.aim = place
+  @aim = place
   @is_inspecting = true
   move_tongs(place)
 }
@@ -187,59 +182,54 @@ pub fn point_at(place: Vector) {
 pub fn look_away() { @is_inspecting = false }
 
 // `now` is the event's own time, since a big lift can hold up the events that follow it.
-pub fn press(place: Vector, now: F64) {
+pub fn begin_press(place: Vector, now: F64) {
   if @is_watching { start_over() }
   if edit @play is :stall(day) { day.press(place) }
   point_at(place)
   @last_aim = place
-  @click = @click.next(place, now)
-  if @click is :ordinary { pour_or_grip() }
+  @press = Press.begin(@phase, place, now, edit @last_lift)
 }
 
-fn pour_or_grip() {
-  @hand.is_pouring = @phase is :piping
-  @is_gripping = @phase is :choosing(_)
+pub fn end_press(place: Vector, now: F64) {
+  match replace(edit @press, :idle) {
+    :pouring => make(:cut_thread)
+    :gripping => lift_at(place, now)
+    :idle | :second_click(..) => {}
+  }
 }
 
-pub fn release(place: Vector, now: F64) {
-  was_gripping = @is_gripping
-  let_go()
-  if was_gripping { lift_at(place, now) }
-}
-
-// Ends a press without lifting anything. The next one is an ordinary press.
-pub fn let_go() {
-  if @hand.is_pouring { make(:cut_thread) }
-  @hand.is_pouring = false
-  @is_gripping = false
-  @click = :ordinary
+// The player has turned to something else. A press that's under way is cut short without lifting
+// anything, and the next one is no part of a double click.
+pub fn interrupt() {
+  if replace(edit @press, :idle) is :pouring { make(:cut_thread) }
+  @last_lift = none
 }
 
 pub fn take_tongs() {
   if not @round.can_take_tongs() { return }
-  let_go()
-  make(:take_tongs(@hand.aim))
+  interrupt()
+  make(:take_tongs(@aim))
 }
 
 pub fn keep_piping() {
   if not @round.can_keep_piping() { return }
-  let_go()
+  interrupt()
   make(:keep_piping)
 }
 
 // The spout stays where it is, and as high.
 fn start_attempt(order: Order, is_cooks: Bool) {
-  let_go()
+  interrupt()
   @play = :order(Attempt(order, @stove.spout, is_cooks))
 }
 
 pub fn start_day() {
-  let_go()
+  interrupt()
   @play = :stall(Day(@stove.spout, Random.below(1 << 32)))
 }
 
 pub fn start_over() {
-  let_go()
+  interrupt()
   match edit @play {
     :order(attempt) => start_attempt(attempt.order, false)
     :stall(day) => day.take_fresh_pan()

@@ -57,19 +57,19 @@ fn press(event: PointerEvent) {
   if event.button != 0 or (@pressed is some(id) and id != event.id) { return }
   @pressed = event.id
   follow(event)
-  game.press(place_of(event), event.time_stamp)
+  game.begin_press(place_of(event), event.time_stamp)
 }
 
 fn release(event: PointerEvent) {
   if @pressed != event.id { return }
   @pressed = none
   follow(event)
-  game.release(place_of(event), event.time_stamp)
+  game.end_press(place_of(event), event.time_stamp)
 }
 
 fn interrupt() {
   @pressed = none
-  game.let_go()
+  game.interrupt()
 }
 
 task let_go_when_left {

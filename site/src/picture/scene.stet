@@ -56,7 +56,7 @@ fn show_tray(pen: Pen, day: Day) {
 
 fn draw_pan(pen: Pen) {
   stove = game.stove
-  aim = game.hand.aim
+  aim = game.aim
   draw_kadai(pen)
   on_oil(pen, () => draw_simmer(pen, F64(stove.pan.now) / 1000.0))
 
