@@ -13,10 +13,6 @@ import ./saved
 // How fast a held key moves the spout up or down, in millimeters a second.
 const climb_speed = 70.0
 
-// A slow frame counts in full, or the hand would seem to have moved faster than it did. But a
-// device can sleep without warning, so no gap counts for more than this many milliseconds.
-const longest_gap = 5000.0
-
 // What the menu offers.
 pub type Card = order(Order) | stall
 
@@ -66,33 +62,14 @@ pub live doneness: Doneness? = match @phase {
   else => none
 }
 
-// How far the game has been played, on the clock of frames and events. It's none after a pause.
-var played_to: F64? = none
-
-// The milliseconds that were too few to make a tick.
-var spare_time = 0.0
-
 // For a new player, the page opens with the cook making the first order.
 fn first_attempt() -> Attempt {
   Attempt(saved.best.next_order(), Spout {}, saved.best.total() == 0)
 }
 
-// Plays up to `now`, with the controls as they are. Events call this as well as frames, so that
-// each counts from when it happened. `climb` is 1 to raise the spout, -1 to lower it, or 0.
-pub fn advance_to(now: F64, climb: F64) {
-  since = @played_to else now
-  @played_to = max(since, now)
-  advance((now - since).clamp(0.0, longest_gap), climb)
-}
-
-// The time from here to the next frame or event doesn't count.
-pub fn pause() { @played_to = none }
-
-fn advance(elapsed: F64, climb: F64) {
+// Lets `elapsed` milliseconds pass, in which this many ticks fall due.
+pub fn advance(elapsed: F64, ticks: Int, climb: F64) {
   set_height(@stove.spout.height + climb * climb_speed * elapsed / 1000.0)
-  @spare_time += elapsed
-  ticks = (@spare_time / F64(tick)).floor().to_int_clamped()
-  @spare_time -= F64(ticks * tick)
   was_open = @play is :stall(day) and not day.is_closed()
   if @is_watching { let_cook_work(ticks) } else { follow_hand(ticks) }
   if was_open and @play is :stall(day) and day.is_closed() { saved.record_day(day) }

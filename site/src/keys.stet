@@ -1,4 +1,5 @@
 // The keys that raise and lower the spout for as long as they're held.
+import ./frames
 import ./game
 
 // A tap moves it by this many millimeters, however short the tap is.
@@ -20,7 +21,7 @@ pub fn hold(event: KeyEvent) {
 
   event.prevent_default()
   if not event.repeat {
-    game.advance_to(event.time_stamp, @climb)
+    frames.advance_to(event.time_stamp, @climb)
     game.set_height(game.stove.spout.height + direction * tap_step)
   }
 
@@ -28,7 +29,7 @@ pub fn hold(event: KeyEvent) {
 }
 
 pub fn release(event: KeyEvent) {
-  game.advance_to(event.time_stamp, @climb)
+  frames.advance_to(event.time_stamp, @climb)
   _ = @held.swap_remove(event.key.lower_ascii())
 }
 

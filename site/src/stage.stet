@@ -1,5 +1,6 @@
 // The canvas, which runs the game a frame at a time and takes the pointer.
 import browser
+import ./frames
 import ./game
 import ./keys
 import ./picture/camera
@@ -36,7 +37,7 @@ fn run(canvas: HTMLCanvasElement) {
   pen = canvas.get_context("2d") else return
   loop {
     now = await Window.next_frame()
-    game.advance_to(now, keys.climb)
+    frames.advance_to(now, keys.climb)
     scene.prepare(canvas, pen)
     scene.draw(pen)
   }
@@ -50,7 +51,7 @@ fn place_of(event: PointerEvent) -> Vector {
 // before it.
 fn follow(event: PointerEvent) {
   game.point_at(place_of(event))
-  game.advance_to(event.time_stamp, keys.climb)
+  frames.advance_to(event.time_stamp, keys.climb)
 }
 
 fn press(event: PointerEvent) {
@@ -84,6 +85,6 @@ task let_go_when_left {
 task pause_when_hidden {
   loop {
     await Window.wait_for(["visibilitychange"])
-    game.pause()
+    frames.pause()
   }
 }
