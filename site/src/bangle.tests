@@ -2,8 +2,8 @@
 import math { pi }
 import test_tabs { BrowserTab, css, wait }
 import ./hands {
-  color_at, glide, has_words, idle, lift_at_once, lift_from, open_order, point, pour, tap_oil,
-  text_of,
+  color_at, glide, has_words, idle, is_bead, lift_at_once, lift_from, open_order, point, pour,
+  tap_oil, text_of,
 }
 import ./rules/vector { Vector }
 
@@ -22,8 +22,7 @@ fn open_low(title: Str) -> BrowserTab {
 
 // Whether a bead shows on the square's top side, between these two places.
 fn shows_bead(tab: BrowserTab, from: Int, to: Int) -> Bool {
-  colors = List.filled_by(to - from, i => color_at(tab, (from + i, -40)))
-  colors.any(color => color.r > 3 * color.g and color.r < 130)
+  List.filled_by(to - from, i => color_at(tab, (from + i, -40))).any(is_bead)
 }
 
 test "a ring has its bead before the lift, and its opening is in the tally" {

@@ -1,33 +1,12 @@
 // The moments after the stall closes, when a hand may still be on its way to Fresh pan.
-import test_tabs { BrowserTab, css, open_blank_tab, role, wait }
-import ./hands { idle, lift_at_once, on_a, pipe_a, text_of }
+import test_tabs { BrowserTab, css, wait }
+import ./hands { Device, day_with_one_sale, desktop, phone, text_of }
 
 with test_tabs
 
-type Device = desktop | phone
-
-// Sells the twist, and stops a second before closing time.
-fn nearly_close(device: Device) -> BrowserTab {
-  tab = open_blank_tab()
-  if device == :phone {
-    tab.add_touch_screen()
-    tab.resize(390, 844)
-  }
-
-  tab.set_frame_rate(10)
-  tab.visit("/")
-  tab.click(role(:tab, "The stall"))
-  pipe_a(tab)
-  idle(tab, 5500ms)
-  lift_at_once(tab, on_a)
-  idle(tab, 171s)
-  expect text_of(tab, ".till b") == "0:01 | ₹10"
-  tab
-}
-
 // Presses whatever is at this place in the row of buttons, even if that's disabled.
 fn press_at(tab: BrowserTab, device: Device, x: F64, y: F64) {
-  if device == :phone {
+  if device.has_touch_screen {
     tab.finger_down(css(".buttons"), x, y)
     tab.finger_up()
   } else {
@@ -43,8 +22,9 @@ fn shows_tray(tab: BrowserTab) -> Bool {
 
 test "a Fresh pan that comes just after closing time leaves the tray, and New day works later" {
   set_time_limit(4m)
-  device = each(Device.desktop, :phone)
-  tab = nearly_close(device)
+  device = each(desktop, phone)
+  tab = day_with_one_sale(179s, device: device)
+  expect text_of(tab, ".till b") == "0:01 | ₹10"
   (row, fresh_pan) = (tab.bounding_box(css(".buttons")), tab.bounding_box("Fresh pan"))
   (x, y) = (fresh_pan.x - row.x + fresh_pan.width / 2.0, fresh_pan.y - row.y + 20.0)
   press_at(tab, device, x, y)
@@ -58,14 +38,15 @@ test "a Fresh pan that comes just after closing time leaves the tray, and New da
   expect tab.is_disabled("New day") and tab.is_disabled("Save a picture")
   wait(1s)
   expect shows_tray(tab) and tab.downloads().is_empty() and tab.is_enabled("Save a picture")
-  if device == :phone { press_at(tab, device, x, y) } else { tab.press("n") }
+  if device.has_touch_screen { press_at(tab, device, x, y) } else { tab.press("n") }
   expect text_of(tab, ".till b") == "3:00 | ₹0"
 }
 
 test "for 2 seconds, no key and no press among the buttons clears the tray or saves it" {
   set_time_limit(4m)
-  device = each(Device.desktop, :phone)
-  tab = nearly_close(device)
+  device = each(desktop, phone)
+  tab = day_with_one_sale(179s, device: device)
+  expect text_of(tab, ".till b") == "0:01 | ₹10"
 
   // This leaves the focus on a button, where Enter and Space would press it.
   tab.click("Fresh pan")
@@ -88,8 +69,9 @@ test "for 2 seconds, no key and no press among the buttons clears the tray or sa
 
 test "those 2 seconds wait while the tab is hidden" {
   set_time_limit(4m)
-  tab = nearly_close(:desktop)
+  tab = day_with_one_sale(179s)
   wait(1500ms)
+  expect text_of(tab, "#clock") == "0:00"
   tab.hide()
   wait(1m)
   tab.show()

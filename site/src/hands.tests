@@ -1,20 +1,29 @@
 // What a player's hands do, for the page's tests. Places are in millimeters from the pan's middle.
-import test_tabs { BrowserTab, TestColor, css, open_tab, role, wait }
+import test_tabs { BrowserTab, TestColor, css, open_blank_tab, role, wait }
 import ./picture/camera
 import ./rules/vector { Vector }
 
 // Each step of a test in Chromium is slow, so the pointer moves once a frame, at a low frame rate.
 const usual_frame_rate = 10
 
-pub fn open_game() -> BrowserTab {
-  tab = open_tab("/")
+// A touch screen has bigger buttons, and so less room.
+pub data Device { width: Int, height: Int, has_touch_screen: Bool = false }
+
+pub const desktop = Device { width: 1280, height: 800 }
+pub const phone = Device { width: 390, height: 844, has_touch_screen: true }
+
+pub fn open_game(device: Device = desktop) -> BrowserTab {
+  tab = open_blank_tab()
+  if device.has_touch_screen { tab.add_touch_screen() }
+  tab.resize(device.width, device.height)
   tab.set_frame_rate(usual_frame_rate)
+  tab.visit("/")
   tab
 }
 
-pub fn open_order(title: Str) -> BrowserTab {
-  tab = open_game()
-  tab.click(role(:tab, title))
+pub fn open_order(title: Str, device: Device = desktop) -> BrowserTab {
+  tab = open_game(device: device)
+  if device.has_touch_screen { tab.tap(role(:tab, title)) } else { tab.click(role(:tab, title)) }
   tab
 }
 
@@ -113,6 +122,16 @@ pub fn sell_b_and_a(tab: BrowserTab) {
   lift_at_once(tab, on_a)
 }
 
+// Sells the twist at 8 seconds, and waits until the day has run for this long.
+pub fn day_with_one_sale(length: Duration, device: Device = desktop) -> BrowserTab {
+  tab = open_order("The stall", device: device)
+  pipe_a(tab)
+  idle(tab, 5500ms)
+  lift_at_once(tab, on_a)
+  idle(tab, length - 8s)
+  tab
+}
+
 pub fn lift_at_once(tab: BrowserTab, place: (Int, Int)) {
   tab.press("l")
   tap_oil(tab, place)
@@ -140,15 +159,17 @@ fn luminance(color: TestColor) -> F64 {
   0.2126 * linear[0] + 0.7152 * linear[1] + 0.0722 * linear[2]
 }
 
-// A bead is a reddish spot that has a contrast of 3 to 1 with the darkest batter.
+// A bead is dark red, with a contrast of 3 to 1 against the darkest batter.
+pub fn is_bead(color: TestColor) -> Bool {
+  fried = TestColor { r: 255, g: 122, b: 5 }
+  3 * color.g < color.r < 130 and luminance(fried) + 0.05 >= 3.0 * (luminance(color) + 0.05)
+}
+
+// A place that has no bead has to be batter.
 pub fn has_bead(tab: BrowserTab, place: (Int, Int), above: F64 = 0.0) -> Bool {
   color = color_at(tab, place, above)
-  fried = TestColor { r: 255, g: 122, b: 5 }
-  is_bead = luminance(fried) + 0.05 >= 3.0 * (luminance(color) + 0.05) and color.r > 3 * color.g
-
-  // Anything else has to be batter.
-  expect is_bead or color.r > 170
-  is_bead
+  expect is_bead(color) or color.r > 170
+  is_bead(color)
 }
 
 // Whether there's writing across the place. Nothing else over the oil is pure white.

@@ -1,17 +1,7 @@
-import test_tabs { BrowserTab, becomes_true, css, open_blank_tab, role, wait }
-import ./hands { open_game, text_of }
+import test_tabs { BrowserTab, becomes_true, css, role, wait }
+import ./hands { open_game, phone, text_of }
 
 with test_tabs
-
-fn open_phone() -> BrowserTab {
-  tab = open_blank_tab()
-  tab.add_touch_screen()
-  tab.resize(390, 844)
-  tab.set_frame_rate(10)
-  tab.visit("/")
-  wait(200ms)
-  tab
-}
 
 fn shows_card(tab: BrowserTab, title: Str) -> Bool {
   (row, card) = (tab.bounding_box(css("#orders")), tab.bounding_box(role(:tab, title)))
@@ -20,7 +10,8 @@ fn shows_card(tab: BrowserTab, title: Str) -> Bool {
 
 test "a phone says that there are more cards, and a tap brings the stall into sight" {
   set_time_limit(2m)
-  tab = open_phone()
+  tab = open_game(device: phone)
+  wait(200ms)
   (row, more) = (tab.bounding_box(css("#orders")), tab.bounding_box(css(".turn")))
   expect text_of(tab, ".turn") == "more" and row.x + row.width <= more.x <= 390.0 - more.width
   expect not shows_card(tab, "The classic") and not shows_card(tab, "The stall")
@@ -38,7 +29,8 @@ test "a phone says that there are more cards, and a tap brings the stall into si
 
 test "a finger can drag the row to the stall too" {
   set_time_limit(2m)
-  tab = open_phone()
+  tab = open_game(device: phone)
+  wait(200ms)
   for _ in 0..2 {
     tab.finger_down(css("#menu"), 300.0, 30.0)
     for i in 1..=5 { tab.finger_move(css("#menu"), 300.0 - 55.0 * F64(i), 30.0) }

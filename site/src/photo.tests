@@ -1,5 +1,5 @@
 import test_tabs { BrowserTab, TestColor, wait }
-import ./hands { idle, lift_at_once, lift_from, on_a, open_free_pan, open_stall, pipe_a, pour }
+import ./hands { day_with_one_sale, lift_from, open_free_pan, pour }
 import ./png { Picture, read_png }
 
 with test_tabs
@@ -37,19 +37,9 @@ fn has_even_corners(picture: Picture) -> Bool {
   })
 }
 
-// Sells the twist, and waits until 3 seconds after closing time.
-fn close_stall() -> BrowserTab {
-  tab = open_stall()
-  pipe_a(tab)
-  idle(tab, 5500ms)
-  lift_at_once(tab, on_a)
-  idle(tab, 175s)
-  tab
-}
-
 test "the tray's picture has one background, out to all four corners" {
   set_time_limit(4m)
-  picture = saved_picture(close_stall())
+  picture = saved_picture(day_with_one_sale(183s))
   expect (picture.width, picture.height) == (769, 673)
   expect count_clear(picture) == 0 and has_even_corners(picture)
 }
@@ -63,7 +53,7 @@ fn lift_a_line() -> BrowserTab {
 
 test "any picture has one even background, in any window, and when it's saved again" {
   set_time_limit(4m)
-  tab = if each(false, true) { close_stall() } else { lift_a_line() }
+  tab = if each(false, true) { day_with_one_sale(183s) } else { lift_a_line() }
   for (width, height, pixel_ratio) in [
     (1280, 800, 1.0), (390, 844, 2.0), (300, 600, 1.0), (667, 375, 3.0), (900, 700, 1.25),
   ] {

@@ -1,25 +1,17 @@
-import test_tabs { BoundingBox, BrowserTab, css, open_blank_tab, role, wait }
+import test_tabs { BoundingBox, BrowserTab, css, role, wait }
 import ./hands {
-  advice, idle, lift_from, look_at, on_a, on_b, open_order, pixel_of, point, pour, sell_b_and_a,
-  tap_oil, text_of, touch,
+  Device, advice, idle, lift_from, look_at, on_a, on_b, open_game, open_order, phone, pixel_of,
+  point, pour, sell_b_and_a, tap_oil, text_of, touch,
 }
 import ./rules/orders { Order }
 
 with test_tabs
 
-fn open_phone() -> BrowserTab {
-  tab = open_blank_tab()
-  tab.add_touch_screen()
-  tab.resize(390, 800)
-  tab.set_frame_rate(10)
-  tab.visit("/")
-  tab.tap(role(:tab, "Your own pan"))
-  tab
-}
+const short_phone = Device { ..phone, height: 800 }
 
 test "the page fits a phone, with the whole pan on the first screen" {
   set_time_limit(2m)
-  tab = open_phone()
+  tab = open_order("Your own pan", device: short_phone)
   pan = tab.bounding_box(css("canvas"))
   expect not tab.overflows_horizontally(css("html"))
   expect pan.width == 390.0 and pan.y + pan.height < 800.0
@@ -27,7 +19,7 @@ test "the page fits a phone, with the whole pan on the first screen" {
 
 test "the whole pan fits a small phone that's held sideways" {
   set_time_limit(2m)
-  tab = open_phone()
+  tab = open_order("Your own pan", device: short_phone)
   tab.resize(640, 360)
   expect tab.bounding_box(css("canvas")).height <= 360.0
 }
@@ -38,18 +30,10 @@ const windows: List<(Int, Int)> = [
   (768, 1024), (1366, 600),
 ]
 
-fn open_window(size: (Int, Int)) -> BrowserTab {
-  tab = open_blank_tab()
-  tab.resize(size.0, size.1)
-  tab.set_frame_rate(10)
-  tab.visit("/")
-  tab
-}
-
 test "batter shows where it was poured, in any window, and once that's turned" {
   set_time_limit(3m)
   size = windows[each(0..windows.size)]
-  tab = open_window(size)
+  tab = open_game(device: Device { width: size.0, height: size.1 })
   pour(tab, [(-120, 80), (120, 80)], 300)
   expect look_at(tab, (20, 80)) == :soft_batter and look_at(tab, (20, 70)) == :oil
   tab.resize(size.1, size.0)
@@ -59,7 +43,7 @@ test "batter shows where it was poured, in any window, and once that's turned" {
 
 test "in any window, the whole pan fits, and leaves a finger room to scroll by" {
   set_time_limit(2m)
-  tab = open_phone()
+  tab = open_order("Your own pan", device: short_phone)
   for (width, height) in windows {
     tab.resize(width, height)
     pan = tab.bounding_box(css("canvas"))
@@ -133,7 +117,7 @@ test "the longest advice stays in its place in any window, and doesn't move the 
 
 test "a second finger neither moves the spout nor stops the pour" {
   set_time_limit(2m)
-  tab = open_phone()
+  tab = open_order("Your own pan", device: short_phone)
   tab.type("Height", "10")
   touch(tab, (-80, 0))
   touch(tab, (80, 0), finger: 2)
@@ -151,7 +135,7 @@ test "a second finger neither moves the spout nor stops the pour" {
 
 test "a touch that's interrupted stops pouring, and lifts nothing" {
   set_time_limit(2m)
-  tab = open_phone()
+  tab = open_order("Your own pan", device: short_phone)
   touch(tab, (0, 0))
   wait(1s)
   tab.cancel_touch()
@@ -199,7 +183,7 @@ fn shows_whole_stall(tab: BrowserTab, width: F64, height: F64) -> Bool {
 test "a day is played by touch with no scrolling, and the pan never moves" {
   set_time_limit(4m)
   (width, height) = each((390, 844), (1280, 800))
-  tab = open_phone()
+  tab = open_order("Your own pan", device: short_phone)
   tab.resize(width, height)
 
   // The row of cards scrolls, so a tap that came at once would count as a double press.

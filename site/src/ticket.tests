@@ -1,5 +1,7 @@
-import test_tabs { BrowserTab, css, open_blank_tab, role, wait }
-import ./hands { color_at, glide, idle, lift_at_once, lift_from, open_order, point, pour, text_of }
+import test_tabs { BrowserTab, css, role, wait }
+import ./hands {
+  color_at, glide, idle, lift_at_once, lift_from, open_order, phone, point, pour, text_of,
+}
 import ./rules/helpers { ladder }
 
 with test_tabs
@@ -139,18 +141,6 @@ test "judging a sweet doesn't move the pan on an upright phone, for three stars 
   expect not verdict.overlaps(before) and verdict.y + verdict.height <= 844.0
 }
 
-// A touch screen has bigger buttons, and so less room.
-fn open_on_phone(title: Str) -> BrowserTab {
-  tab = open_blank_tab()
-  tab.add_touch_screen()
-  tab.resize(390, 844)
-  tab.set_frame_rate(10)
-  tab.visit("/")
-  tab.click(role(:tab, title))
-  tab.press("r")
-  tab
-}
-
 fn is_in_window(tab: BrowserTab, target: Str) -> Bool {
   box = tab.bounding_box(target)
   0.0 <= box.y <= 844.0 - box.height
@@ -158,7 +148,8 @@ fn is_in_window(tab: BrowserTab, target: Str) -> Bool {
 
 test "Next order and the tally are both on a phone's screen after three stars" {
   set_time_limit(2m)
-  tab = open_on_phone("First coils")
+  tab = open_order("First coils", device: phone)
+  tab.press("r")
   pour(tab, [(-110, 0), (110, 0)], 45)
   lift_from(tab, (0, 0))
   expect tab.count(css(".earned")) == 3
@@ -167,7 +158,8 @@ test "Next order and the tally are both on a phone's screen after three stars" {
 
 test "the buttons are on a phone's screen after any order's lift, even under the longest words" {
   set_time_limit(3m)
-  tab = open_on_phone(Order.all[each(0..9)].title)
+  tab = open_order(Order.all[each(0..9)].title, device: phone)
+  tab.press("r")
   pour(tab, [(-120, 0), (120, 0)], 400)
   idle(tab, 6s)
   pour(tab, [(0, -120), (0, 120)], 400)
