@@ -1,6 +1,6 @@
 import test_tabs { BrowserTab, css, wait }
 import ./hands {
-  advice, lift_from, open_free_pan, open_game, open_order, open_stall, pipe_a, pour, press_for,
+  advice, lift_from, open_free_pan, open_game, open_order, open_stall, pipe_twist, pour, press_for,
   text_of,
 }
 
@@ -60,7 +60,7 @@ fn buttons(tab: BrowserTab) -> List<Text> {
 test "the stall offers no cook, next order or picture while it's open" {
   set_time_limit(2m)
   tab = open_stall()
-  pipe_a(tab)
+  pipe_twist(tab)
   for key in ["m", "n", "p"] { tab.press(key) }
   wait(1s)
   expect text_of(tab, "#batter-figure") == "17.5 s" and tab.downloads().is_empty()

@@ -3,7 +3,8 @@ import math { tau }
 import random
 import test_tabs { BrowserTab, wait }
 import ./hands {
-  advice, glide, idle, on_a, open_stall, pipe_a, point, pour, press_for, tap_oil, text_of, touch,
+  advice, glide, idle, on_twist, open_stall, pipe_twist, point, pour, press_for, tap_oil, text_of,
+  touch,
 }
 import ./rules/vector { Vector }
 
@@ -15,10 +16,10 @@ fn is_pan_empty(tab: BrowserTab) -> Bool { tab.is_disabled("Lift it out") }
 
 fn sell_twist() -> BrowserTab {
   tab = open_stall()
-  pipe_a(tab)
+  pipe_twist(tab)
   idle(tab, 5300ms)
   tab.press("l")
-  press_for(tab, on_a, 160ms)
+  press_for(tab, on_twist, 160ms)
   expect text_of(tab, "#takings") == "₹10"
   tab
 }
@@ -26,10 +27,10 @@ fn sell_twist() -> BrowserTab {
 test "a double click sells a sweet and pours nothing, but a long, late or far press pours" {
   set_time_limit(2m)
   (gap, place, length, left) = each(
-    (100ms, on_a, 160ms, "20.0 s"),
-    (100ms, on_a, 1s, "19.4 s"),
+    (100ms, on_twist, 160ms, "20.0 s"),
+    (100ms, on_twist, 1s, "19.4 s"),
     (100ms, (0, -50), 160ms, "19.8 s"),
-    (500ms, on_a, 160ms, "19.8 s"),
+    (500ms, on_twist, 160ms, "19.8 s"),
   )
   tab = sell_twist()
   wait(gap)
@@ -40,9 +41,9 @@ test "a double click sells a sweet and pours nothing, but a long, late or far pr
 test "a second click pours once it's dragged out of the lift's 10 mm" {
   set_time_limit(2m)
   tab = sell_twist()
-  point(tab, on_a)
+  point(tab, on_twist)
   tab.pointer_down()
-  glide(tab, on_a, (9, -70), 45)
+  glide(tab, on_twist, (9, -70), 45)
   expect cone(tab) == "20.0 s"
   glide(tab, (9, -70), (109, -70), 100)
   tab.pointer_up()
@@ -65,15 +66,15 @@ test "a press that follows leaving the tab pours at once" {
   tab = sell_twist()
   tab.hide()
   tab.show()
-  press_for(tab, on_a, 200ms)
+  press_for(tab, on_twist, 200ms)
   expect cone(tab) == "19.8 s"
 }
 
 test "a press that follows Fresh pan or a second click pours at once" {
   set_time_limit(2m)
   tab = sell_twist()
-  if each(true, false) { tab.press("r") } else { press_for(tab, on_a, 80ms) }
-  press_for(tab, on_a, 200ms)
+  if each(true, false) { tab.press("r") } else { press_for(tab, on_twist, 80ms) }
+  press_for(tab, on_twist, 200ms)
   expect cone(tab) == "19.8 s"
 }
 

@@ -91,16 +91,16 @@ pub fn tap_oil(tab: BrowserTab, place: (Int, Int)) {
   tab.pointer_up()
 }
 
-// Two sweets for the stall, which take 2.5 and 2.8 seconds. A is a twist, and B a dripper too.
-pub const on_a = (0, -70)
-pub const on_b = (0, 40)
+// Two sweets for the stall, which take 2.5 and 2.8 seconds. The dripper is a twist too.
+pub const on_twist = (0, -70)
+pub const on_dripper = (0, 40)
 
-pub fn pipe_a(tab: BrowserTab) {
+pub fn pipe_twist(tab: BrowserTab) {
   tab.type("Height", "40")
   pour(tab, [(-50, -70), (50, -70)], 40)
 }
 
-pub fn pipe_b(tab: BrowserTab) {
+pub fn pipe_dripper(tab: BrowserTab) {
   tab.type("Height", "56")
   pour(tab, [(-70, 40), (70, 40)], 50)
 }
@@ -112,22 +112,22 @@ pub fn idle(tab: BrowserTab, time: Duration) {
   tab.set_frame_rate(usual_frame_rate)
 }
 
-// Sells B for ₹20 at 12 seconds, and A for ₹10 at 14.
-pub fn sell_b_and_a(tab: BrowserTab) {
-  pipe_a(tab)
-  pipe_b(tab)
+// Sells the dripper for ₹20 at 12 seconds, and the twist for ₹10 at 14.
+pub fn sell_dripper_and_twist(tab: BrowserTab) {
+  pipe_twist(tab)
+  pipe_dripper(tab)
   idle(tab, 6700ms)
-  lift_at_once(tab, on_b)
+  lift_at_once(tab, on_dripper)
   idle(tab, 2s)
-  lift_at_once(tab, on_a)
+  lift_at_once(tab, on_twist)
 }
 
 // Sells the twist at 8 seconds, and waits until the day has run for this long.
 pub fn day_with_one_sale(length: Duration, device: Device = desktop) -> BrowserTab {
   tab = open_order("The stall", device: device)
-  pipe_a(tab)
+  pipe_twist(tab)
   idle(tab, 5500ms)
-  lift_at_once(tab, on_a)
+  lift_at_once(tab, on_twist)
   idle(tab, length - 8s)
   tab
 }

@@ -1,5 +1,7 @@
 import test_tabs { css, wait }
-import ./hands { idle, lift_at_once, look_at, on_a, on_b, open_stall, pipe_a, point, pour, text_of }
+import ./hands {
+  idle, lift_at_once, look_at, on_twist, open_stall, pipe_twist, point, pour, text_of,
+}
 import ./picture/lifting { held_at }
 import ./rules/helpers { with_openings }
 
@@ -19,9 +21,9 @@ test "the page says what became of each sweet, and only a sale pays" with test_t
     (17_700ms, "Burnt: its first batter had fried for 20.0 s.", "₹0"),
   )
   tab = open_stall()
-  pipe_a(tab)
+  pipe_twist(tab)
   idle(tab, pause)
-  lift_at_once(tab, on_a)
+  lift_at_once(tab, on_twist)
   expect text_of(tab, ".report b") == said and text_of(tab, "#takings") == takings
   expect text_of(tab, ".report span").starts_with("4 with syrup (")
 }
@@ -32,7 +34,7 @@ test "an unwanted sweet rises, and is soon gone" with test_tabs {
   tab.type("Height", "10")
   pour(tab, [(-120, 40), (120, 40)], 400)
   idle(tab, 6s)
-  lift_at_once(tab, on_b)
+  lift_at_once(tab, (0, 40))
   point(tab, (-100, -80))
   wait(500ms)
   expect text_of(tab, ".report b") == "Unwanted: it meets no wish at the counter."

@@ -1,7 +1,7 @@
 import test_tabs { BrowserTab, css, role, wait }
 import ./hands {
-  advice, idle, lift_at_once, lift_from, on_a, open_game, open_order, open_stall, pipe_a, pour,
-  sell_b_and_a, tap_oil, text_of,
+  advice, idle, lift_at_once, lift_from, on_twist, open_game, open_order, open_stall, pipe_twist,
+  pour, sell_dripper_and_twist, tap_oil, text_of,
 }
 
 with test_tabs
@@ -78,7 +78,7 @@ test "a finished day is remembered, and leaves the stars and the most syrup as t
   tab.store(:local, "progress", old_progress)
   tab.reload()
   tab.click(role(:tab, "The stall"))
-  sell_b_and_a(tab)
+  sell_dripper_and_twist(tab)
   idle(tab, 165s)
   expect stall_card(tab) == "stall"
   idle(tab, 1s)
@@ -99,9 +99,9 @@ fn open_stall_with_best_of_30() -> BrowserTab {
 test "a worse day doesn't replace the best" {
   set_time_limit(4m)
   tab = open_stall_with_best_of_30()
-  pipe_a(tab)
+  pipe_twist(tab)
   idle(tab, 6s)
-  lift_at_once(tab, on_a)
+  lift_at_once(tab, on_twist)
   idle(tab, 172s)
   expect text_of(tab, ".closing b") == "₹10 | ₹30"
   tab.reload()
@@ -111,7 +111,7 @@ test "a worse day doesn't replace the best" {
 test "a better day that's abandoned doesn't replace the best" {
   set_time_limit(4m)
   tab = open_stall_with_best_of_30()
-  sell_b_and_a(tab)
+  sell_dripper_and_twist(tab)
   tab.type("Height", "60")
   pour(tab, [(-110, 0), (110, 0)], 35)
   idle(tab, 6s)

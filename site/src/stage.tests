@@ -1,7 +1,7 @@
 import test_tabs { BoundingBox, BrowserTab, css, role, wait }
 import ./hands {
-  Device, advice, idle, lift_from, look_at, on_a, on_b, open_game, open_order, phone, pixel_of,
-  point, pour, sell_b_and_a, tap_oil, text_of, touch,
+  Device, advice, idle, lift_from, look_at, on_twist, on_dripper, open_game, open_order, phone,
+  pixel_of, point, pour, sell_dripper_and_twist, tap_oil, text_of, touch,
 }
 import ./rules/orders { Order }
 
@@ -194,7 +194,7 @@ test "a day is played by touch with no scrolling, and the pan never moves" {
   swipe(tab, (-50, -70), (50, -70), 25)
   tab.type("Height", "56")
   swipe(tab, (-70, 40), (70, 40), 28)
-  for (pause, place, takings) in [(6700ms, on_b, "₹20"), (2s, on_a, "₹30")] {
+  for (pause, place, takings) in [(6700ms, on_dripper, "₹20"), (2s, on_twist, "₹30")] {
     idle(tab, pause)
     lift_by_touch(tab, place)
     expect text_of(tab, "#takings") == takings and tab.bounding_box(css("canvas")) == pan
@@ -217,7 +217,7 @@ test "in any window, the stall's wishes aren't cut off, and a day leaves the pan
     }
   }
 
-  sell_b_and_a(tab)
+  sell_dripper_and_twist(tab)
   expect in_every_window(tab, "canvas") == pans
   idle(tab, 166s)
   expect tab.is_visible("New day") and in_every_window(tab, "canvas") == pans

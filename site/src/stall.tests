@@ -1,7 +1,7 @@
 import test_tabs { BrowserTab, css, role, wait }
 import ./hands {
-  advice, color_at, has_bead, idle, lift_at_once, look_at, on_a, on_b, open_order, open_stall,
-  pipe_a, pipe_b, point, pour, tap_oil, text_of,
+  advice, color_at, has_bead, idle, lift_at_once, look_at, on_twist, on_dripper, open_order,
+  open_stall, pipe_twist, pipe_dripper, point, pour, tap_oil, text_of,
 }
 
 with test_tabs
@@ -27,15 +27,15 @@ test "a day opens with three customers, each with a wish, a sketch, a hint, a pr
 test "two sweets from one pan are sold one by one" {
   set_time_limit(2m)
   tab = open_stall()
-  pipe_a(tab)
-  pipe_b(tab)
+  pipe_twist(tab)
+  pipe_dripper(tab)
   idle(tab, 6700ms)
-  lift_at_once(tab, on_b)
+  lift_at_once(tab, on_dripper)
   expect text_of(tab, ".till b") == "2:48 | ₹20" and text_of(tab, "#batter-figure") == "14.7 s"
   expect wishes(tab) is ["Twist", "Hoop" | "Wheel" | "Lace", "Feast"]
   expect text_of(tab, ".time-left") == "33 s | 45 s | 33 s"
   wait(2s)
-  lift_at_once(tab, on_a)
+  lift_at_once(tab, on_twist)
   expect text_of(tab, ".till b") == "2:46 | ₹30" and text_of(tab, "#batter-figure") == "20.0 s"
   expect tab.stored_keys(:local) == []
 }
@@ -43,13 +43,13 @@ test "two sweets from one pan are sold one by one" {
 test "the tongs say whether the glowing piece is raw, ready or burnt" {
   set_time_limit(2m)
   tab = open_stall()
-  pipe_a(tab)
-  pipe_b(tab)
+  pipe_twist(tab)
+  pipe_dripper(tab)
   idle(tab, 2700ms)
-  lift_at_once(tab, on_a)
+  lift_at_once(tab, on_twist)
   idle(tab, 1500ms)
   tab.press("l")
-  point(tab, on_b)
+  point(tab, on_dripper)
   expect text_of(tab, "#takings") == "₹10" and advice(tab).starts_with("This piece is raw.")
   idle(tab, 2500ms)
   expect advice(tab) == "This piece is ready."
@@ -57,7 +57,7 @@ test "the tongs say whether the glowing piece is raw, ready or burnt" {
   expect advice(tab) == "This piece is ready."
   wait(300ms)
   expect advice(tab) == "This piece is burnt."
-  point(tab, on_a)
+  point(tab, on_twist)
   expect advice(tab) == "Choose a piece for the tongs."
 }
 
@@ -111,13 +111,13 @@ test "the day waits for the first press and for a hidden tab, but not for a fres
   tap_oil(tab, (0, 0))
   tab.click("Fresh pan")
   idle(tab, 35s)
-  pipe_a(tab)
+  pipe_twist(tab)
   tab.hide()
   wait(1m)
   tab.show()
   wait(7400ms)
   expect text_of(tab, "#clock") == "2:16" and text_of(tab, ".time-left") == "1 s | 1 s | 1 s"
-  if is_lifted { lift_at_once(tab, on_a) }
+  if is_lifted { lift_at_once(tab, on_twist) }
   expect text_of(tab, "#takings") == if is_lifted { "₹10" } else { "₹0" }
   wait(100ms)
   expect text_of(tab, "#clock") == "2:15" and text_of(tab, ".time-left") == "45 s | 45 s | 45 s"
@@ -127,7 +127,7 @@ test "the day waits for the first press and for a hidden tab, but not for a fres
 test "choosing the stall again keeps the day, and another card abandons it" {
   set_time_limit(2m)
   tab = open_stall()
-  pipe_a(tab)
+  pipe_twist(tab)
   tab.click(role(:tab, "The stall"))
   expect text_of(tab, "#clock") == "2:58" and text_of(tab, "#batter-figure") == "17.5 s"
   tab.click(role(:tab, "Your own pan"))
@@ -139,6 +139,6 @@ test "choosing the stall again keeps the day, and another card abandons it" {
 test "clicking about at random during a day breaks nothing" {
   set_time_limit(3m)
   tab = open_stall()
-  pipe_a(tab)
+  pipe_twist(tab)
   tab.run_random_steps(40)
 }

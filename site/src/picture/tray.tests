@@ -1,6 +1,7 @@
 import test_tabs { BrowserTab, css, wait }
 import ../hands {
-  advice, glide, idle, lift_at_once, on_a, open_stall, pipe_a, point, sell_b_and_a, text_of,
+  advice, glide, idle, lift_at_once, on_twist, open_stall, pipe_twist, point,
+  sell_dripper_and_twist, text_of,
 }
 
 with test_tabs
@@ -22,9 +23,9 @@ fn pockets_along(tab: BrowserTab, y: F64) -> Int {
 test "at closing time, pouring and lifting stop, and the tray shows what was sold" {
   set_time_limit(4m)
   tab = open_stall()
-  sell_b_and_a(tab)
+  sell_dripper_and_twist(tab)
   idle(tab, 151s)
-  pipe_a(tab)
+  pipe_twist(tab)
   idle(tab, 11_500ms)
   point(tab, (-60, 40))
   tab.pointer_down()
@@ -32,7 +33,7 @@ test "at closing time, pouring and lifting stop, and the tray shows what was sol
   expect text_of(tab, "#clock") == "0:01" and tab.is_visible("Lift it out")
   glide(tab, (30, 40), (130, 40), 100)
   tab.pointer_up()
-  lift_at_once(tab, on_a)
+  lift_at_once(tab, on_twist)
   tab.press("r")
   expect text_of(tab, ".till b") == "0:00 | ₹30" and text_of(tab, "#batter-figure") == "16.5 s"
   expect advice(tab).starts_with("The stall has closed") and not tab.is_visible("Lift it out")

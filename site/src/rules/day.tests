@@ -1,4 +1,4 @@
-import ./helpers { at }
+import ./helpers { at, square }
 import ./pattern { Stroke, through }
 import ./wishes { Wish }
 
@@ -21,12 +21,13 @@ fn pour(edit day: Day, height: F64, from: Vector, to: Vector, speed: F64) {
   day.make(:cut_thread)
 }
 
-const on_a = at(0, -70)
-const on_b = at(0, 40)
+// The dripper meets the wish for a twist too, but sells for more.
+const on_twist = at(0, -70)
+const on_dripper = at(0, 40)
 
-fn pipe_a(edit day: Day) { pour(edit day, 40.0, at(-50, -70), at(50, -70), 40.0) }
+fn pipe_twist(edit day: Day) { pour(edit day, 40.0, at(-50, -70), at(50, -70), 40.0) }
 
-fn pipe_b(edit day: Day) { pour(edit day, 56.0, at(-70, 40), at(70, 40), 50.0) }
+fn pipe_dripper(edit day: Day) { pour(edit day, 56.0, at(-70, 40), at(70, 40), 50.0) }
 
 // Says what became of the sweet, or who bought it.
 fn lift_from(edit day: Day, spot: Vector) -> Text {
@@ -47,28 +48,29 @@ fn lift_from(edit day: Day, spot: Vector) -> Text {
 
 fn wishes_at(day: Day) -> List<Wish> { day.counter.customers[..].map(it => it.wish) }
 
-fn sell_b_and_a(edit day: Day) {
-  pipe_a(edit day)
-  a = day.round.stove.pan
-  pipe_b(edit day)
+fn sell_dripper_and_twist(edit day: Day) {
+  pipe_twist(edit day)
+  twist = day.round.stove.pan
+  pipe_dripper(edit day)
   wait_until(edit day, 12_000)
-  expect lift_from(edit day, on_b) == "Dripper" and day.takings() == 20
+  expect lift_from(edit day, on_dripper) == "Dripper" and day.takings() == 20
   expect wishes_at(day) is [:twist, :hoop | :wheel | :lace, :feast]
-  expect day.round.stove.pan.stretches == a.stretches and day.round.stove.pan.joints == a.joints
+  expect day.round.stove.pan.stretches == twist.stretches
+  expect day.round.stove.pan.joints == twist.joints
   expect day.round.phase is :piping and day.round.stove.batter_left == 14_700
   wait_until(edit day, 14_000)
-  expect lift_from(edit day, on_a) == "Twist" and day.takings() == 30
+  expect lift_from(edit day, on_twist) == "Twist" and day.takings() == 30
   expect day.round.phase is :piping and day.round.stove.batter_left == 20_000
 }
 
 test "two sweets in one pan are sold one by one, and the last lift refills the cone" {
   var day = new_day()
-  sell_b_and_a(edit day)
+  sell_dripper_and_twist(edit day)
 }
 
 test "a sweet sells from 5 seconds after its last batter until 20 after its first" {
   var piped = new_day()
-  pipe_a(edit piped)
+  pipe_twist(edit piped)
   stretches = piped.round.stove.pan.stretches
   (first, last) = (stretches[0].laid_at, stretches[stretches.size - 1].laid_at)
   for (moment, fate, takings) in [
@@ -77,7 +79,7 @@ test "a sweet sells from 5 seconds after its last batter until 20 after its firs
   ] {
     var day = copy piped
     wait_until(edit day, moment)
-    expect lift_from(edit day, on_a) == fate and day.takings() == takings
+    expect lift_from(edit day, on_twist) == fate and day.takings() == takings
     expect wishes_at(day).has(:twist) == (takings == 0)
   }
 }
@@ -92,14 +94,14 @@ test "a strand that empties the cone is burnt, though its end is still soft" {
 
 test "a lift neither hurries nor delays another piece" {
   var day = new_day()
-  pipe_a(edit day)
-  pipe_b(edit day)
+  pipe_twist(edit day)
+  pipe_dripper(edit day)
   wait_until(edit day, 8000)
-  expect lift_from(edit day, on_a) == "Twist"
+  expect lift_from(edit day, on_twist) == "Twist"
   wait_until(edit day, 9500)
   expect doneness_of(day.round.stove.pan.stretches, day.round.stove.pan.now) == :raw
   wait_until(edit day, 12_000)
-  expect lift_from(edit day, on_b) == "Dripper"
+  expect lift_from(edit day, on_dripper) == "Dripper"
 }
 
 test "later batter can't join a piece that has been lifted" {
@@ -116,11 +118,11 @@ test "later batter can't join a piece that has been lifted" {
 
 test "with an empty cone, the tongs stay out until the last piece is lifted" {
   var day = new_day()
-  pipe_a(edit day)
+  pipe_twist(edit day)
   pour(edit day, 40.0, at(-90, 40), at(90, 40), 10.0)
-  expect lift_from(edit day, on_a) == "burnt"
+  expect lift_from(edit day, on_twist) == "burnt"
   expect day.round.phase is :choosing(_) and day.round.stove.batter_left == 0
-  expect lift_from(edit day, on_b) == "raw"
+  expect lift_from(edit day, at(0, 40)) == "raw"
   expect day.round.phase is :piping and day.round.stove.batter_left == 20_000
 }
 
@@ -131,30 +133,30 @@ test "the day waits for a press over the oil, and runs on through a fresh pan" {
   expect day.elapsed == 0 and wishes_at(day) == [:twist, :dripper, :feast]
   expect day.round.stove.batter_left == 20_000
   day.press(at(0, 0))
-  pipe_b(edit day)
+  pipe_dripper(edit day)
   day.take_fresh_pan()
   expect day.round.stove.pan.stretches.is_empty() and day.round.stove.batter_left == 20_000
   wait_until(edit day, 35_000)
-  pipe_a(edit day)
+  pipe_twist(edit day)
   wait_until(edit day, 44_900)
   var late = copy day
-  expect lift_from(edit day, on_a) == "Twist"
+  expect lift_from(edit day, on_twist) == "Twist"
   wait_until(edit late, 45_000)
   expect late.counter.customers.all(it => it.came_at == 45_000)
 }
 
 test "at closing time the pouring stops, and nothing more can be lifted" {
   var day = new_day()
-  sell_b_and_a(edit day)
+  sell_dripper_and_twist(edit day)
   wait_until(edit day, 165_000)
-  pipe_a(edit day)
+  pipe_twist(edit day)
   wait_until(edit day, 179_000)
   var early = copy day
   wait_until(edit early, 179_996)
-  expect lift_from(edit early, on_a) != "nothing"
-  pipe_b(edit day)
+  expect lift_from(edit early, on_twist) != "nothing"
+  pipe_dripper(edit day)
   expect day.is_closed() and day.round.stove.batter_left / 100 == 165
-  expect lift_from(edit day, on_a) == "nothing" and day.takings() == 30
+  expect lift_from(edit day, on_twist) == "nothing" and day.takings() == 30
   expect day.sales.map(sale => sale.buyer.wish) == [:dripper, :twist]
 }
 
@@ -171,7 +173,7 @@ test "a day has just closed for 2 seconds from closing time" {
 // The stroke goes round a square, and is still pouring when it has nearly reached its start.
 fn pour_square(edit day: Day, end: (Int, Int) = (10, -40)) {
   day.make(:set_height(10.0))
-  path = through([(0, -40), (40, -40), (40, 40), (-40, 40), (-40, -40), end])
+  path = through(square + [end])
   for aim in Stroke { path, fall: :line, height: 10.0 }.places(1.0) {
     day.follow(Hand { aim, is_pouring: true })
   }
@@ -188,7 +190,7 @@ test "a ring that's closed by a flick meets the wish for a hoop" {
 
 test "a lift or a fresh pan ends the notice of a late ring, and taking the tongs doesn't" {
   var day = new_day()
-  pipe_b(edit day)
+  pipe_dripper(edit day)
   day.make(:set_height(10.0))
   for _ in 0..1250 { day.follow(Hand { aim: at(0, -40), is_pouring: true }) }
   pour_square(edit day, end: (0, -40))

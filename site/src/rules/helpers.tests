@@ -9,6 +9,9 @@ import ./vector { Vector }
 
 pub fn at(x: Int, y: Int) -> Vector { Vector { x: F64(x), y: F64(y) } }
 
+// A ring that begins in the middle of its top side. Each test adds the place where it ends.
+pub const square: List<(Int, Int)> = [(0, -40), (40, -40), (40, 40), (-40, 40), (-40, -40)]
+
 // Lays one strand through these corners, which are in millimeters.
 pub fn pipe(edit pan: Pan, corners: [(Int, Int)], batter: Batter = Batter {}) {
   points = corners.map(((x, y)) => Point.nearest(at(x, y)))

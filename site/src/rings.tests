@@ -5,13 +5,14 @@ import ./hands {
   color_at, glide, has_words, idle, is_bead, lift_at_once, lift_from, open_order, point, pour,
   tap_oil, text_of,
 }
+import ./rules/helpers { square }
 import ./rules/vector { Vector }
 
 with test_tabs
 
 // At this rate, a frame's travel at 250 mm/s is 10 mm.
 const frame_rate = 25
-const square: List<(Int, Int)> = [(0, -40), (40, -40), (40, 40), (-40, 40), (-40, -40), (10, -40)]
+const quick_square = square + [(10, -40)]
 
 fn open_low(title: Str) -> BrowserTab {
   tab = open_order(title)
@@ -28,7 +29,7 @@ fn shows_bead(tab: BrowserTab, from: Int, to: Int) -> Bool {
 test "a ring has its bead before the lift, and its opening is in the tally" {
   set_time_limit(2m)
   tab = open_low("Your own pan")
-  pour(tab, square, 250, frame_rate)
+  pour(tab, quick_square, 250, frame_rate)
   point(tab, (100, 60))
   idle(tab, 1s)
   expect shows_bead(tab, 10, 20) and not shows_bead(tab, -20, 10)
@@ -40,9 +41,12 @@ test "a ring has its bead before the lift, and its opening is in the tally" {
 test "taking the tongs or leaving the window closes a ring, as letting go does" {
   set_time_limit(2m)
   tab = open_low("Your own pan")
-  point(tab, square[0])
+  point(tab, quick_square[0])
   tab.pointer_down()
-  for i in 1..square.size { glide(tab, square[i - 1], square[i], 250, frame_rate) }
+  for i in 1..quick_square.size {
+    glide(tab, quick_square[i - 1], quick_square[i], 250, frame_rate)
+  }
+
   if each(true, false) {
     tab.press("l")
   } else {
@@ -78,14 +82,14 @@ test "a plain circle earns three stars as a bangle" {
 test "a ring's opening counts at the stall" {
   set_time_limit(2m)
   tab = open_low("The stall")
-  pour(tab, square, 250, frame_rate)
+  pour(tab, quick_square, 250, frame_rate)
   idle(tab, 6s)
   lift_at_once(tab, (40, 0))
   expect text_of(tab, ".report b").starts_with("Unwanted")
   expect text_of(tab, ".report span").contains("1 too wide, up to 6")
 }
 
-const slow_square = square[..5] + [(0, -40)]
+const slow_square = square + [(0, -40)]
 
 // The notice is just below the start of a square that began with a rest.
 fn is_told(tab: BrowserTab) -> Bool { has_words(tab, (0, -26)) }

@@ -2,7 +2,7 @@
 import math { pi, tau }
 import random
 import ./geometry { Point }
-import ./helpers { at }
+import ./helpers { at, square }
 import ./homing { is_ring }
 import ./openings { Kind }
 import ./pan { Batter, Fall, Pan }
@@ -51,8 +51,6 @@ fn sweet_in(pan: Pan) -> Sweet {
 }
 
 fn kinds(pan: Pan) -> List<Kind> { sweet_in(pan).openings.map(opening => opening.kind()) }
-
-const square: List<(Int, Int)> = [(0, -40), (40, -40), (40, 40), (-40, 40), (-40, -40)]
 
 test "a square that ends short of its start is closed, at no cost to the cone" {
   stove = poured(square + [(10, -40)])
