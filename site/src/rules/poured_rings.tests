@@ -36,7 +36,7 @@ fn let_go(take stove: Stove) -> Stove {
 // What letting go did before rings were closed.
 fn without_flick(stove: Stove) -> Pan {
   var pan = copy stove.pan
-  if stove.flow is :landed(thread, _, true)
+  if stove.flow is :landed(thread, :begun(_))
       and stove.spout.fall() != :loops
       and thread.is_behind(stove.spout) {
     batter = Batter { fall: stove.spout.fall(), width: stove.spout.thread_width() }

@@ -15,14 +15,22 @@ const tick_seconds = F64(tick) / 1000.0
 const stretch_length = 2.5
 const longest_wait = 7.5
 
+// A stuck strand's beginning moves at least this share of the way to the thread's foot. It may have
+// some room where it is, and then a search from there would find the same place again.
+const least_shift = 0.1
+
+// A search for room tries this many places. Over the few millimeters to a thread's foot, that
+// makes its steps smaller than a full spot, so it stops just past one.
+const places_to_try = 100
+
 // What the cook is doing with the spout.
 pub data Hand { aim: Vector = Vector {}, is_pouring: Bool = false }
 
-// `laid_to` is how much of the thread's path is in the pan so far.
-pub type Flow =
-  | stopped
-  | dropping(seconds: F64)
-  | landed(thread: Thread, laid_to: Vector, has_begun: Bool)
+pub type Flow = stopped | dropping(seconds: F64) | landed(thread: Thread, strand: Strand)
+
+// A strand waits for its first stretch, which will start from `beginning`. That's where the thread
+// came down, unless it got stuck there. After that, it's in the pan as far as `laid_to`.
+pub type Strand = waiting(beginning: Vector) | begun(laid_to: Vector)
 
 pub data Snap { place: Vector, at: Int }
 
@@ -83,46 +91,51 @@ fn Stove.pour(edit self) {
       @snaps.push(Snap { place: thread.foot, at: @pan.now })
       :dropping(0.0)
     }
-    :landed(thread, laid_to, has_begun) => @lay(thread, laid_to, has_begun)
+    :landed(thread, strand) => @lay(thread, strand)
   }
 }
 
 fn Stove.drop(self, seconds: F64) -> Flow {
   if seconds < @spout.drop_seconds() or @spout.is_too_fast() { return :dropping(seconds) }
   thread = Thread(@spout)
-  :landed(thread, thread.foot, false)
+  :landed(thread, :waiting(thread.foot))
 }
 
-fn Stove.lay(edit self, take thread: Thread, laid_to: Vector, has_begun: Bool) -> Flow {
+fn Stove.lay(edit self, take thread: Thread, strand: Strand) -> Flow {
   thread.advance(@spout, tick_seconds)
-  if thread.foot.distance_to(laid_to) < stretch_length {
-    return :landed(thread, laid_to, has_begun)
+  laid = match strand {
+    :waiting(beginning) => @begin_strand(beginning, thread.foot)
+    :begun(laid_to) => @extend_strand(laid_to, thread.foot)
   }
 
-  batter = @batter()
-  to = Point.nearest(thread.foot)
-  is_laid = if has_begun {
-    @pan.extend_strand(to, batter)
-  } else {
-    @pan.begin_strand(Point.nearest(laid_to), to, batter)
-  }
+  :landed(thread, laid)
+}
 
-  if is_laid { return :landed(thread, thread.foot, true) }
-  if has_begun or not @is_stuck(laid_to, thread.foot) { return :landed(thread, laid_to, has_begun) }
-  :landed(thread, @first_room(laid_to.toward(thread.foot, 0.1), thread.foot), false)
+// These two lay a stretch once the foot has gone far enough for one.
+fn Stove.begin_strand(edit self, beginning: Vector, foot: Vector) -> Strand {
+  if foot.distance_to(beginning) < stretch_length { return :waiting(beginning) }
+  is_laid = @pan.begin_strand(Point.nearest(beginning), Point.nearest(foot), @batter())
+  if is_laid { :begun(foot) } else { :waiting(@next_beginning(beginning, foot)) }
+}
+
+fn Stove.extend_strand(edit self, laid_to: Vector, foot: Vector) -> Strand {
+  if foot.distance_to(laid_to) < stretch_length { return :begun(laid_to) }
+  is_laid = @pan.extend_strand(Point.nearest(foot), @batter())
+  :begun(if is_laid { foot } else { laid_to })
 }
 
 // A stretch that's refused is mostly laid a tick later, once the foot has moved on. But no wait
 // helps a strand that has no room at its beginning, or only room that's in line with other batter's
 // ends.
-fn Stove.is_stuck(self, beginning: Vector, foot: Vector) -> Bool {
-  @pan.room_at(Point.nearest(beginning)) == :full
-    or (@pan.room_at(Point.nearest(foot)) == :open and beginning.distance_to(foot) > longest_wait)
+fn Stove.next_beginning(self, refused: Vector, foot: Vector) -> Vector {
+  is_stuck = @pan.room_at(Point.nearest(refused)) == :full
+    or (@pan.room_at(Point.nearest(foot)) == :open and refused.distance_to(foot) > longest_wait)
+  if is_stuck { @first_room(refused.toward(foot, least_shift), foot) } else { refused }
 }
 
 // The first place on the way from one to the other that isn't full, or else the other.
 fn Stove.first_room(self, from: Vector, to: Vector) -> Vector {
-  places = List.filled_by(100, i => from.toward(to, F64(i) / 100.0))
+  places = List.filled_by(places_to_try, i => from.toward(to, F64(i) / F64(places_to_try)))
   places.first_where(place => @pan.room_at(Point.nearest(place)) != :full) else to
 }
 
@@ -132,14 +145,14 @@ pub fn Stove.cut_thread(edit self) {
   claim @batter_left == old @batter_left
 
   // A strand that has snapped gets no more batter, and any other but a ring gets only its thread.
-  claim if old @flow is :landed(thread, _, true) {
+  claim if old @flow is :landed(thread, :begun(_)) {
     fallen = with_thread_fallen(old self, thread)
     is_ring(fallen.stretches[latest_strand_at(fallen)..]) or identical(@pan, fallen)
   } else {
     identical(@pan, old @pan)
   }
 
-  if @flow is :landed(thread, _, true) {
+  if @flow is :landed(thread, :begun(_)) {
     @let_fall(thread)
     laid = @pan.stretches.size
     close_ring(edit @pan)
