@@ -1,7 +1,7 @@
 // The flick of the wrist that closes a ring. It only lays more batter, so the ends join as any
 // batter does, by crossing while both are soft.
 import ./geometry { Point, Segment }
-import ./homing { is_ring, latest_strand_at, start_length, start_of }
+import ./homing { is_ring, is_too_late, latest_strand_at, start_length, start_of }
 import ./pan { Pan, Stretch }
 import ./thread { in_the_oil }
 import ./vector { Vector }
@@ -27,12 +27,17 @@ data Target { place: Vector, heading: F64, along: F64 }
 // The path goes on from the strand's tip.
 data Flick { path: List<Point>, cost: F64 }
 
+// What became of a strand. One that's `too_late` is a ring that stayed open since its start had
+// set.
+pub type Ending = flicked | too_late(beginning: Vector) | left_alone
+
 // Closes the latest strand, if it's a ring whose start is still soft.
-pub fn close_ring(edit pan: Pan) {
+pub fn close_ring(edit pan: Pan) -> Ending {
   spec strand_at = latest_strand_at(old pan)
   spec tip = old pan.stretches.size
   claim only_goes_on(old pan, pan) and every joint in old pan.joints { pan.joints.has(joint) }
-  claim if not is_ring(old pan.stretches[strand_at..]) { identical(pan, old pan) }
+  claim if not is_ring(old pan.stretches[strand_at..]) { result is :left_alone }
+  claim (result is :flicked) == not identical(pan, old pan)
 
   // It never adds batter for nothing, or too much, or only to join another strand.
   claim identical(pan, old pan)
@@ -40,14 +45,17 @@ pub fn close_ring(edit pan: Pan) {
       and any joint in pan.joints { strand_at <= joint.under < tip <= joint.over })
 
   first = latest_strand_at(pan)
-  if not is_ring(pan.stretches[first..]) { return }
+  if not is_ring(pan.stretches[first..]) { return :left_alone }
   for flick in flicks_for(pan, pan.stretches[first..]) {
     flicked = with_path(pan, flick.path)
     if is_closed_by_flick(flicked, first, pan.stretches.size) {
       pan = flicked
-      return
+      return :flicked
     }
   }
+
+  beginning = pan.stretches[first].segment.from.place()
+  if is_too_late(pan, first) { :too_late(beginning) } else { :left_alone }
 }
 
 // The batter that had landed is as it was, and any more is fresh, and on the end of the same

@@ -10,7 +10,7 @@ fn piped(corners: [(Int, Int)]) -> Pan {
 }
 
 fn closed(take pan: Pan) -> Pan {
-  close_ring(edit pan)
+  _ = close_ring(edit pan)
   pan
 }
 

@@ -56,17 +56,16 @@ spec fn never_crosses_itself(strand: [Stretch]) -> Bool {
   }
 }
 
-// Whether the latest strand is a ring whose start has begun to set, and that the player didn't
-// close.
-pub fn is_late_ring(pan: Pan) -> Bool {
-  first = latest_strand_at(pan)
-  is_ring(pan.stretches[first..])
-    and not pan.is_soft(pan.stretches[first])
-    and not is_closed_by_hand(pan, first)
+// Whether a ring's start has begun to set, and the player didn't close it. The ring begins at
+// `first` among the pan's stretches.
+pub fn is_too_late(pan: Pan, first: Int) -> Bool {
+  proved require 0 <= first <= pan.stretches.size and is_ring(pan.stretches[first..])
+
+  not pan.is_soft(pan.stretches[first]) and not is_closed_by_hand(pan, first)
 }
 
 // Whether the ring's batter from before it first got away has a joint with its batter from after it
-// was last that far away. The ring begins at `first` among the pan's stretches.
+// was last that far away.
 fn is_closed_by_hand(pan: Pan, first: Int) -> Bool {
   ring = pan.stretches[first..]
   beginning = ring[0].segment.from

@@ -71,7 +71,8 @@ test "a late ring is closed by hand only by a joint within 60 mm, between its wa
     expect pan.extend_strand(Point.nearest(at(to_x, to_y)), Batter {})
   }
 
-  expect ends_in_ring(pan) and pan.joints.size == 1 and is_late_ring(pan) == expected
+  expect ends_in_ring(pan) and pan.joints.size == 1
+  expect is_too_late(pan, latest_strand_at(pan)) == expected
 }
 
 // The ticket's words, with every place on the strand known by how far along it is.

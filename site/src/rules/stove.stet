@@ -1,7 +1,7 @@
 // A pan, a spout and the batter for one order, as time passes.
 import ./flick { close_ring }
 import ./geometry { Point }
-import ./homing { is_late_ring, is_ring, latest_strand_at }
+import ./homing { is_ring, latest_strand_at }
 import ./pan { Batter, Pan, has_same_batter }
 import ./spout { Spout }
 import ./thread { Thread }
@@ -19,8 +19,8 @@ const longest_wait = 7.5
 // some room where it is, and then a search from there would find the same place again.
 const least_shift = 0.1
 
-// A search for room tries this many places. Over the few millimeters to a thread's foot, that
-// makes its steps smaller than a full spot, so it stops just past one.
+// A search for room tries this many places on its way. Even along a trailing thread, which can be
+// 60 mm long, they're then under a millimeter apart, so it stops only a hair past a full spot.
 const places_to_try = 100
 
 // What the cook is doing with the spout.
@@ -154,10 +154,7 @@ pub fn Stove.cut_thread(edit self) {
 
   if @flow is :landed(thread, :begun(_)) {
     @let_fall(thread)
-    laid = @pan.stretches.size
-    close_ring(edit @pan)
-    if @pan.stretches.size == laid and is_late_ring(@pan) {
-      beginning = @pan.stretches[latest_strand_at(@pan)].segment.from.place()
+    if close_ring(edit @pan) is :too_late(beginning) {
       @late_ring = LateRing { beginning, at: @pan.now }
     }
   }
