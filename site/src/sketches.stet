@@ -12,13 +12,13 @@ live drawings = Wish.all.map(wish => drawing_of(wish))
 fn drawing_of(wish: Wish) -> Drawing {
   stove = piped([wish.recipe()], 20)
   sweet = lift(stove.pan, spot_to_lift(stove) else Vector {}) else panic("the cook piped nothing")
-  (low, high) = sweet.corners()
-  middle = low.toward(high, 0.5)
+  bounds = sweet.bounds()
+  middle = bounds.middle()
   pockets = sweet.openings.filter(opening => opening.kind() == :pocket)
   Drawing {
     batter: path(sweet.stretches.map(stretch => stretch.segment.to.place() - middle)),
     syrup: pockets.map(pocket => path(pocket.outlines[0].map(corner => corner - middle))).join(""),
-    size: high - low + 10.0,
+    size: bounds.size() + 10.0,
   }
 }
 

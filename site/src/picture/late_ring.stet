@@ -1,5 +1,6 @@
 // Tells the player that a ring stayed open because its start had set.
 import browser
+import ../rules/bounds { Bounds }
 import ../rules/stove { Stove }
 import ../rules/vector { Vector }
 import ./camera { Pen, draw_label, label_size, seen_at, stroke_circle }
@@ -9,16 +10,6 @@ const words = "Too late to close"
 
 // In milliseconds.
 const shown_for = 2000
-
-// A part of the picture, by its top left and bottom right corners.
-data Patch { low: Vector, high: Vector }
-
-fn Patch.overlaps(self, other: Patch) -> Bool {
-  @low.x < other.high.x
-    and other.low.x < @high.x
-    and @low.y < other.high.y
-    and other.low.y < @high.y
-}
 
 // `tip` is where the cone or the tongs are in the picture, and `labels` where other words are.
 pub fn draw_late_ring(pen: Pen, stove: Stove, tip: Vector, take labels: List<Vector>) {
@@ -33,8 +24,8 @@ pub fn draw_late_ring(pen: Pen, stove: Stove, tip: Vector, take labels: List<Vec
 // The words go just below the start, or else on the nearest line that's clear of the cone and of
 // the other labels, which are about as big.
 fn place_beside(start: Vector, size: Vector, tip: Vector, labels: [Vector]) -> Vector {
-  cone = Patch { low: tip - Vector { x: 18.0, y: 58.0 }, high: tip + Vector { x: 42.0, y: 3.0 } }
-  taken = [cone] + labels.map(label => label_patch(label, size))
+  cone = Bounds { low: tip - Vector { x: 18.0, y: 58.0 }, high: tip + Vector { x: 42.0, y: 3.0 } }
+  taken = [cone] + labels.map(label => label_bounds(label, size))
   var places = List<Vector>()
   for further in 0..100 by 2 {
     places.push(start + Vector { y: 8.0 + size.y + F64(further) })
@@ -42,18 +33,18 @@ fn place_beside(start: Vector, size: Vector, tip: Vector, labels: [Vector]) -> V
   }
 
   clear = places.first_where(place => {
-    patch = label_patch(place, size)
-    0.0 <= patch.low.y
-      and patch.high.y <= camera.height
-      and not taken.any(other => other.overlaps(patch))
+    bounds = label_bounds(place, size)
+    0.0 <= bounds.low.y
+      and bounds.high.y <= camera.height
+      and not taken.any(other => other.overlaps(bounds))
   })
 
   clear else places[0]
 }
 
-fn label_patch(place: Vector, size: Vector) -> Patch {
+fn label_bounds(place: Vector, size: Vector) -> Bounds {
   x = camera.label_middle(place.x, size)
-  Patch {
+  Bounds {
     low: Vector { x: x - size.x / 2.0, y: place.y - size.y },
     high: Vector { x: x + size.x / 2.0, y: place.y + 0.3 * size.y },
   }

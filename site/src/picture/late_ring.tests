@@ -25,15 +25,15 @@ test "the words are near the start, in the picture, and clear of the cone howeve
   start = seen_at(Vector.polar(F64(radius), tau * F64(turn) / 16.0))
   tip = start + Vector { x: F64(x), y: F64(y) }
   for size in sizes {
-    patch = label_patch(place_beside(start, size, tip, []), size)
-    expect 0.0 <= patch.low.x and patch.high.x <= camera.width
-    expect 0.0 <= patch.low.y and patch.high.y <= camera.height
-    expect max(patch.low.y - start.y, start.y - patch.high.y) <= 80.0
+    bounds = label_bounds(place_beside(start, size, tip, []), size)
+    expect 0.0 <= bounds.low.x and bounds.high.x <= camera.width
+    expect 0.0 <= bounds.low.y and bounds.high.y <= camera.height
+    expect max(bounds.low.y - start.y, start.y - bounds.high.y) <= 80.0
     for lean in [0.0, 0.3, 0.6] {
       for (across, up) in outline {
         corner = Vector { x: F64(across), y: F64(up) }
         seen = tip + Vector.polar(corner.length(), corner.angle() + lean)
-        expect not patch.overlaps(Patch { low: seen, high: seen })
+        expect not bounds.overlaps(Bounds { low: seen, high: seen })
       }
     }
   }

@@ -1,5 +1,6 @@
 // The tongs, and a sweet as it rises from the oil and takes its syrup.
 import browser
+import ../rules/bounds { Bounds }
 import ../rules/day { Lift }
 import ../rules/doneness { Doneness }
 import ../rules/openings { Opening, narrowest_pocket }
@@ -91,21 +92,15 @@ fn draw_filling(pen: Pen, opening: Opening, seconds: F64, chance: F64) {
     pen.fill()
   } else {
     pen.clip()
-    draw_syrup(pen, opening.outlines.flat_map(outline => outline), drained, chance)
+    draw_syrup(pen, Bounds.around(opening.outlines.flat_map(outline => outline)), drained, chance)
   }
 
   pen.restore()
 }
 
-// The pen is clipped to the opening that has these corners.
-fn draw_syrup(pen: Pen, corners: [Vector], drained: F64, chance: F64) {
-  var low = corners[0], high = corners[0]
-  for corner in corners {
-    low = Vector { x: min(low.x, corner.x), y: min(low.y, corner.y) }
-    high = Vector { x: max(high.x, corner.x), y: max(high.y, corner.y) }
-  }
-
-  size = high - low
+// The pen is clipped to the opening that has these bounds.
+fn draw_syrup(pen: Pen, bounds: Bounds, drained: F64, chance: F64) {
+  (low, high, size) = (bounds.low, bounds.high, bounds.size())
   syrup = pen.create_linear_gradient(low.x, low.y, low.x + 0.4 * size.x, high.y)
   syrup.add_color_stop(0, "#8e0a1c")
   syrup.add_color_stop(0.55, "#d2201e")

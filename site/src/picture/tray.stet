@@ -34,8 +34,8 @@ pub fn draw_tray(pen: Pen, day: Day) {
 
 // A sweet is life size, unless it has to shrink to fit its cell.
 fn draw_sale(pen: Pen, sale: Sale, center: Vector, cell: Vector) {
-  (low, high) = sale.lift.sweet.corners()
-  (size, middle) = (high - low + 12.0, low.toward(high, 0.5))
+  bounds = sale.lift.sweet.bounds()
+  (size, middle) = (bounds.size() + 12.0, bounds.middle())
   scale = min(1.0, min(cell.x / size.x, (cell.y - label_height) / size.y))
   pen.save()
   pen.translate(center.x, center.y - label_height / 2.0)

@@ -1,5 +1,6 @@
 // How far a gap is across, which is the diameter of the biggest circle that fits inside it.
 import math { pi }
+import ./bounds { Bounds }
 import ./vector { Vector }
 
 // A circle that fits with less than this many millimeters to spare may be missed.
@@ -51,14 +52,9 @@ fn find_circle(walls: [Wall], least: Size) -> (Vector, Int)? {
 }
 
 fn square_around(walls: [Wall]) -> Square? {
-  var low = (try walls.first()).from, high = low
-  for Wall { to, .. } in walls {
-    low = Vector { x: min(low.x, to.x), y: min(low.y, to.y) }
-    high = Vector { x: max(high.x, to.x), y: max(high.y, to.y) }
-  }
-
-  middle = low.toward(high, 0.5)
-  reach = max(high.x - low.x, high.y - low.y) * 0.5.sqrt()
+  bounds = Bounds.around([(try walls.first()).from] + walls.map(wall => wall.to))
+  (middle, size) = (bounds.middle(), bounds.size())
+  reach = max(size.x, size.y) * 0.5.sqrt()
   Square(middle, reach, distance_to(walls, middle), is_inside(walls, middle), walls)
 }
 

@@ -1,4 +1,5 @@
 // A piece that has been lifted out and dipped in syrup.
+import ./bounds { Bounds }
 import ./openings { Kind, Opening, openings_in }
 import ./pan { Crossing, Pan, Stretch, has_same_batter, is_renumbered }
 import ./piece { Piece, begins_a_piece, count_pieces, is_attached, stretch_at }
@@ -176,17 +177,9 @@ pub fn Sweet.syrup(self) -> Int {
   pockets.sum(opening => opening.area) * syrup_depth
 }
 
-// The top left and bottom right of the box that its batter fits in.
-pub fn Sweet.corners(self) -> (Vector, Vector) {
-  var low = @grip, high = @grip
-  for stretch in @stretches {
-    for end in [stretch.segment.from.place(), stretch.segment.to.place()] {
-      low = Vector { x: min(low.x, end.x), y: min(low.y, end.y) }
-      high = Vector { x: max(high.x, end.x), y: max(high.y, end.y) }
-    }
-  }
-
-  (low, high)
+// The box that its batter fits in.
+pub fn Sweet.bounds(self) -> Bounds {
+  Bounds.around(@stretches.flat_map(it => [it.segment.from.place(), it.segment.to.place()]))
 }
 
 // How much of the batter came out, by length. It's only 100 if nothing was left behind.
