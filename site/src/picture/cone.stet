@@ -2,7 +2,7 @@
 import browser
 import math { pi, tau }
 import ../pace { Pace, dial_share }
-import ../rules/pan { Pan }
+import ../rules/bounds { Bounds }
 import ../rules/spout { Spout }
 import ../rules/stove { Stove }
 import ../rules/vector { Vector }
@@ -10,17 +10,14 @@ import ./camera {
   Pen, draw_label, fill_circle, on_oil, seen_at, stroke, stroke_circle, stroke_line,
 }
 
-const raw_batter = "#f9f0d2"
+pub const raw_batter = "#f9f0d2"
 
-// How long a snap or a late crossing is shown for, in milliseconds.
-const notice_time = 800.0
-
-// How far below a late crossing its words go.
-const label_drop = Vector { y: 16.0 }
+// Where the cone's tip is in the picture.
+pub fn tip_of(spout: Spout) -> Vector { seen_at(spout.place, spout.height) }
 
 pub fn draw_cone(pen: Pen, stove: Stove) {
   spout = stove.spout
-  tip = seen_at(spout.place, spout.height)
+  tip = tip_of(spout)
   on_oil(pen, () => draw_dial(pen, spout))
   draw_thread(pen, stove, tip)
   pen.save()
@@ -71,6 +68,14 @@ fn draw_thread(pen: Pen, stove: Stove, tip: Vector) {
   }
 }
 
+// How far the cloth below can reach from its tip, with a little to spare. It's 55 mm tall and 14 to
+// each side, and `draw_cone` leans it to the right by up to 0.6 radians.
+const cloth_reach = Bounds { low: Vector { x: -18.0, y: -58.0 }, high: Vector { x: 42.0, y: 3.0 } }
+
+pub fn cone_bounds(tip: Vector) -> Bounds {
+  Bounds { low: tip + cloth_reach.low, high: tip + cloth_reach.high }
+}
+
 // The cone's tip is at the pen's origin.
 fn draw_cloth(pen: Pen) {
   cloth = pen.create_linear_gradient(-14, 0, 14, 0)
@@ -89,39 +94,4 @@ fn draw_cloth(pen: Pen) {
   pen.fill(Path2D("M-4.5 -45 H4.5 V-41.5 H-4.5 Z"))
   pen.fill_style = "#dca63c"
   pen.fill(Path2D("M-1.6 0.5 L-4 -8 H4 L1.6 0.5 Z"))
-}
-
-// Says so when the thread has just landed on batter that's too set to join.
-pub fn draw_late_crossing(pen: Pen, pan: Pan) {
-  label = late_crossing_label(pan, pan.now) else return
-  stroke_circle(pen, label - label_drop, 5.0, "white", 0.8)
-  draw_label(pen, "Too late to join", label, "white")
-}
-
-// Where those words are in the picture, if they've shown since this time.
-pub fn late_crossing_label(pan: Pan, since: Int) -> Vector? {
-  crossing = try pan.loose_crossings.last()
-  if F64(since - pan.stretches[crossing.over].laid_at) >= notice_time { return none }
-  seen_at(pan.place_of(crossing)) + label_drop
-}
-
-pub fn draw_snaps(pen: Pen, stove: Stove) {
-  for snap in stove.snaps {
-    age = F64(stove.pan.now - snap.at) / notice_time
-    if age >= 1.0 { continue }
-    center = seen_at(snap.place)
-    pen.global_alpha = 1.0 - age * age
-    for i in 0..8 {
-      spark = Vector.polar(1.0, tau * F64(i) / 8.0)
-      stroke_line(
-        pen,
-        [center + spark * (4.0 + 10.0 * age), center + spark * (8.0 + 10.0 * age)],
-        raw_batter,
-        1.0,
-      )
-    }
-
-    draw_label(pen, "Snap!", center - Vector { y: 20.0 + 8.0 * age }, Pace.too_fast.color)
-    pen.global_alpha = 1.0
-  }
 }

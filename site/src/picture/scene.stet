@@ -7,11 +7,11 @@ import ../rules/pattern { Stroke }
 import ../rules/vector { Vector }
 import ./batter { draw_fizz, draw_joints, draw_silhouette, draw_strands }
 import ./camera { Pen, on_oil, seen_at }
-import ./cone { draw_cone, draw_late_crossing, draw_snaps }
+import ./cone { draw_cone, tip_of }
 import ./guide { caption_place, draw_captions, draw_guide }
 import ./kadai { draw_kadai, draw_simmer }
-import ./late_ring { draw_late_ring }
 import ./lifting { draw_doneness, draw_leaving, draw_lift, draw_measure, draw_tongs }
+import ./notices { draw_late_crossing, draw_late_ring, draw_snaps }
 import ./tray { draw_tray }
 
 // A tray can hold a whole day's batter, which is too much to draw in every frame.
@@ -78,8 +78,7 @@ fn draw_pan(pen: Pen) {
       if stove.flow is :stopped { draw_captions(pen, strokes) }
       draw_snaps(pen, stove)
       draw_late_crossing(pen, stove.pan)
-      tip = seen_at(stove.spout.place, stove.spout.height)
-      draw_late_ring(pen, stove, tip, strokes.map(caption_place))
+      draw_late_ring(pen, stove, tip_of(stove.spout), strokes.map(caption_place))
     }
     :choosing(chosen) => {
       on_oil(pen, () => draw_frying(pen, stove.pan, chosen))

@@ -1,8 +1,6 @@
-import math { tau }
 import test_tabs { BrowserTab, css, wait }
 import ../hands {
-  advice, color_at, has_bead, has_words, look_at, open_free_pan, open_order, pixel_of, point, pour,
-  tap_oil,
+  advice, color_at, has_bead, look_at, open_free_pan, open_order, point, pour, tap_oil,
 }
 import ./lifting { held_at }
 
@@ -39,27 +37,6 @@ test "a joint has a bead, and a crossing that came too late has none" {
   tap_oil(tab, (60, 60))
   wait(4s)
   expect has_bead(tab, (0, 60), above: held_at) and not has_bead(tab, (0, -60), above: held_at)
-}
-
-// Whether the picture is white on each side of a circle of 5 mm round the place.
-fn is_circled(tab: BrowserTab, place: (Int, Int)) -> Bool {
-  (middle, radius) = (pixel_of(tab, place), (pixel_of(tab, (5, 0)) - pixel_of(tab, (0, 0))).x)
-  List
-    .filled_by(4, i => middle + Vector.polar(radius, tau * (F64(i) + 0.5) / 4.0))
-    .all(pixel => tab.color_at(css("canvas"), pixel.x, pixel.y).b > 150)
-}
-
-test "a crossing that came too late is circled, and says so for a moment" {
-  set_time_limit(2m)
-  tab = open_free_pan()
-  tab.type("Height", "10")
-  pour(tab, [(-120, 0), (120, 0)], 400)
-  wait(6s)
-  pour(tab, [(0, -100), (0, 60)], 200)
-  for (pause, expected) in [(300ms, true), (400ms, false)] {
-    wait(pause)
-    expect is_circled(tab, (0, 0)) == expected and has_words(tab, (0, 16)) == expected
-  }
 }
 
 test "a bead is plain to see on a phone, at every stage of frying" {

@@ -1,4 +1,5 @@
-import math { tau }
+import test_tabs { BrowserTab, css, wait }
+import ../hands { has_words, open_free_pan, pixel_of, pour }
 
 type Offset = Int where -90 <= it <= 90
 type Turn = Int where 0 <= it < 16
@@ -44,4 +45,25 @@ test "the words make way for another label" {
   usual = place_beside(start, size, tip, [])
   expect usual == start + Vector { y: 15.5 }
   expect place_beside(start, size, tip, [usual]) == start - Vector { y: 9.0 }
+}
+
+// Whether the picture is white on each side of a circle of 5 mm round the place.
+fn is_circled(tab: BrowserTab, place: (Int, Int)) -> Bool {
+  (middle, radius) = (pixel_of(tab, place), (pixel_of(tab, (5, 0)) - pixel_of(tab, (0, 0))).x)
+  List
+    .filled_by(4, i => middle + Vector.polar(radius, tau * (F64(i) + 0.5) / 4.0))
+    .all(pixel => tab.color_at(css("canvas"), pixel.x, pixel.y).b > 150)
+}
+
+test "a crossing that came too late is circled, and says so for a moment" with test_tabs {
+  set_time_limit(2m)
+  tab = open_free_pan()
+  tab.type("Height", "10")
+  pour(tab, [(-120, 0), (120, 0)], 400)
+  wait(6s)
+  pour(tab, [(0, -100), (0, 60)], 200)
+  for (pause, expected) in [(300ms, true), (400ms, false)] {
+    wait(pause)
+    expect is_circled(tab, (0, 0)) == expected and has_words(tab, (0, 16)) == expected
+  }
 }
