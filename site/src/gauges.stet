@@ -1,10 +1,10 @@
 // The spout's speed and height, and the batter that's left.
+import ./bands { Band, dial_share }
 import ./game
-import ./pace { Pace, dial_share }
 import ./rules/spout { highest, lowest }
 
 pub view Gauges() {
-  live current = Pace.of(game.stove.spout)
+  live current = Band.of(game.stove.spout)
   live height = game.stove.spout.height.round().to_int_clamped()
   live seconds_left = F64(game.stove.batter_left) / 1000.0
 
@@ -12,7 +12,7 @@ pub view Gauges() {
     <div class="gauge">
       <span>"Speed"</span>
       <div class="speed">
-        for band in Pace.all {
+        for band in Band.all {
           <span class.current={band == @current} style.color={band.color}>{band.label}</span>
         }
         <i style.left="{(100.0 * dial_share(game.stove.spout)).round()}%"></i>

@@ -4,8 +4,8 @@ import icons { Icon }
 import math { pi }
 import page
 import widgets/tabs
+import ./bands { band_for }
 import ./game { Card }
-import ./pace { pace_for }
 import ./rules/orders { Order }
 import ./rules/pattern { Stroke }
 import ./rules/vector { Vector }
@@ -100,7 +100,7 @@ view OrderCard(order: Order) {
 pub view Sketch(strokes: [Stroke], box: Literal) {
   <svg viewBox={box} aria-hidden="true">
     for i, stroke in strokes key i {
-      <polyline points={sketch(stroke)} stroke={pace_for(stroke.fall).color}/>
+      <polyline points={sketch(stroke)} stroke={band_for(stroke.fall).color}/>
     }
   </svg>
 }

@@ -1,6 +1,6 @@
 // The stall's clock and takings, and the customers at its counter.
 import icons { Icon }
-import ./pace { pace_for }
+import ./bands { band_for }
 import ./rules/counter { Customer, patience }
 import ./rules/day { Day, day_length }
 import ./rules/pattern { Stroke }
@@ -56,7 +56,7 @@ view Waiting(customer: Customer, time_left: Int) {
     <WishSketch wish={@wish}/>
     <h3>{@wish.title}</h3>
     <span class="wording">{@wish.wording}</span>
-    <span class="hint" style.color={pace_for(@recipe.fall).color}>{hint(@recipe)}</span>
+    <span class="hint" style.color={band_for(@recipe.fall).color}>{hint(@recipe)}</span>
     <b class="price">"₹{@wish.price}"</b>
     <span class="time-left">"{time_left.ceil_div(1000)} s"</span>
     <i style.width="{100 * time_left / patience}%"></i>

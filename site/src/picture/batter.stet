@@ -88,8 +88,8 @@ fn stroke_roughly(pen: Pen, shade: Str, thickness: F64) {
   pen.line_join = :round
 }
 
-// Each joint has a bead, and a new one sends out a ring. A bead is dark with a white glint, so that
-// it shows on both pale and orange batter.
+// Each joint has a bead, and a new one sends out a ripple. A bead is dark with a white glint, so
+// that it shows on both pale and orange batter.
 pub fn draw_joints(pen: Pen, pan: Pan, joints: [Crossing]) {
   beads = thin_out(joints[max(joints.size - 600, 0)..].map(joint => pan.place_of(joint)))
   fill_circles(pen, beads, 1.8, "#5e1200")

@@ -1,7 +1,7 @@
 // The cloth cone that the batter comes from, its thread, and the dial on the oil below it.
 import browser
 import math { pi, tau }
-import ../pace { Pace, dial_share }
+import ../bands { Band, dial_share }
 import ../rules/bounds { Bounds }
 import ../rules/spout { Spout }
 import ../rules/stove { Stove }
@@ -26,12 +26,12 @@ pub fn draw_cone(pen: Pen, stove: Stove) {
   draw_cloth(pen)
   pen.restore()
   if stove.flow is not :stopped {
-    current = Pace.of(spout)
+    current = Band.of(spout)
     draw_label(pen, current.label, tip + Vector { x: -24.0, y: -10.0 }, current.color)
   }
 }
 
-// The ring is as wide as the coils would be, and the arc on it fills as the spout speeds up.
+// The circle is as wide as the coils would be, and the arc on it fills as the spout speeds up.
 fn draw_dial(pen: Pen, spout: Spout) {
   radius = spout.coil_radius() + 4.0
   pen.fill_style = "rgb(0 0 0 / 0.18)"
@@ -39,7 +39,7 @@ fn draw_dial(pen: Pen, spout: Spout) {
   stroke_circle(pen, spout.place, radius, "rgb(255 255 255 / 0.22)", 0.6)
   pen.begin_path()
   pen.arc(spout.place.x, spout.place.y, radius, -pi / 2.0, tau * dial_share(spout) - pi / 2.0)
-  stroke(pen, Pace.of(spout).color, 1.4)
+  stroke(pen, Band.of(spout).color, 1.4)
 }
 
 fn draw_thread(pen: Pen, stove: Stove, tip: Vector) {

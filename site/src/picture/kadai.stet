@@ -21,11 +21,11 @@ fn draw_glow(pen: Pen) {
   glow.add_color_stop(0.5, "rgb(230 70 20 / 0.28)")
   glow.add_color_stop(1, "rgb(200 40 20 / 0)")
   pen.fill_style = glow
-  fill_ring(pen, 150.0, 183.0)
+  fill_between(pen, 150.0, 183.0)
 }
 
 // A gradient is slow to paint, so this leaves out a middle that the next layer would hide.
-fn fill_ring(pen: Pen, inner: F64, outer: F64) {
+fn fill_between(pen: Pen, inner: F64, outer: F64) {
   pen.begin_path()
   for radius in [inner, outer] { add_circle(pen, center, radius) }
 
@@ -46,7 +46,7 @@ fn draw_iron(pen: Pen) {
   wall.add_color_stop(0.5, "#261b15")
   wall.add_color_stop(1, "#130d0a")
   pen.fill_style = wall
-  fill_ring(pen, 140.0, rim_radius)
+  fill_between(pen, 140.0, rim_radius)
 
   // The dents were left by the hammer that shaped it.
   pen.begin_path()
@@ -82,7 +82,7 @@ fn draw_oil(pen: Pen) {
   }
 }
 
-// Small rings spread where bubbles come up. The pen has to be on the oil.
+// Small ripples spread where bubbles come up. The pen has to be on the oil.
 pub fn draw_simmer(pen: Pen, seconds: F64) {
   for i in 0..22 {
     life = seconds * 0.45 + scatter(i)

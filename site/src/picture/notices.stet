@@ -1,7 +1,7 @@
 // The pan's three notices: Snap!, Too late to join, and Too late to close.
 import browser
 import math { tau }
-import ../pace { Pace }
+import ../bands { Band }
 import ../rules/bounds { Bounds }
 import ../rules/pan { Pan }
 import ../rules/stove { Stove }
@@ -33,7 +33,7 @@ pub fn draw_snaps(pen: Pen, stove: Stove) {
       )
     }
 
-    draw_label(pen, "Snap!", center - Vector { y: 20.0 + 8.0 * age }, Pace.too_fast.color)
+    draw_label(pen, "Snap!", center - Vector { y: 20.0 + 8.0 * age }, Band.too_fast.color)
     pen.global_alpha = 1.0
   }
 }

@@ -1,5 +1,5 @@
 import ../rules/geometry { Point }
-import ../rules/helpers { Move, at, pipe, scribble }
+import ../rules/helpers { Scrawl, at, pipe, scribble }
 import ../rules/piece { Piece }
 
 fn length_of(lines: [List<Vector>]) -> F64 {
@@ -35,9 +35,9 @@ test "a strand that doubles back at once has an edge against itself" {
 }
 
 test "batter melts at each joint and nowhere else, whether it's lifted or left" (
-  moves: List<Move>,
+  scrawls: List<Scrawl>,
 ) {
-  pan = scribble(moves)
+  pan = scribble(scrawls)
   if pan.stretches.is_empty() { return }
   piece = Piece(pan, 0)
   for (stretches, is_lifted) in [(piece.stretches(pan), true), (piece.left_behind(pan), false)] {

@@ -10,7 +10,7 @@ import ./vector { Vector }
 const reaching_time = 80
 const resting_time = 200
 
-// How fast he moves for each fall, as a share of the speed that the thread falls at.
+// The pace that he keeps the spout at for each fall, as a share of the thread's own speed.
 table pace_for(fall: Fall) -> F64 {
   :loops => 0.225
   :waves => 0.7

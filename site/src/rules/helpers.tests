@@ -22,16 +22,17 @@ pub fn pipe(edit pan: Pan, corners: [(Int, Int)], batter: Batter = Batter {}) {
 // With so few places to go, a scribble keeps doubling back and landing on its own corners.
 pub type Peg = Int where 0 <= it <= 4
 
-pub type Move =
+// One step of a scribble.
+pub type Scrawl =
   | begin(from_x: Peg, from_y: Peg, to_x: Peg, to_y: Peg)
   | extend(to_x: Peg, to_y: Peg)
   | pause
 
 // Two pauses are enough for batter to set.
-pub fn scribble(moves: [Move], pause: Size = soft_time / 2) -> Pan {
+pub fn scribble(scrawls: [Scrawl], pause: Size = soft_time / 2) -> Pan {
   var pan = Pan()
-  for move in moves {
-    match move {
+  for scrawl in scrawls {
+    match scrawl {
       :begin(from_x, from_y, x, y) =>
         _ = pan.begin_strand(peg(from_x, from_y), peg(x, y), Batter {})
       :extend(x, y) => _ = pan.extend_strand(peg(x, y), Batter {})

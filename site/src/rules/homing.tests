@@ -1,5 +1,5 @@
 import ./geometry { Point }
-import ./helpers { Move, at, pipe, scribble }
+import ./helpers { Scrawl, at, pipe, scribble }
 import ./pan { Batter, soft_time }
 import ./vector { Vector }
 
@@ -75,8 +75,8 @@ test "a late ring is closed by hand only by a joint within 60 mm, between its wa
   expect is_too_late(pan, latest_strand_at(pan)) == expected
 }
 
-// The ticket's words, with every place on the strand known by how far along it is.
-fn is_ring_by_the_ticket(strand: [Stretch]) -> Bool {
+// README.md's words, with every place on the strand known by how far along it is.
+fn is_ring_by_the_rule(strand: [Stretch]) -> Bool {
   beginning = strand.first()?.segment.from.place() else return false
   starts = List.filled_by(strand.size, i => strand[..i].sum(it => it.segment.length()))
   var got_away: F64? = none
@@ -105,10 +105,10 @@ fn is_ring_by_the_ticket(strand: [Stretch]) -> Bool {
   strand[strand.size - 1].segment.to.place().distance_to(beginning) <= 25.0
 }
 
-test "any scribble is a ring just when the ticket's words say so" (moves: List<Move>) {
-  pan = scribble([Move.begin(0, 1, 2, 1)] + moves)
+test "any scribble is a ring just when the rule's words say so" (scrawls: List<Scrawl>) {
+  pan = scribble([Scrawl.begin(0, 1, 2, 1)] + scrawls)
   strand = pan.stretches[latest_strand_at(pan)..]
   for size in 0..=strand.size {
-    expect is_ring(strand[..size]) == is_ring_by_the_ticket(strand[..size])
+    expect is_ring(strand[..size]) == is_ring_by_the_rule(strand[..size])
   }
 }

@@ -61,7 +61,7 @@ fn neighbors(sticks: [Stick], knot: Knot) -> List<Knot> {
   found
 }
 
-// Whether a lifted ring runs along this line, from one crossing line to the next.
+// Whether a lifted cycle runs along this line, from one crossing line to the next.
 fn is_wall(sticks: [Stick], lifted: Set<Knot>, is_row: Bool, line: Int, from: Int) -> Bool {
   stick =
     sticks.find_where(stick => stick.is_row == is_row and stick.line == line) else return false

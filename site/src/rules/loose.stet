@@ -1,7 +1,7 @@
 // Which of a web's spans wall nothing in.
 part of web
 
-// The spans that are part of no joined ring, such as tails, and loops whose ends didn't join.
+// The spans that are part of no joined cycle, such as tails, and loops whose ends didn't join.
 pub fn Web.loose_spans(self) -> List<Int> {
   claim every span in result { 0 <= span < @spans.size }
   claim every span in 0..@spans.size { result.has(span) == @is_loose(span) }
@@ -17,17 +17,17 @@ pub fn Web.loose_spans(self) -> List<Int> {
   welds = @welds()
   proof links_are_different(self, links, welds)
   prove every i, link in links {
-    is_on_ring(@spans.size, links + welds, i) == not @is_loose(link.b)
+    is_on_cycle(@spans.size, links + welds, i) == not @is_loose(link.b)
   } by {
-    ring_holds_span(self, links, welds, i)
+    cycle_holds_span(self, links, welds, i)
   }
 
-  are_ringed = are_on_rings(@spans.size, links + welds)
+  is_on_a_cycle = are_on_cycles(@spans.size, links + welds)
   for i, link in links {
     invariant every span in loose { 0 <= span < @spans.size and @is_loose(span) }
     invariant every earlier in links[..i] { loose.has(earlier.b) or not @is_loose(earlier.b) }
 
-    if not are_ringed[i] { loose.push(link.b) }
+    if not is_on_a_cycle[i] { loose.push(link.b) }
   }
 
   loose

@@ -70,7 +70,7 @@ fn Gap.opening(self) -> Opening? {
   Opening { area: @area, across: try across(@walls, narrowest_opening), outlines: @outlines }
 }
 
-// The gaps that are walled in by joined rings of the piece's batter, however small.
+// The gaps that are walled in by joined cycles of the piece's batter, however small.
 pub fn closed_gaps(pan: Pan, piece: Piece) -> List<Gap> {
   proved require piece.is_whole(pan)
 
@@ -138,7 +138,7 @@ fn gaps_in(web: Web, next: [Int], loose: [Int]) -> List<List<Int>> {
   over = loose.map(span => Link { a: left_of(span), b: right_of(span) })
   prove every colors: List<Int> {
     if colors.size == next.size {
-      changes_only_at_rings(web, next, colors) == breaks_no_link(colors, along + over)
+      changes_only_at_cycles(web, next, colors) == breaks_no_link(colors, along + over)
     }
   } by {
     prove breaks_no_link(colors, over) == every span in 0..web.spans.size {
@@ -152,14 +152,14 @@ fn gaps_in(web: Web, next: [Int], loose: [Int]) -> List<List<Int>> {
 // Two sides face one gap if they get the same color however the gaps are painted.
 spec fn face_one_gap(web: Web, next: [Int], a: Int, b: Int) -> Bool {
   0 <= a < next.size and 0 <= b < next.size and every colors: List<Int> {
-    if colors.size == next.size and changes_only_at_rings(web, next, colors) {
+    if colors.size == next.size and changes_only_at_cycles(web, next, colors) {
       colors[a] == colors[b]
     }
   }
 }
 
 // A side has the color of the one that follows it, and a loose span has one color on both sides.
-spec fn changes_only_at_rings(web: Web, next: [Int], colors: [Int]) -> Bool {
+spec fn changes_only_at_cycles(web: Web, next: [Int], colors: [Int]) -> Bool {
   (every side, after in next { colors.get(side) == colors.get(after) })
     and every span in 0..web.spans.size {
       if web.is_loose(span) { colors.get(2 * span) == colors.get(2 * span + 1) }

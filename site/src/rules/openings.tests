@@ -1,5 +1,5 @@
 import ./geometry
-import ./helpers { Move, pipe, scribble }
+import ./helpers { Scrawl, pipe, scribble }
 import ./pan { soft_time }
 
 fn areas(pan: Pan, gripped: Int = 0) -> List<Int> {
@@ -77,8 +77,8 @@ test "size alone decides what holds syrup" {
   expect kinds == [:pinhole, :pinhole, :pinhole, :pocket, :pocket, :window]
 }
 
-test "while all is soft, the count follows Euler's formula" (moves: List<Move>) {
-  pan = scribble(moves, pause: 0)
+test "while all is soft, the count follows Euler's formula" (scrawls: List<Scrawl>) {
+  pan = scribble(scrawls, pause: 0)
   if pan.stretches.is_empty() { return }
   piece = Piece(pan, 0)
   joints = pan.joints.count(joint => piece.has_both(joint))
@@ -86,8 +86,8 @@ test "while all is soft, the count follows Euler's formula" (moves: List<Move>) 
   expect areas(pan).size == joints - strands + 1
 }
 
-test "outlines enclose the area that's reported" (moves: List<Move>) {
-  pan = scribble(moves)
+test "outlines enclose the area that's reported" (scrawls: List<Scrawl>) {
+  pan = scribble(scrawls)
   if pan.stretches.is_empty() { return }
   for gap in closed_gaps(pan, Piece(pan, 0)) {
     var area = 0.0

@@ -1,4 +1,4 @@
-import ./helpers { Move, at, pipe, scribble }
+import ./helpers { Scrawl, at, pipe, scribble }
 
 fn cross_after(milliseconds: Size) -> Pan {
   var pan = Pan()
@@ -62,8 +62,8 @@ test "an empty pan has no strand to extend" {
   expect not pan.extend_strand(Point { x: 1, y: 1 }, Batter {})
 }
 
-test "a stretch never ends on another, except where a strand goes on" (moves: List<Move>) {
-  stretches = scribble(moves).stretches
+test "a stretch never ends on another, except where a strand goes on" (scrawls: List<Scrawl>) {
+  stretches = scribble(scrawls).stretches
   for i, stretch in stretches {
     for j, other in stretches {
       if j == i { continue }

@@ -1,4 +1,4 @@
-import ./helpers { Move, at, pipe, scribble }
+import ./helpers { Scrawl, at, pipe, scribble }
 import ./pan { Batter, soft_time }
 
 // The first bar has set before the post crosses it, and the second hasn't.
@@ -58,8 +58,8 @@ fn sticks_to(stretches: [Stretch], gripped: Int) -> List<Bool> {
   is_lifted
 }
 
-test "a piece agrees with a plain model" (moves: List<Move>, choice: u8) {
-  pan = scribble(moves)
+test "a piece agrees with a plain model" (scrawls: List<Scrawl>, choice: u8) {
+  pan = scribble(scrawls)
   if pan.stretches.is_empty() { return }
   gripped = Int(choice) % pan.stretches.size
   expect Piece(pan, gripped).includes == sticks_to(pan.stretches, gripped)

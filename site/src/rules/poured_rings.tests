@@ -212,7 +212,7 @@ fn draw_slowly(seed: Int) -> Stove {
   stove
 }
 
-// The ticket's words, for a pan with one strand. A joint is known by how far along each of its two
+// README.md's words, for a pan with one strand. A joint is known by how far along each of its two
 // bits of batter is, in stretches.
 fn is_closed_by_the_player(pan: Pan) -> Bool {
   beginning = pan.stretches[0].segment.from.place()

@@ -1,12 +1,12 @@
 // Checks whole sweets against a slow model, on batter of any shape, with crossings that joined and
-// crossings that came too late. The model works from the stretches alone. It finds each ring by
+// crossings that came too late. The model works from the stretches alone. It finds each cycle by
 // snipping, and each opening by cutting the pan into slices and flooding them, so it never walks
 // round a gap as the real search does.
 import graph { reachable }
 import math { tau }
 import random
 import ./geometry { Point }
-import ./helpers { Move, scribble }
+import ./helpers { Scrawl, scribble }
 import ./openings { closed_gaps }
 import ./pan { Batter, Pan, Stretch }
 import ./piece { Piece, stretch_at }
@@ -279,7 +279,7 @@ test "a coiled thread's sweet agrees with the model" (seed: u32, choice: u8) {
   _ = compare(random_coils(seed), choice)
 }
 
-test "those coils have both rings and late crossings of their own" {
+test "those coils have both cycles and late crossings of their own" {
   set_time_limit(2m)
   models = List.filled_by(20, seed => compare(random_coils(u32(seed)), seed))
   expect models.count(
@@ -288,9 +288,9 @@ test "those coils have both rings and late crossings of their own" {
   ) >= 10
 }
 
-test "a scribble's sweet agrees with the model" (moves: List<Move>, choice: u8) {
+test "a scribble's sweet agrees with the model" (scrawls: List<Scrawl>, choice: u8) {
   set_time_limit(2m)
-  pan = scribble(moves)
+  pan = scribble(scrawls)
   if not pan.stretches.is_empty() { _ = compare(pan, choice) }
 }
 

@@ -120,7 +120,7 @@ test "the tightest heap of a whole cone has few enough crossings to lift" {
   expect closed_gaps(stove.pan, Piece(stove.pan, 0)).size > 1000 and openings(stove).is_empty()
 }
 
-test "holding still makes one opening, in the middle of the ring" {
+test "holding still makes one opening, in the middle of the coils" {
   (height, seconds, kind) = each((40.0, 20, Kind.pocket), (100.0, 4, Kind.window))
   var stove = Stove { spout: Spout { height }, batter_left: seconds * 1000 }
   while stove.batter_left > 0 { stove.advance(Hand { is_pouring: true }) }

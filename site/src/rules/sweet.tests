@@ -1,4 +1,4 @@
-import ./helpers { Move, Peg, at, ladder_and_stray, pipe, scribble }
+import ./helpers { Peg, Scrawl, at, ladder_and_stray, pipe, scribble }
 import ./pan { soft_time }
 
 test "a sweet's figures are those of the piece that was lifted" {
@@ -36,28 +36,30 @@ test "a sweet counts the late crossings over and under it, and none between othe
   expect spots.all(spot => lift(pan, spot)?.pieces_left == 4)
 }
 
-test "the batter that glows is the batter that's lifted" (moves: List<Move>, x: Peg, y: Peg) {
-  (pan, spot) = (scribble(moves), at(20 * x + 3, 20 * y - 5))
+test "the batter that glows is the batter that's lifted" (scrawls: List<Scrawl>, x: Peg, y: Peg) {
+  (pan, spot) = (scribble(scrawls), at(20 * x + 3, 20 * y - 5))
   expect batter_at(pan, spot) == (lift(pan, spot)?.stretches else [])
 }
 
-// One ring through these corners, the first of which is (0, 0). Its ends cross there.
-fn ring(corners: [(Int, Int)]) -> Pan {
+// One strand round these corners, the first of which is (0, 0). Its ends cross there.
+fn outline(corners: [(Int, Int)]) -> Pan {
   var pan = Pan()
   pipe(edit pan, [(-5, 0)] + corners[1..] + [(0, -5)])
   pan
 }
 
-fn box(width: Int, height: Int) -> Pan { ring([(0, 0), (width, 0), (width, height), (0, height)]) }
+fn box(width: Int, height: Int) -> Pan {
+  outline([(0, 0), (width, 0), (width, height), (0, height)])
+}
 
-fn triangle(width: Int, height: Int) -> Pan { ring([(0, 0), (width, 0), (0, height)]) }
+fn triangle(width: Int, height: Int) -> Pan { outline([(0, 0), (width, 0), (0, height)]) }
 
 fn kinds_and_syrup(pan: Pan) -> (List<Kind>, Int) {
-  sweet = lift(pan, at(0, 0)) else panic("the ring is there")
+  sweet = lift(pan, at(0, 0)) else panic("the outline is there")
   (sweet.openings.map(opening => opening.kind()), sweet.syrup())
 }
 
-test "a ring is judged by how far it is across, and then by its area" {
+test "an opening is judged by how far it is across, and then by its area" {
   expect kinds_and_syrup(box(3, 30)) == ([], 0)
   expect kinds_and_syrup(box(5, 30)) == ([:pinhole], 0)
   expect kinds_and_syrup(box(7, 100)) == ([:pinhole], 0)
@@ -68,7 +70,7 @@ test "a ring is judged by how far it is across, and then by its area" {
   expect kinds_and_syrup(box(20, 31)) == ([:window], 0)
 }
 
-test "a loose tail down a ring's middle doesn't narrow it" {
+test "a loose tail down an opening's middle doesn't narrow it" {
   width = each(10, 20)
   var pan = box(width, 30)
   pipe(edit pan, [(width / 2, -5), (width / 2, 28)])
@@ -101,8 +103,8 @@ fn described(pan: Pan, crossings: [Crossing]) -> List<(Vector, Int)> {
   crossings.map(crossing => (pan.place_of(crossing), pan.stretches[crossing.over].laid_at))
 }
 
-test "every other piece comes out just as it would have" (moves: List<Move>, x: Peg, y: Peg) {
-  pan = scribble(moves)
+test "every other piece comes out just as it would have" (scrawls: List<Scrawl>, x: Peg, y: Peg) {
+  pan = scribble(scrawls)
   first = lift(pan, at(20 * x, 20 * y)) else return
   left = left_after_lift(pan, at(20 * x, 20 * y))
   expect left.stretches == first.left_behind and left.now == pan.now

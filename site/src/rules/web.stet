@@ -1,9 +1,9 @@
 // A piece as it looks from above: its batter cut into spans that meet only at their ends.
+import ./cycles { are_on_cycles, breaks_no_other, is_on_cycle, join_different_pairs }
 import ./geometry { Fraction, Segment, fractions_are_ordered }
 import ./groups { Link }
 import ./pan { Crossing, Pan, Stretch, is_crossing, no_three_meet }
 import ./piece { Piece }
-import ./rings { are_on_rings, breaks_no_other, is_on_ring, join_different_pairs }
 import ./ties { is_same_place, meetings_agree }
 import ./vector { Vector }
 

@@ -51,10 +51,10 @@ proof fn links_are_different(web: Web, links: [Link], welds: [Link]) {
   spans_run_on(web)
 }
 
-proof fn ring_holds_span(web: Web, links: [Link], welds: [Link], i: Int) {
+proof fn cycle_holds_span(web: Web, links: [Link], welds: [Link], i: Int) {
   require are_links_of(web.spans, links), are_welds_of(web.junctions, welds), 0 <= i < links.size
   require groups.are_among(web.spans.size, links + welds)
-  claim is_on_ring(web.spans.size, links + welds, i) == not web.is_loose(links[i].b)
+  claim is_on_cycle(web.spans.size, links + welds, i) == not web.is_loose(links[i].b)
 }
 
 spec fn turns_at(junction: Junction, next: [Int]) -> Bool {

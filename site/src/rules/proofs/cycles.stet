@@ -1,5 +1,5 @@
-// The proof that a link is on a ring just if it's outside the trees, or some such link bypasses it.
-part of rings
+// The proof that a link is on a cycle just if it's outside the trees, or such a link bypasses it.
+part of cycles
 
 // There's a tree for each group.
 spec fn spans(trees: Groups, links: [Link]) -> Bool {
@@ -34,12 +34,12 @@ spec fn is_bypassed(trees: Groups, links: [Link], top: Int) -> Bool {
   }
 }
 
-proof fn rings_bypass_the_trees(trees: Groups, links: [Link], index: Int) {
+proof fn cycles_bypass_the_trees(trees: Groups, links: [Link], index: Int) {
   require spans(trees, links), join_different_pairs(links), 0 <= index < links.size
 
   spec count = trees.leaders.size
   spec link = links[index]
-  claim is_on_ring(count, links, index)
+  claim is_on_cycle(count, links, index)
     == if child_of(link, trees.parents) is some(child) {
       is_bypassed(trees, links, child)
     } else {
