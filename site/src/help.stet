@@ -10,7 +10,7 @@ import ./rules/openings { largest_pocket, narrowest_opening, narrowest_pocket }
 import ./rules/pan { Fall, soft_time }
 import ./rules/pattern { Stroke, through }
 import ./rules/wishes { Wish }
-import ./tally { area }
+import ./units { area }
 
 pub view Help() {
   var is_open = false

@@ -4,7 +4,7 @@ import ./rules/doneness { burning_time }
 import ./rules/pan { soft_time }
 import ./rules/sweet { Sweet }
 import ./rules/wishes { smallest_dripper }
-import ./tally { exact_area, milliliters }
+import ./units { exact_area, milliliters }
 
 pub view Report(latest: (Lift, Fate)?) {
   <div class="report" role="status">

@@ -1,6 +1,7 @@
 // What a lifted sweet came to.
 import ./rules/openings { largest_pocket, narrowest_pocket }
 import ./rules/sweet { Sweet }
+import ./units { area, milliliters }
 
 pub view Tally(sweet: Sweet) {
   <section class="tally" aria-label="What you lifted">
@@ -20,12 +21,3 @@ pub view Tally(sweet: Sweet) {
     </ul>
   </section>
 }
-
-pub fn area(square_mm: Int) -> Text { "{(F64(square_mm) / 100.0).to_fixed(1)} cm²" }
-
-pub fn exact_area(square_mm: Int) -> Text { "{(F64(square_mm) / 100.0).to_fixed(2)} cm²" }
-
-// This rounds down, so that a figure never shows a goal as met when it isn't.
-pub fn milliliters(cubic_mm: Int) -> Text { "{cubic_mm / 1000}.{cubic_mm % 1000 / 100} ml" }
-
-expect milliliters(12_999) == "12.9 ml" and milliliters(0) == "0.0 ml"

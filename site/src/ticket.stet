@@ -6,7 +6,7 @@ import ./rules/openings { narrowest_pocket }
 import ./rules/orders { Order, goals_of, request }
 import ./rules/sweet { Sweet }
 import ./saved
-import ./tally { milliliters }
+import ./units { milliliters }
 
 // `followed` is how much of the pattern is covered, in percent.
 pub view Ticket(order: Order, followed: Int) {

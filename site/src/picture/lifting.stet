@@ -7,7 +7,7 @@ import ../rules/openings { Opening, narrowest_pocket }
 import ../rules/pan { Pan }
 import ../rules/sweet { Sweet }
 import ../rules/vector { Vector }
-import ../tally { exact_area }
+import ../units { exact_area }
 import ./batter { draw_joints, draw_silhouette, draw_strands }
 import ./camera { Pen, add_line, draw_label, fill_circle, on_oil, scatter, seen_at, stroke_line }
 

@@ -1,7 +1,6 @@
 // The orders, from the simplest to the hardest.
 import ./goals { Goal }
-import ./pattern { Stroke, spiral, through }
-import ./vector { Vector }
+import ./pattern { Stroke, crossed_circle, line, loops, spiral, through, waves }
 
 // `batter` is how many seconds of pouring the cone holds.
 pub table Order | title: Str       | batter: Size {
@@ -38,7 +37,7 @@ pub fn Order.strokes(self) -> List<Stroke> {
     :first_coils => [loops(through([(-110, 0), (110, 0)]), 40.0)]
     :sugar_stick => [line(through([(-110, 55), (110, -55)]))]
     :river => [waves(through(river_bed), 30.0)]
-    :bangle => [line(crossed_ring(78.0))]
+    :bangle => [line(crossed_circle(78.0))]
     :syrup_lover => [loops(spiral(85.0, 85.0, -0.02, 0.52).reversed(), 60.0)]
     :classic => [line(spiral(12.0, 88.0, 0.0, 2.6)), line(through([(-120, -28), (105, 24)]))]
     :jaali => [line(through(switchback)), line(through(switchback.map(((x, y)) => (y, x))))]
@@ -47,7 +46,7 @@ pub fn Order.strokes(self) -> List<Stroke> {
       waves(through(kite_tail), 20.0),
       loops(through(kite_curls), 30.0),
     ]
-    :imarti => [line(crossed_ring(66.0)), loops(spiral(76.0, 76.0, -0.22, 0.76), 50.0)]
+    :imarti => [line(crossed_circle(66.0)), loops(spiral(76.0, 76.0, -0.22, 0.76), 50.0)]
     :free_pan => []
   }
 }
@@ -60,19 +59,6 @@ const switchback: List<(Int, Int)> = [(-85, -21), (55, -21), (55, 0), (-55, 0), 
 const kite_frame: List<(Int, Int)> = [(-40, 12), (80, -8), (90, -98), (0, -88), (-18, 35)]
 const kite_tail: List<(Int, Int)> = [(40, -48), (-20, 12), (-55, 75)]
 const kite_curls: List<(Int, Int)> = [(-62, 52), (-20, 85), (45, 90)]
-
-// A ring whose two ends cross at the top.
-pub fn crossed_ring(radius: F64) -> List<Vector> {
-  end = Vector { x: 26.0, y: -radius - 24.0 }
-  [Vector { ..end, x: -end.x }] + spiral(radius, radius, -0.17, 0.67) + [end]
-}
-
-// A low spout puts a line just where it's aimed.
-pub fn line(path: List<Vector>) -> Stroke { Stroke { path, fall: :line, height: 12.0 } }
-
-fn waves(path: List<Vector>, height: F64) -> Stroke { Stroke { path, fall: :waves, height } }
-
-pub fn loops(path: List<Vector>, height: F64) -> Stroke { Stroke { path, fall: :loops, height } }
 
 // The free pan has no goals, and earns no stars.
 pub table goals_of(order: Order) -> [Goal; 2]? {

@@ -1,4 +1,4 @@
-// The shape that an order asks for, and how much of it some batter covers.
+// The strokes that make a shape, for an order or a wish, and how much of them some batter covers.
 import math { tau }
 import ./pan { Fall, Stretch }
 import ./vector { Vector }
@@ -8,6 +8,13 @@ const mark_spacing = 10.0
 
 // A path for the spout, with how its batter should fall and a height that suits it.
 pub data Stroke { path: List<Vector>, fall: Fall, height: F64 }
+
+// A low spout puts a line just where it's aimed.
+pub fn line(path: List<Vector>) -> Stroke { Stroke { path, fall: :line, height: 12.0 } }
+
+pub fn waves(path: List<Vector>, height: F64) -> Stroke { Stroke { path, fall: :waves, height } }
+
+pub fn loops(path: List<Vector>, height: F64) -> Stroke { Stroke { path, fall: :loops, height } }
 
 pub fn through(corners: [(Int, Int)]) -> List<Vector> {
   corners.map(((x, y)) => Vector { x: F64(x), y: F64(y) })
@@ -21,6 +28,12 @@ pub fn spiral(from_radius: F64, to_radius: F64, from_turn: F64, to_turn: F64) ->
     turn = from_turn + (to_turn - from_turn) * share
     Vector.polar(from_radius + (to_radius - from_radius) * share, tau * turn)
   })
+}
+
+// A circle whose two ends cross at the top.
+pub fn crossed_circle(radius: F64) -> List<Vector> {
+  end = Vector { x: 26.0, y: -radius - 24.0 }
+  [Vector { ..end, x: -end.x }] + spiral(radius, radius, -0.17, 0.67) + [end]
 }
 
 // Places along the path that are `spacing` apart, starting with its first.

@@ -1,6 +1,5 @@
 // What the stall's customers wish for, and what they pay.
-import ./orders { crossed_ring, line, loops }
-import ./pattern { Stroke, spiral, through }
+import ./pattern { Stroke, crossed_circle, line, loops, spiral, through }
 import ./sweet { Sweet }
 
 // In square millimeters.
@@ -45,7 +44,7 @@ pub fn Wish.is_met_by(self, sweet: Sweet) -> Bool {
 // One way to make it, for its sketch and its hint.
 pub fn Wish.recipe(self) -> Stroke {
   match self {
-    :hoop => line(crossed_ring(45.0))
+    :hoop => line(crossed_circle(45.0))
     :twist => loops(through([(-40, 0), (40, 0)]), 40.0)
     :wheel => loops(through([(-100, 0), (100, 0)]), 80.0)
     :dripper => loops(through([(-75, 0), (75, 0)]), 55.0)
