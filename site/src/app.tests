@@ -1,9 +1,23 @@
 import test_tabs { css, wait }
 import ./hands {
-  advice, glide, lift_from, look_at, open_free_pan, open_order, point, pour, press_for, text_of,
+  advice, glide, lift_from, look_at, open_free_pan, open_game, open_order, point, pour, press_for,
+  tap_oil, text_of,
 }
 
 with test_tabs
+
+test "README.md's first sweet earns three stars, in four to six seconds" {
+  set_time_limit(2m)
+  tab = open_game()
+  tab.click("My turn")
+  expect text_of(tab, "article h2") == "First coils" and text_of(tab, "#height-figure") == "4.0 cm"
+  pour(tab, [(-110, 0), (110, 0)], 220 / each(4, 5, 6))
+  tab.click("Lift it out")
+  tap_oil(tab, (0, 0))
+  expect advice(tab) == "It all came out in one piece." and tab.count(css(".earned")) == 3
+  tab.click("Next order")
+  expect text_of(tab, "article h2") == "Sugar stick"
+}
 
 test "batter lands under the pointer, and changes color when it sets" {
   set_time_limit(2m)
